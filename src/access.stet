@@ -1,0 +1,80 @@
+// Who is calling, and which tables they may change. Everyone works at one center and may read all
+// but the accounts. A statement takes each table from one of these functions, and one that gives
+// the right to write asks for the caller who has it.
+
+import error
+import json { Json }
+import keys
+import sql { Everyone, Row, Rows, Writable }
+import server/auth
+import server/http { SignedIn, Staff }
+import server/row_ids { Id }
+import server/tables
+import server/verbs { NoDatabase }
+
+// ## Callers
+
+// The library knows a role by its position, and takes the last for its `Staff`.
+pub type Role = trainee | instructor | purchaser | admin
+pub Role is Json
+pub Role is Row
+
+// The first migration adds this account.
+const admin_id: Str = "1"
+
+data TokenOwner is Row { id: Int, role: Role }
+
+// The admin's token is a setting. Every other is stored, as its hash.
+pub fn sign_in(request: http.SignInRequest, admin_token: keys.Key) -> auth.SignIn<Text> {
+  proof = auth.verify_key("ADMIN_TOKEN", request.bearer(), admin_token) catch e {
+    return auth.key_unavailable(e)
+  }
+
+  if proof is not none {
+    return auth.by_proof_lookup(proof, _ => :found(copy admin_id, Int(Role.admin)))
+  }
+
+  auth.by_hash(request.bearer(), hash => {
+    owner = Accounts.whole().find_by_token<TokenOwner>("token_hash", hash) else return :unknown
+    :found("{owner.id}", Int(owner.role))
+  })
+}
+
+// An admin may act in any role.
+fn acts_as(caller: SignedIn<Text>, role: Role) -> Bool {
+  caller.role == Int(role) or caller.role == Int(Role.admin)
+}
+
+pub check Instructor {}
+
+pub Instructor is verbs.Caller<Text> {
+  checks = ["not trainee", "not purchaser"]
+  fn admit(take by: SignedIn<Text>, _given: (), edit _tx: NoDatabase) -> Instructor {
+    if not acts_as(by, :instructor) { fail error.forbidden("only an instructor may do that") }
+    Instructor {}
+  }
+}
+
+// ## Tables
+
+pub type Accounts {}
+
+Accounts is tables.OfMember {
+  name = "account"
+  member_column = "id"
+}
+
+pub fn accounts(admin: Staff<Text>) -> Writable<Accounts, Everyone> {
+  Accounts.whole().for_staff(admin)
+}
+
+pub type Stations {}
+Stations is tables.Shared { name = "station" }
+
+pub Stations is row_ids.Table {
+  Key = Int
+  fn column() -> row_ids.Column { Stations.whole().ids_in("id") }
+}
+
+pub fn stations() -> Rows<Stations> { Stations.rows().read_only() }
+pub fn stations_for(_: Instructor) -> Writable<Stations, Everyone> { Stations.rows() }
