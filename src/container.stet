@@ -1,0 +1,119 @@
+// One jar, tube or pot, and what may happen to its contents. Only this module changes a Container.
+import sql { Row }
+import ./amounts { Grams, Portion, Weight }
+import ./days { Day }
+import ./expiry { KeepsDays, Life, is_within_limits }
+
+pub type Container {
+  pub readonly life: Life,
+  pub readonly contents_g: Weight,
+  pub readonly used_g: Weight = 0,
+  pub readonly binned_g: Weight = 0,  // spilled or thrown away
+  pub readonly remaining_g: Weight,
+  pub readonly is_discarded: Bool = false,
+}
+  claim @contents_g == @used_g + @binned_g + @remaining_g
+  claim if @is_discarded { @remaining_g == 0 }
+
+pub Container is Row
+
+pub type Refusal = sealed | already_open | not_yet_open | expired | not_enough | discarded
+
+pub fn Container.sealed(size: Portion, printed_expiry: Day, keeps_days: KeepsDays) -> Container {
+  claim result.contents_g == size and result.remaining_g == size
+  claim result.life == Life { printed_expiry, keeps_days, opened_on: none }
+
+  life = Life { printed_expiry, keeps_days, opened_on: none }
+  Container { life, contents_g: size, remaining_g: size }
+}
+
+pub fn Container.wasted_g(self) -> Grams { @binned_g }
+
+pub fn Container.open(edit self, day: Day) {
+  claim succeeds
+    == (not old @is_discarded and old @life.opened_on is none and day <= old @life.printed_expiry)
+  claim self
+    == if fails { old self } else { Container { ..old self, life: (old @life).opened(day) } }
+
+  if @is_discarded { fail Refusal.discarded }
+  if @life.is_open() { fail Refusal.already_open }
+  if not @life.is_good_on(day) { fail Refusal.expired }
+  @life = @life.opened(day)
+}
+
+// Takes out what a trainee used in a class that met on `day`.
+pub fn Container.use(edit self, grams: Portion, day: Day) {
+  claim succeeds
+    == (old @life.opened_on is some(opened)
+      and opened <= day
+      and is_within_limits(old @life, day)
+      and grams <= old @remaining_g)
+  claim if fails { self == old self }
+  claim if succeeds {
+    @used_g == old @used_g + grams and @remaining_g == old @remaining_g - grams
+  }
+
+  claim @life == old @life and @contents_g == old @contents_g
+
+  if @is_discarded { fail Refusal.discarded }
+  opened = @life.opened_on else fail Refusal.sealed
+  if day < opened { fail Refusal.not_yet_open }
+  if not @life.is_good_on(day) { fail Refusal.expired }
+  if grams > @remaining_g { fail Refusal.not_enough }
+  @remaining_g -= grams
+  @used_g += grams
+}
+
+pub fn Container.spill(edit self, grams: Portion) {
+  claim succeeds == (old @life.is_open() and grams <= old @remaining_g)
+  claim if fails { self == old self }
+  claim if succeeds { @remaining_g == old @remaining_g - grams }
+  claim @life == old @life and @contents_g == old @contents_g and @used_g == old @used_g
+
+  if @is_discarded { fail Refusal.discarded }
+  if not @life.is_open() { fail Refusal.sealed }
+  if grams > @remaining_g { fail Refusal.not_enough }
+  @remaining_g -= grams
+  @binned_g += grams
+}
+
+// Whatever is left becomes waste.
+pub fn Container.discard(edit self) {
+  claim succeeds == not old @is_discarded
+  claim @is_discarded
+  claim @life == old @life and @contents_g == old @contents_g and @used_g == old @used_g
+
+  if @is_discarded { fail Refusal.discarded }
+  @binned_g += @remaining_g
+  @remaining_g = 0
+  @is_discarded = true
+}
+
+// Pours some into a new pot, and returns the pot. What's poured becomes the pot's contents, and is
+// no longer this container's. A sealed jar has to be opened to be poured from, so that opens it.
+pub fn Container.decant(edit self, grams: Portion, day: Day) -> Container {
+  claim succeeds == (is_within_limits(old @life, day) and grams <= old @remaining_g)
+  claim if fails { self == old self }
+
+  // Neither date is reset, in the pot or in its source.
+  claim if succeeds { result.life == @life }
+  claim if succeeds { @life.opened_on == some(old @life.opened_on else day) }
+  claim @life.printed_expiry == old @life.printed_expiry
+    and @life.keeps_days == old @life.keeps_days
+  claim if succeeds { result.life.use_by() <= (old @life).use_by() }
+
+  // Nothing is made or lost.
+  claim if succeeds { result.contents_g == grams and result.remaining_g == grams }
+  claim if succeeds { @contents_g + grams == old @contents_g }
+  claim if succeeds {
+    @remaining_g + grams == old @remaining_g and @used_g == old @used_g
+  }
+
+  if @is_discarded { fail Refusal.discarded }
+  if not @life.is_good_on(day) { fail Refusal.expired }
+  if grams > @remaining_g { fail Refusal.not_enough }
+  @life = @life.opened(day)
+  @contents_g -= grams
+  @remaining_g -= grams
+  Container { life: @life, contents_g: grams, remaining_g: grams }
+}

@@ -1,0 +1,46 @@
+import ./days { on }
+
+fn sealed_jar() -> Container { Container.sealed(100, on("2027-12-31"), 30) }
+
+fn open_jar() -> Container {
+  var jar = sealed_jar()
+  jar.open(on("2027-03-01"))
+  jar
+}
+
+test "use, a spill and throwing away account for all of a jar" {
+  var jar = open_jar()
+  jar.use(60.25, on("2027-03-02"))
+  jar.spill(0.1)
+  expect jar.remaining_g == 39.65
+  jar.discard()
+  expect jar.used_g == 60.25 and jar.wasted_g() == 39.75 and jar.remaining_g == 0
+  expect jar.use(1, on("2027-03-02")) fails :discarded
+}
+
+test "a jar is used only from its opening to its last day, and only for what it holds" {
+  var jar = sealed_jar()
+  expect jar.use(1, on("2027-03-01")) fails :sealed
+  expect jar.open(on("2028-01-01")) fails :expired
+  jar.open(on("2027-03-01"))
+  expect jar.open(on("2027-03-02")) fails :already_open
+  expect jar.use(1, on("2027-02-28")) fails :not_yet_open
+  expect jar.use(1, on("2027-03-31")) fails :expired
+  expect jar.use(100.01, on("2027-03-30")) fails :not_enough
+  jar.use(100, on("2027-03-30"))
+}
+
+test "a pot poured from a pot expires with the first jar" {
+  var jar = open_jar()
+  var pot = jar.decant(40, on("2027-03-20"))
+  var small_pot = pot.decant(15, on("2027-03-30"))
+  expect small_pot.life.use_by() == on("2027-03-30")
+  expect (jar.contents_g, pot.contents_g, small_pot.contents_g) == (60, 25, 15)
+  expect small_pot.decant(1, on("2027-03-31")) fails :expired
+}
+
+test "pouring from a sealed jar opens it" {
+  var jar = sealed_jar()
+  pot = jar.decant(40, on("2027-03-10"))
+  expect jar.life.use_by() == on("2027-04-08") and pot.life.use_by() == on("2027-04-08")
+}
