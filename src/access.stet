@@ -55,6 +55,16 @@ pub Instructor is verbs.Caller<Text> {
   }
 }
 
+pub check Purchaser {}
+
+pub Purchaser is verbs.Caller<Text> {
+  checks = ["not trainee", "not instructor"]
+  fn admit(take by: SignedIn<Text>, _given: (), edit _tx: NoDatabase) -> Purchaser {
+    if not acts_as(by, :purchaser) { fail error.forbidden("only a purchaser may do that") }
+    Purchaser {}
+  }
+}
+
 // ## Tables
 
 pub type Accounts {}
@@ -78,3 +88,20 @@ pub Stations is row_ids.Table {
 
 pub fn stations() -> Rows<Stations> { Stations.rows().read_only() }
 pub fn stations_for(_: Instructor) -> Writable<Stations, Everyone> { Stations.rows() }
+
+pub type Products {}
+Products is tables.Shared { name = "product" }
+
+pub Products is row_ids.Table {
+  Key = Int
+  fn column() -> row_ids.Column { Products.whole().ids_in("id") }
+}
+
+pub fn products() -> Rows<Products> { Products.rows().read_only() }
+pub fn products_for(_: Purchaser) -> Writable<Products, Everyone> { Products.rows() }
+
+pub type Packages {}
+Packages is tables.Shared { name = "package" }
+
+pub fn packages() -> Rows<Packages> { Packages.rows().read_only() }
+pub fn packages_for(_: Purchaser) -> Writable<Packages, Everyone> { Packages.rows() }

@@ -38,3 +38,8 @@ pub fn add_person(name: Str, role: Str) -> TestClient {
 pub fn add_station(name: Str) -> Int {
   created(admin().post("/stations", json.object().text("name", name).finish()))
 }
+
+pub fn add_product(name: Str, keeps_days: Int) -> Int {
+  body = json.object().text("name", name).int("keeps_days", keeps_days).finish()
+  created(admin().post("/products", body))
+}

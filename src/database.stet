@@ -25,5 +25,21 @@ pub Migrations is db.Schema {
       "create_station",
       "create table station (id bigserial primary key, name text not null unique)",
     ),
+    db.step(
+      "create_catalog",
+      """
+        create table product (
+          id bigserial primary key,
+          name text not null unique,
+          keeps_days integer not null check (keeps_days >= 1));
+        create table package (
+          id bigserial primary key,
+          product_id bigint not null references product,
+          size_g numeric(8, 2) not null check (size_g > 0),
+          price_baht numeric(9, 2) not null check (price_baht >= 0),
+          is_on_sale boolean not null default true);
+        create index package_by_product on package (product_id, id)
+        """,
+    ),
   ]
 }

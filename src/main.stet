@@ -13,11 +13,13 @@ import server/http
 import ./access { Role }
 import ./database
 import ./routes/accounts
+import ./routes/catalog
 import ./routes/stations
 
 fn add_routes(edit router: http.Router<Text>) {
   accounts.add_routes(edit router)
   stations.add_routes(edit router)
+  catalog.add_routes(edit router)
   router.health("/healthz", () => true)
 }
 

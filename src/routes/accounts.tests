@@ -3,7 +3,7 @@ import server/scenarios { anonymous }
 import /src/center { add_person, admin, test_keys, with_server }
 
 with scenarios
-with Keys, keys.KeyChecks = test_keys()
+with keys.Keys, keys.KeyChecks = test_keys()
 
 test "only the admin hands out tokens, and a new token ends the last one" {
   with_server(() => {

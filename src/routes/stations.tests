@@ -3,7 +3,7 @@ import server/scenarios
 import /src/center { add_person, test_keys, with_server }
 
 with scenarios
-with Keys, keys.KeyChecks = test_keys()
+with keys.Keys, keys.KeyChecks = test_keys()
 
 test "an instructor adds a station, once, and everyone sees it" {
   with_server(() => {
