@@ -45,6 +45,9 @@ fn acts_as(caller: SignedIn<Text>, role: Role) -> Bool {
   caller.role == Int(role) or caller.role == Int(Role.admin)
 }
 
+// Anyone but a trainee.
+pub type Employee = verbs.HasRole<Text, 1>
+
 pub check Instructor {}
 
 pub Instructor is verbs.Caller<Text> {
@@ -105,3 +108,14 @@ Packages is tables.Shared { name = "package" }
 
 pub fn packages() -> Rows<Packages> { Packages.rows().read_only() }
 pub fn packages_for(_: Purchaser) -> Writable<Packages, Everyone> { Packages.rows() }
+
+pub type Containers {}
+Containers is tables.Shared { name = "container" }
+
+pub Containers is row_ids.Table {
+  Key = Int
+  fn column() -> row_ids.Column { Containers.whole().ids_in("id") }
+}
+
+pub fn containers() -> Rows<Containers> { Containers.rows().read_only() }
+pub fn containers_for(_: SignedIn<Text>) -> Writable<Containers, Everyone> { Containers.rows() }

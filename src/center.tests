@@ -43,3 +43,48 @@ pub fn add_product(name: Str, keeps_days: Int) -> Int {
   body = json.object().text("name", name).int("keeps_days", keeps_days).finish()
   created(admin().post("/products", body))
 }
+
+pub fn add_package(product: Int, size_g: Str, price_baht: Str) -> Int {
+  body = "\{\"size_g\":{size_g},\"price_baht\":{price_baht}}"
+  created(admin().post("/products/{product}/packages", body))
+}
+
+pub fn is_refused(reply: Reply, code: Str) -> Bool {
+  reply.status() == 409 and reply.text_at("code") == code
+}
+
+// One person in each role, a station, and a cream that keeps 30 days and costs 200 baht for 100 g.
+pub data School {
+  trainee: TestClient,
+  instructor: TestClient,
+  purchaser: TestClient,
+  station: Int,
+  cream: Int,
+  package: Int,
+}
+
+pub fn set_up() -> School {
+  cream = add_product("Cream", keeps_days: 30)
+  School {
+    trainee: add_person("Mali", "trainee"),
+    instructor: add_person("Kru", "instructor"),
+    purchaser: add_person("Nok", "purchaser"),
+    station: add_station("Facials"),
+    cream,
+    package: add_package(cream, "100", "200"),
+  }
+}
+
+pub fn School.add_jar(self, printed_expiry: Str = "2028-01-31") -> Int {
+  body = json.object()
+    .int("package_id", @package)
+    .int("station_id", @station)
+    .text("printed_expiry", printed_expiry)
+  created(@instructor.post("/containers", body.finish()))
+}
+
+pub fn School.add_open_jar(self, opened_on: Str = "2027-03-01") -> Int {
+  jar = @add_jar()
+  expect @trainee.post("/containers/{jar}/open?on={opened_on}", "").status() == 200
+  jar
+}

@@ -1,5 +1,6 @@
 // The tables, and the rules that the database itself keeps.
 import server/db
+import server/db_rules
 import server/idempotency_sql
 
 pub type Migrations {}
@@ -39,6 +40,36 @@ pub Migrations is db.Schema {
           price_baht numeric(9, 2) not null check (price_baht >= 0),
           is_on_sale boolean not null default true);
         create index package_by_product on package (product_id, id)
+        """,
+    ),
+    db.step(
+      "create_container",
+      """
+        alter table product add unique (id, keeps_days);
+        create table container (
+          id bigserial primary key,
+          product_id bigint not null,
+          package_id bigint not null references package,
+          station_id bigint not null references station,
+          printed_expiry date not null,
+          keeps_days integer not null,
+          opened_on date,
+          contents_g numeric(8, 2) not null,
+          used_g numeric(8, 2) not null check (used_g >= 0),
+          binned_g numeric(8, 2) not null check (binned_g >= 0),
+          remaining_g numeric(8, 2) not null check (remaining_g >= 0),
+          is_discarded boolean not null,
+          foreign key (product_id, keeps_days) references product (id, keeps_days) on update cascade,
+          constraint contents_add_up check (contents_g = used_g + binned_g + remaining_g));
+        create index container_by_product on container (product_id, id)
+        """,
+    ),
+    db_rules.on_update(
+      "dates_are_never_reset",
+      "container",
+      """
+        new.printed_expiry = old.printed_expiry
+        and (old.opened_on is null or new.opened_on = old.opened_on)
         """,
     ),
   ]

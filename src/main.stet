@@ -14,12 +14,14 @@ import ./access { Role }
 import ./database
 import ./routes/accounts
 import ./routes/catalog
+import ./routes/containers
 import ./routes/stations
 
 fn add_routes(edit router: http.Router<Text>) {
   accounts.add_routes(edit router)
   stations.add_routes(edit router)
   catalog.add_routes(edit router)
+  containers.add_routes(edit router)
   router.health("/healthz", () => true)
 }
 

@@ -30,3 +30,8 @@ fn add_station(instructor: Instructor, edit tx: Tx, new: NewStation) -> Created<
     """)
   Created(added else fail error.conflict("a station has that name", code: "name_taken"))
 }
+
+// Checks the `station_id` of a request's body.
+pub fn check_exists(edit tx: Tx, id: Int) {
+  _ = error.check_field("station_id", tx.find<Station>(access.stations(), id), "isn't a station")
+}

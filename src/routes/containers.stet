@@ -1,0 +1,94 @@
+// Receiving, finding, moving and opening containers.
+import error
+import json { Json }
+import server/db { Page, Tx }
+import server/http { Created, SignedIn }
+import server/owned
+import server/verbs { Verbs }
+import /src/access { Employee }
+import /src/container { Container }
+import /src/days { Day }
+import /src/shelf { ContainerView, Labels, Shelved }
+import ./catalog { Package, Product }
+import ./stations
+
+pub fn add_routes(edit router: http.Router<Text>) {
+  router.read("GET /containers", list_containers)
+  router.read("GET /containers/:id", show_container)
+  router.change("POST /containers", receive)
+  router.change("DELETE /containers/:id", remove_sealed)
+  router.change("PATCH /containers/:id", move)
+  router.change("POST /containers/:id/open", open)
+}
+
+data Filter is http.Query { product_id: Int?, station_id: Int?, in_stock: Bool? }
+
+fn list_containers(
+  _: SignedIn<Text>,
+  filter: Filter,
+  paging: owned.Wanted<200>,
+) -> Page<ContainerView> {
+  var rows = access.containers()
+  if filter.product_id is some(id) { rows = rows.where("product_id = {id}") }
+  if filter.station_id is some(id) { rows = rows.where("station_id = {id}") }
+  if filter.in_stock is some(in_stock) { rows = rows.where("(remaining_g > 0) = {in_stock}") }
+  page = db.page<Shelved>(rows, "id", paging.page())
+  today = days.today()
+  Page { items: page.items.map(shelved => shelved.view(today)), next: page.next }
+}
+
+fn show_container(_: SignedIn<Text>, id: Int) -> ContainerView {
+  error.found(db.find<Shelved>(access.containers(), id)).view(days.today())
+}
+
+data Delivery is Json { package_id: Int, station_id: Int, printed_expiry: Day }
+
+fn receive(employee: Employee, edit tx: Tx, new: Delivery) -> Created<ContainerView> {
+  stations.check_exists(edit tx, new.station_id)
+  found = tx.find<Package>(access.packages(), new.package_id)
+  package = error.check_field("package_id", found, "isn't a package")
+  product = error.found(tx.find<Product>(access.products(), package.product_id))
+  labels = Labels {
+    product_id: package.product_id,
+    package_id: package.id,
+    station_id: new.station_id,
+  }
+
+  jar = Container.sealed(package.size_g, new.printed_expiry, product.keeps_days)
+  Created(shelf.add(edit tx, employee.caller, labels, jar).view(days.today()))
+}
+
+// This is for a jar that was entered by mistake, or sent back. One that's been opened or thrown
+// away is part of the record.
+fn remove_sealed(employee: Employee, edit tx: Tx, id: Int) {
+  shelved = shelf.lock(edit tx, employee.caller, id)
+  if shelved.container.is_discarded { fail shelf.refused(:discarded) }
+  if shelved.container.life.is_open() { fail shelf.refused(:already_open) }
+  tx.delete(access.containers_for(employee.caller), shelved)
+}
+
+data Move is Json { station_id: Int }
+
+fn move(caller: SignedIn<Text>, edit tx: Tx, id: Int, to: Move) -> ContainerView {
+  before = shelf.lock(edit tx, caller, id)
+  stations.check_exists(edit tx, to.station_id)
+  after = Shelved { ..before, labels: Labels { ..before.labels, station_id: to.station_id } }
+  tx.save(access.containers_for(caller), before, after)
+  after.view(days.today())
+}
+
+// `on` is for a jar that was opened on an earlier day.
+data Opening is http.Query { on: Day? }
+
+fn open(caller: SignedIn<Text>, edit tx: Tx, id: Int, opening: Opening) -> ContainerView {
+  today = days.today()
+  day = opening.on else today
+  if day > today {
+    fail error.with_field(error.bad_request("can't be in the future"), "on")
+  }
+
+  before = shelf.lock(edit tx, caller, id)
+  var container = copy before.container
+  container.open(day) catch refusal { fail shelf.refused(refusal) }
+  shelf.save(edit tx, caller, before, container).view(today)
+}

@@ -1,0 +1,98 @@
+// Containers as they're stored and shown.
+import error
+import json { Json }
+import sql { Row }
+import server/db { Tx }
+import server/http { SignedIn }
+import server/row
+import server/row_ids { Id }
+import ./access { Containers }
+import ./amounts { Grams }
+import ./container { Container, Refusal }
+import ./days { Day }
+
+// What a container holds, and where it is.
+pub data Labels is Row { product_id: Int, package_id: Int, station_id: Int }
+pub data Shelved is Row { id: Id<Containers>, labels: Labels, container: Container }
+
+// Reads a container in order to change it. Others who want to change it wait their turn.
+pub fn lock(edit tx: Tx, caller: SignedIn<Text>, id: Int) -> Shelved {
+  error.found(tx.find_for_update<Shelved>(access.containers_for(caller), id))
+}
+
+pub fn add(edit tx: Tx, caller: SignedIn<Text>, labels: Labels, container: Container) -> Shelved {
+  life = container.life
+  row.required(tx.execute_one<Shelved>("""
+    insert into {access.containers_for(caller)} (
+      product_id, package_id, station_id, printed_expiry, keeps_days, opened_on,
+      contents_g, used_g, binned_g, remaining_g, is_discarded)
+    values (
+      {labels.product_id}, {labels.package_id}, {labels.station_id}, {life.printed_expiry},
+      {life.keeps_days}, {life.opened_on}, {container.contents_g}, {container.used_g},
+      {container.binned_g}, {container.remaining_g}, {container.is_discarded})
+    returning *
+    """))
+}
+
+pub fn save(edit tx: Tx, caller: SignedIn<Text>, before: Shelved, container: Container) -> Shelved {
+  after = Shelved { ..before, container }
+  tx.save(access.containers_for(caller), before, after)
+  after
+}
+
+pub fn refused(refusal: Refusal) -> error.Error {
+  match refusal {
+    :sealed => error.conflict("the container has to be opened first", code: "sealed")
+    :already_open => error.conflict("the container has been opened", code: "already_open")
+    :not_yet_open => error.conflict("the container was opened after that day", code: "not_yet_open")
+    :expired => error.conflict("the container had expired by that day", code: "expired")
+    :not_enough => error.conflict("the container doesn't hold that much", code: "not_enough")
+    :discarded => error.conflict("the container has been thrown away", code: "discarded")
+  }
+}
+
+pub type Status = sealed | open | expired | empty | discarded
+
+fn status_of(container: Container, today: Day) -> Status {
+  if container.is_discarded { return :discarded }
+  if container.remaining_g == 0 { return :empty }
+  if not container.life.is_good_on(today) { return :expired }
+  if container.life.is_open() { :open } else { :sealed }
+}
+
+pub data ContainerView {
+  id: Id<Containers>,
+  product_id: Int,
+  package_id: Int,
+  station_id: Int,
+  status: Status,
+  printed_expiry: Day,
+  opened_on: Day?,
+  use_by: Day,
+  contents_g: Grams,
+  used_g: Grams,
+  wasted_g: Grams,
+  remaining_g: Grams,
+}
+
+pub ContainerView is Json { writes_null = true }
+
+pub fn Shelved.view(self, today: Day) -> ContainerView {
+  claim result.contents_g == result.used_g + result.wasted_g + result.remaining_g
+  claim result.use_by == @container.life.use_by()
+
+  ContainerView {
+    id: @id,
+    product_id: @labels.product_id,
+    package_id: @labels.package_id,
+    station_id: @labels.station_id,
+    status: status_of(@container, today),
+    printed_expiry: @container.life.printed_expiry,
+    opened_on: @container.life.opened_on,
+    use_by: @container.life.use_by(),
+    contents_g: @container.contents_g,
+    used_g: @container.used_g,
+    wasted_g: @container.wasted_g(),
+    remaining_g: @container.remaining_g,
+  }
+}
