@@ -119,3 +119,20 @@ pub Containers is row_ids.Table {
 
 pub fn containers() -> Rows<Containers> { Containers.rows().read_only() }
 pub fn containers_for(_: SignedIn<Text>) -> Writable<Containers, Everyone> { Containers.rows() }
+
+pub type Classes {}
+Classes is tables.Shared { name = "class" }
+
+pub Classes is row_ids.Table {
+  Key = Int
+  fn column() -> row_ids.Column { Classes.whole().ids_in("id") }
+}
+
+pub fn classes() -> Rows<Classes> { Classes.rows().read_only() }
+pub fn classes_for(_: Instructor) -> Writable<Classes, Everyone> { Classes.rows() }
+
+pub type Needs {}
+Needs is tables.Shared { name = "need" }
+
+pub fn needs() -> Rows<Needs> { Needs.rows().read_only() }
+pub fn needs_for(_: Instructor) -> Writable<Needs, Everyone> { Needs.rows() }

@@ -88,3 +88,15 @@ pub fn School.add_open_jar(self, opened_on: Str = "2027-03-01") -> Int {
   expect @trainee.post("/containers/{jar}/open?on={opened_on}", "").status() == 200
   jar
 }
+
+// A class that needs this much of the cream.
+pub fn School.class_body(self, day: Str, grams: Str) -> Text {
+  """
+    \{"title":"Massage","station_id":{@station},"day":"{day}","starts_at":"09:00",
+    "needs":[\{"product_id":{@cream},"grams":{grams}}]}
+    """
+}
+
+pub fn School.add_class(self, day: Str, grams: Str) -> Int {
+  created(@instructor.post("/classes", @class_body(day, grams)))
+}

@@ -72,5 +72,22 @@ pub Migrations is db.Schema {
         and (old.opened_on is null or new.opened_on = old.opened_on)
         """,
     ),
+    db.step(
+      "create_timetable",
+      """
+        create table class (
+          id bigserial primary key,
+          title text not null,
+          station_id bigint not null references station,
+          day date not null,
+          starts_at time not null);
+        create index class_by_time on class (day, starts_at, id);
+        create table need (
+          class_id bigint not null references class on delete cascade,
+          product_id bigint not null references product,
+          grams numeric(8, 2) not null check (grams > 0),
+          primary key (class_id, product_id))
+        """,
+    ),
   ]
 }

@@ -16,12 +16,14 @@ import ./routes/accounts
 import ./routes/catalog
 import ./routes/containers
 import ./routes/stations
+import ./routes/timetable
 
 fn add_routes(edit router: http.Router<Text>) {
   accounts.add_routes(edit router)
   stations.add_routes(edit router)
   catalog.add_routes(edit router)
   containers.add_routes(edit router)
+  timetable.add_routes(edit router)
   router.health("/healthz", () => true)
 }
 
