@@ -40,6 +40,10 @@ pub fn sign_in(request: http.SignInRequest, admin_token: keys.Key) -> auth.SignI
   })
 }
 
+pub fn account_id(caller: SignedIn<Text>) -> Int {
+  caller.id.to_int() else panic("sign_in names a caller by their account's id")
+}
+
 // An admin may act in any role.
 fn acts_as(caller: SignedIn<Text>, role: Role) -> Bool {
   caller.role == Int(role) or caller.role == Int(Role.admin)
@@ -48,13 +52,13 @@ fn acts_as(caller: SignedIn<Text>, role: Role) -> Bool {
 // Anyone but a trainee.
 pub type Employee = verbs.HasRole<Text, 1>
 
-pub check Instructor {}
+pub check Instructor { pub caller: SignedIn<Text> }
 
 pub Instructor is verbs.Caller<Text> {
   checks = ["not trainee", "not purchaser"]
   fn admit(take by: SignedIn<Text>, _given: (), edit _tx: NoDatabase) -> Instructor {
     if not acts_as(by, :instructor) { fail error.forbidden("only an instructor may do that") }
-    Instructor {}
+    Instructor { caller: by }
   }
 }
 
@@ -136,3 +140,9 @@ Needs is tables.Shared { name = "need" }
 
 pub fn needs() -> Rows<Needs> { Needs.rows().read_only() }
 pub fn needs_for(_: Instructor) -> Writable<Needs, Everyone> { Needs.rows() }
+
+pub type Entries {}
+Entries is tables.Shared { name = "entry" }
+
+pub fn entries() -> Rows<Entries> { Entries.rows().read_only() }
+pub fn entries_for(_: SignedIn<Text>) -> Writable<Entries, Everyone> { Entries.rows() }

@@ -100,3 +100,14 @@ pub fn School.class_body(self, day: Str, grams: Str) -> Text {
 pub fn School.add_class(self, day: Str, grams: Str) -> Int {
   created(@instructor.post("/classes", @class_body(day, grams)))
 }
+
+pub fn School.use(self, container: Int, class: Int, grams: Str) -> Reply {
+  @trainee.post("/containers/{container}/uses", "\{\"class_id\":{class},\"grams\":{grams}}")
+}
+
+pub fn balance(container: Int) -> Text {
+  shown = admin().get("/containers/{container}")
+  (contents, used) = (shown.json_at("contents_g"), shown.json_at("used_g"))
+  (wasted, left) = (shown.json_at("wasted_g"), shown.json_at("remaining_g"))
+  "{contents} = {used} used + {wasted} wasted + {left} left"
+}

@@ -89,5 +89,33 @@ pub Migrations is db.Schema {
           primary key (class_id, product_id))
         """,
     ),
+    db.step(
+      "create_entry",
+      """
+        create table entry (
+          id bigserial primary key,
+          container_id bigint not null references container on delete cascade,
+          kind text not null,
+          account_id bigint not null references account,
+          at timestamptz not null default now(),
+          class_id bigint references class,
+          contents_g numeric(8, 2) not null,
+          used_g numeric(8, 2) not null,
+          wasted_g numeric(8, 2) not null,
+          constraint use_names_its_class check ((used_g <> 0) = (class_id is not null)));
+        create index entry_by_container on entry (container_id, id);
+        create index entry_by_class on entry (class_id)
+        """,
+    ),
+    db_rules.on_update("entries_are_final", "entry", "false"),
+    db_rules.always(
+      "totals_match_entries",
+      "container",
+      """
+        (contents_g, used_g, remaining_g) = (
+          select sum(contents_g), sum(used_g), sum(contents_g - used_g - wasted_g)
+          from entry where container_id = container.id)
+        """,
+    ),
   ]
 }

@@ -15,6 +15,7 @@ import ./database
 import ./routes/accounts
 import ./routes/catalog
 import ./routes/containers
+import ./routes/contents
 import ./routes/stations
 import ./routes/timetable
 
@@ -24,6 +25,7 @@ fn add_routes(edit router: http.Router<Text>) {
   catalog.add_routes(edit router)
   containers.add_routes(edit router)
   timetable.add_routes(edit router)
+  contents.add_routes(edit router)
   router.health("/healthz", () => true)
 }
 

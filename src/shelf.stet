@@ -10,6 +10,7 @@ import ./access { Containers }
 import ./amounts { Grams }
 import ./container { Container, Refusal }
 import ./days { Day }
+import ./ledger { Change, Reason }
 
 // What a container holds, and where it is.
 pub data Labels is Row { product_id: Int, package_id: Int, station_id: Int }
@@ -22,7 +23,7 @@ pub fn lock(edit tx: Tx, caller: SignedIn<Text>, id: Int) -> Shelved {
 
 pub fn add(edit tx: Tx, caller: SignedIn<Text>, labels: Labels, container: Container) -> Shelved {
   life = container.life
-  row.required(tx.execute_one<Shelved>("""
+  added = row.required(tx.execute_one<Shelved>("""
     insert into {access.containers_for(caller)} (
       product_id, package_id, station_id, printed_expiry, keeps_days, opened_on,
       contents_g, used_g, binned_g, remaining_g, is_discarded)
@@ -32,12 +33,26 @@ pub fn add(edit tx: Tx, caller: SignedIn<Text>, labels: Labels, container: Conta
       {container.binned_g}, {container.remaining_g}, {container.is_discarded})
     returning *
     """))
+  change = Change { contents_g: container.contents_g }
+  _ = ledger.add(edit tx, caller, added.id.value, Reason { kind: :received }, change)
+  added
 }
 
-pub fn save(edit tx: Tx, caller: SignedIn<Text>, before: Shelved, container: Container) -> Shelved {
+pub data Logged is Json { entry_id: Int, container: ContainerView }
+
+// Saves a container that has changed, with the entry that says why.
+pub fn record(
+  edit tx: Tx,
+  caller: SignedIn<Text>,
+  before: Shelved,
+  container: Container,
+  reason: Reason,
+) -> Logged {
   after = Shelved { ..before, container }
   tx.save(access.containers_for(caller), before, after)
-  after
+  change = ledger.change_between(before.container, container)
+  entry_id = ledger.add(edit tx, caller, before.id.value, reason, change)
+  Logged { entry_id, container: after.view(days.today()) }
 }
 
 pub fn refused(refusal: Refusal) -> error.Error {

@@ -8,6 +8,7 @@ import server/verbs { Verbs }
 import /src/access { Employee }
 import /src/container { Container }
 import /src/days { Day }
+import /src/ledger { Reason }
 import /src/shelf { ContainerView, Labels, Shelved }
 import ./catalog { Package, Product }
 import ./stations
@@ -90,5 +91,5 @@ fn open(caller: SignedIn<Text>, edit tx: Tx, id: Int, opening: Opening) -> Conta
   before = shelf.lock(edit tx, caller, id)
   var container = copy before.container
   container.open(day) catch refusal { fail shelf.refused(refusal) }
-  shelf.save(edit tx, caller, before, container).view(today)
+  shelf.record(edit tx, caller, before, container, Reason { kind: :opened }).container
 }

@@ -12,6 +12,7 @@ import server/verbs { Verbs }
 import /src/access { Classes, Instructor }
 import /src/amounts { Portion }
 import /src/days { Day }
+import /src/ledger
 import /src/names { Name }
 import ./stations
 
@@ -105,9 +106,17 @@ fn add_class(instructor: Instructor, edit tx: Tx, new: NewClass) -> Created<Clas
   Created(class.view(new.needs))
 }
 
+// Logged use is dated by its class, and was checked against each container's expiry for that day.
+fn check_has_no_use(edit tx: Tx, id: Int) {
+  if ledger.names_class(edit tx, id) {
+    fail error.conflict("use has been logged for that class", code: "has_use")
+  }
+}
+
 fn replace_class(instructor: Instructor, edit tx: Tx, id: Int, new: NewClass) -> ClassView {
   before = error.found(tx.find_for_update<Class>(access.classes_for(instructor), id))
   new.check_references(edit tx)
+  if new.day != before.day { check_has_no_use(edit tx, id) }
   after = Class {
     id: before.id,
     title: new.title,
@@ -123,5 +132,6 @@ fn replace_class(instructor: Instructor, edit tx: Tx, id: Int, new: NewClass) ->
 }
 
 fn cancel_class(instructor: Instructor, edit tx: Tx, id: Int) {
+  check_has_no_use(edit tx, id)
   tx.must_change("delete from {access.classes_for(instructor)} where id = {id}")
 }

@@ -1,0 +1,63 @@
+// Each container's history. The database holds a container's totals to the sums of its entries.
+import json { Json }
+import sql { Row }
+import server/db { Tx }
+import server/http { SignedIn }
+import server/row
+import ./access
+import ./amounts { Grams }
+import ./container { Container }
+
+pub type Kind = received | opened | used | spilled | discarded
+pub Kind is Json, Row
+
+// What an entry adds to its container's totals. The remainder follows from these.
+pub data Change is Json, Row { contents_g: Grams = 0, used_g: Grams = 0, wasted_g: Grams = 0 }
+
+pub fn change_between(before: Container, after: Container) -> Change {
+  claim after.remaining_g - before.remaining_g
+    == result.contents_g - result.used_g - result.wasted_g
+
+  Change {
+    contents_g: after.contents_g - before.contents_g,
+    used_g: after.used_g - before.used_g,
+    wasted_g: after.wasted_g() - before.wasted_g(),
+  }
+}
+
+// Why a container changed. Every change to its use names the class.
+pub data Reason is Row { kind: Kind, class_id: Int? = none }
+
+pub data Entry is Row {
+  id: Int,
+  container_id: Int,
+  kind: Kind,
+  account_id: Int,
+  at: Moment,
+  class_id: Int?,
+  change: Change,
+}
+
+pub Entry is Json
+
+// Returns the entry's id.
+pub fn add(
+  edit tx: Tx,
+  caller: SignedIn<Text>,
+  container_id: Int,
+  reason: Reason,
+  change: Change,
+) -> Int {
+  row.required(tx.execute_one<Int>("""
+    insert into {access.entries_for(caller)}
+      (container_id, kind, account_id, class_id, contents_g, used_g, wasted_g)
+    values (
+      {container_id}, {reason.kind}, {access.account_id(caller)}, {reason.class_id},
+      {change.contents_g}, {change.used_g}, {change.wasted_g})
+    returning id
+    """))
+}
+
+pub fn names_class(edit tx: Tx, class_id: Int) -> Bool {
+  tx.one<Int>("select id from {access.entries()} where class_id = {class_id} limit 1") is not none
+}

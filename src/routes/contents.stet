@@ -1,0 +1,58 @@
+// Logging what happens to a container's contents.
+import error
+import json { Json }
+import server/db { Page, Tx }
+import server/http { Created, SignedIn }
+import server/owned
+import server/verbs { Verbs }
+import /src/access { Instructor }
+import /src/amounts { Portion }
+import /src/days
+import /src/ledger { Entry, Reason }
+import /src/shelf { Logged, Shelved }
+import ./timetable { Class }
+
+pub fn add_routes(edit router: http.Router<Text>) {
+  router.query("GET /containers/:id/entries", list_entries)
+  router.change("POST /containers/:id/uses", log_use)
+  router.change("POST /containers/:id/spills", log_spill)
+  router.change("POST /containers/:id/discard", discard)
+}
+
+fn list_entries(_: SignedIn<Text>, edit tx: Tx, id: Int, paging: owned.Wanted<200>) -> Page<Entry> {
+  _ = error.found(tx.find<Shelved>(access.containers(), id))
+  tx.page<Entry>(access.entries().where("container_id = {id}"), "id", paging.page())
+}
+
+data Use is Json { class_id: Int, grams: Portion }
+
+// The use is dated by its class, so it can be logged late.
+fn log_use(caller: SignedIn<Text>, edit tx: Tx, id: Int, use: Use) -> Created<Logged> {
+  before = shelf.lock(edit tx, caller, id)
+  found = tx.find<Class>(access.classes(), use.class_id)
+  class = error.check_field("class_id", found, "isn't a class")
+  if class.day > days.today() {
+    fail error.conflict("that class hasn't met yet", code: "class_not_held")
+  }
+
+  var container = copy before.container
+  container.use(use.grams, class.day) catch refusal { fail shelf.refused(refusal) }
+  reason = Reason { kind: :used, class_id: use.class_id }
+  Created(shelf.record(edit tx, caller, before, container, reason))
+}
+
+data Spill is Json { grams: Portion }
+
+fn log_spill(caller: SignedIn<Text>, edit tx: Tx, id: Int, spill: Spill) -> Created<Logged> {
+  before = shelf.lock(edit tx, caller, id)
+  var container = copy before.container
+  container.spill(spill.grams) catch refusal { fail shelf.refused(refusal) }
+  Created(shelf.record(edit tx, caller, before, container, Reason { kind: :spilled }))
+}
+
+fn discard(instructor: Instructor, edit tx: Tx, id: Int) -> Created<Logged> {
+  before = shelf.lock(edit tx, instructor.caller, id)
+  var container = copy before.container
+  container.discard() catch refusal { fail shelf.refused(refusal) }
+  Created(shelf.record(edit tx, instructor.caller, before, container, Reason { kind: :discarded }))
+}

@@ -1,0 +1,80 @@
+import keys
+import tasks
+import server/scenarios
+import /src/center { balance, is_refused, set_up, test_keys, with_server }
+
+with scenarios
+with keys.Keys, keys.KeyChecks = test_keys()
+
+test "a jar's contents are its use, waste and remainder, and its history says who logged what" {
+  with_server(() => {
+    school = set_up()
+    (jar, class) = (school.add_open_jar(), school.add_class("2027-03-01", "30"))
+    expect school.use(jar, class, "0.1").status() == 201
+    expect school.use(jar, class, "0.2").status() == 201
+    expect school.trainee.post("/containers/{jar}/spills", `{"grams":4}`).status() == 201
+    expect balance(jar) == "100.00 = 0.30 used + 4.00 wasted + 95.70 left"
+
+    expect school.trainee.post("/containers/{jar}/discard", "").status() == 403
+    expect school.instructor.post("/containers/{jar}/discard", "").status() == 201
+    expect balance(jar) == "100.00 = 0.30 used + 99.70 wasted + 0.00 left"
+    expect is_refused(school.use(jar, class, "1"), "discarded")
+
+    history = school.purchaser.get("/containers/{jar}/entries")
+    expect List.filled_by(6, i => history.text_at("items.{i}.kind")).join(" ")
+      == "received opened used used spilled discarded"
+    expect history.int_at("items.2.account_id") == 2 and history.int_at("items.5.account_id") == 3
+  })
+}
+
+test "use is judged by the day of its class" {
+  with_server(() => {
+    school = set_up()
+    jar = school.add_open_jar("2027-01-10")  // Its last day was 8 February.
+    expect school.use(jar, school.add_class("2027-02-08", "1"), "1").status() == 201
+    for (day, code) in [
+      ("2027-01-09", "not_yet_open"),
+      ("2027-02-09", "expired"),
+      ("2027-03-02", "class_not_held"),
+    ] {
+      expect is_refused(school.use(jar, school.add_class(day, "1"), "1"), code)
+    }
+
+    expect is_refused(school.use(school.add_jar(), 1, "1"), "sealed")
+    expect school.use(jar, 99, "1").status() == 400 and school.use(99, 1, "1").status() == 404
+  })
+}
+
+test "a class that has logged use keeps its day" {
+  with_server(() => {
+    school = set_up()
+    class = school.add_class("2027-03-01", "30")
+    expect school.use(school.add_open_jar(), class, "5").status() == 201
+    path = "/classes/{class}"
+    expect is_refused(school.instructor.put(path, school.class_body("2027-03-02", "30")), "has_use")
+    expect is_refused(school.instructor.delete(path), "has_use")
+    expect school.instructor.put(path, school.class_body("2027-03-01", "40")).status() == 200
+  })
+}
+
+test "trainees who log at once can't take more than the jar holds" {
+  with_server(() => {
+    school = set_up()
+    (jar, class) = (school.add_open_jar(), school.add_class("2027-03-01", "30"))
+    statuses = tasks.map_index(5, _ => school.use(jar, class, "30").status())
+    expect statuses.sorted() == [201, 201, 201, 409, 409]
+    expect balance(jar) == "100.00 = 90.00 used + 0.00 wasted + 10.00 left"
+  })
+}
+
+test "a use that's sent again after a lost reply counts once" {
+  with_server(() => {
+    school = set_up()
+    (jar, class) = (school.add_open_jar(), school.add_class("2027-03-01", "30"))
+    phone = school.trainee.with_header("idempotency-key", "k")
+    (path, body) = ("/containers/{jar}/uses", "\{\"class_id\":{class},\"grams\":7}")
+    _ = simulate(only: [:lost_reply], () => phone.post(path, body))
+    expect phone.post(path, body).status() == 201
+    expect balance(jar) == "100.00 = 7.00 used + 0.00 wasted + 93.00 left"
+  })
+}
