@@ -111,3 +111,7 @@ pub fn balance(container: Int) -> Text {
   (wasted, left) = (shown.json_at("wasted_g"), shown.json_at("remaining_g"))
   "{contents} = {used} used + {wasted} wasted + {left} left"
 }
+
+pub fn School.decant(self, container: Int, grams: Str) -> Reply {
+  @trainee.post("/containers/{container}/decant", "\{\"grams\":{grams}}")
+}

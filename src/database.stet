@@ -117,5 +117,22 @@ pub Migrations is db.Schema {
           from entry where container_id = container.id)
         """,
     ),
+    db.step(
+      "add_poured_from",
+      """
+        alter table container add poured_from bigint references container;
+        create index container_by_source on container (poured_from)
+        """,
+    ),
+    db_rules.on_insert(
+      "pots_keep_their_source_dates",
+      "container",
+      """
+        new.poured_from is null or exists (
+          select 1 from container source where source.id = new.poured_from
+          and source.printed_expiry = new.printed_expiry and source.opened_on = new.opened_on
+          and source.product_id = new.product_id)
+        """,
+    ),
   ]
 }

@@ -8,7 +8,7 @@ import ./access
 import ./amounts { Grams }
 import ./container { Container }
 
-pub type Kind = received | opened | used | spilled | discarded
+pub type Kind = received | opened | used | spilled | discarded | poured_out | poured_in
 pub Kind is Json, Row
 
 // What an entry adds to its container's totals. The remainder follows from these.

@@ -12,8 +12,14 @@ import ./container { Container, Refusal }
 import ./days { Day }
 import ./ledger { Change, Reason }
 
-// What a container holds, and where it is.
-pub data Labels is Row { product_id: Int, package_id: Int, station_id: Int }
+// What a container holds, where that came from, and where it is. A pot has its first jar's package.
+pub data Labels is Row {
+  product_id: Int,
+  package_id: Int,
+  poured_from: Int? = none,
+  station_id: Int,
+}
+
 pub data Shelved is Row { id: Id<Containers>, labels: Labels, container: Container }
 
 // Reads a container in order to change it. Others who want to change it wait their turn.
@@ -25,16 +31,17 @@ pub fn add(edit tx: Tx, caller: SignedIn<Text>, labels: Labels, container: Conta
   life = container.life
   added = row.required(tx.execute_one<Shelved>("""
     insert into {access.containers_for(caller)} (
-      product_id, package_id, station_id, printed_expiry, keeps_days, opened_on,
+      product_id, package_id, poured_from, station_id, printed_expiry, keeps_days, opened_on,
       contents_g, used_g, binned_g, remaining_g, is_discarded)
     values (
-      {labels.product_id}, {labels.package_id}, {labels.station_id}, {life.printed_expiry},
-      {life.keeps_days}, {life.opened_on}, {container.contents_g}, {container.used_g},
-      {container.binned_g}, {container.remaining_g}, {container.is_discarded})
+      {labels.product_id}, {labels.package_id}, {labels.poured_from}, {labels.station_id},
+      {life.printed_expiry}, {life.keeps_days}, {life.opened_on}, {container.contents_g},
+      {container.used_g}, {container.binned_g}, {container.remaining_g}, {container.is_discarded})
     returning *
     """))
   change = Change { contents_g: container.contents_g }
-  _ = ledger.add(edit tx, caller, added.id.value, Reason { kind: :received }, change)
+  reason = Reason { kind: if labels.poured_from is none { :received } else { :poured_in } }
+  _ = ledger.add(edit tx, caller, added.id.value, reason, change)
   added
 }
 
@@ -79,6 +86,7 @@ pub data ContainerView {
   id: Id<Containers>,
   product_id: Int,
   package_id: Int,
+  poured_from: Int?,
   station_id: Int,
   status: Status,
   printed_expiry: Day,
@@ -100,6 +108,7 @@ pub fn Shelved.view(self, today: Day) -> ContainerView {
     id: @id,
     product_id: @labels.product_id,
     package_id: @labels.package_id,
+    poured_from: @labels.poured_from,
     station_id: @labels.station_id,
     status: status_of(@container, today),
     printed_expiry: @container.life.printed_expiry,

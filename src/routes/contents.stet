@@ -9,7 +9,8 @@ import /src/access { Instructor }
 import /src/amounts { Portion }
 import /src/days
 import /src/ledger { Entry, Reason }
-import /src/shelf { Logged, Shelved }
+import /src/shelf { ContainerView, Labels, Logged, Shelved }
+import ./stations
 import ./timetable { Class }
 
 pub fn add_routes(edit router: http.Router<Text>) {
@@ -17,6 +18,7 @@ pub fn add_routes(edit router: http.Router<Text>) {
   router.change("POST /containers/:id/uses", log_use)
   router.change("POST /containers/:id/spills", log_spill)
   router.change("POST /containers/:id/discard", discard)
+  router.change("POST /containers/:id/decant", decant)
 }
 
 fn list_entries(_: SignedIn<Text>, edit tx: Tx, id: Int, paging: owned.Wanted<200>) -> Page<Entry> {
@@ -55,4 +57,25 @@ fn discard(instructor: Instructor, edit tx: Tx, id: Int) -> Created<Logged> {
   var container = copy before.container
   container.discard() catch refusal { fail shelf.refused(refusal) }
   Created(shelf.record(edit tx, instructor.caller, before, container, Reason { kind: :discarded }))
+}
+
+// The pot stays at its source's station, unless another is given.
+data Pouring is Json { grams: Portion, station_id: Int? }
+
+// Returns the new pot. Pots aren't topped up, since a mixture would have two sets of dates.
+fn decant(
+  caller: SignedIn<Text>,
+  edit tx: Tx,
+  id: Int,
+  pouring: Pouring,
+) -> Created<ContainerView> {
+  before = shelf.lock(edit tx, caller, id)
+  station_id = pouring.station_id else before.labels.station_id
+  stations.check_exists(edit tx, station_id)
+  today = days.today()
+  var source = copy before.container
+  pot = source.decant(pouring.grams, today) catch refusal { fail shelf.refused(refusal) }
+  _ = shelf.record(edit tx, caller, before, source, Reason { kind: :poured_out })
+  labels = Labels { ..before.labels, poured_from: id, station_id }
+  Created(shelf.add(edit tx, caller, labels, pot).view(today))
 }

@@ -78,3 +78,31 @@ test "a use that's sent again after a lost reply counts once" {
     expect balance(jar) == "100.00 = 7.00 used + 0.00 wasted + 93.00 left"
   })
 }
+
+test "a pot takes its grams from its source, and keeps both of its dates" {
+  with_server(() => {
+    school = set_up()
+    (jar, room) = (school.add_open_jar("2027-02-10"), center.add_station("Nails"))
+    pot = school.trainee.post("/containers/{jar}/decant", "\{\"grams\":40,\"station_id\":{room}}")
+    small_pot = school.decant(pot.int_at("id"), "15")
+    for shown in [pot, small_pot] {
+      expect shown.text_at("opened_on") == "2027-02-10" and shown.text_at("use_by") == "2027-03-11"
+      expect shown.text_at("printed_expiry") == "2028-01-31" and shown.int_at("station_id") == room
+    }
+
+    expect small_pot.int_at("poured_from") == pot.int_at("id")
+    expect balance(jar) == "60.00 = 0.00 used + 0.00 wasted + 60.00 left"
+    expect balance(pot.int_at("id")) == "25.00 = 0.00 used + 0.00 wasted + 25.00 left"
+    expect is_refused(school.decant(jar, "60.01"), "not_enough")
+    expect is_refused(school.decant(school.add_open_jar("2027-01-01"), "1"), "expired")
+  })
+}
+
+test "pouring from a sealed jar opens it, and its printed date still comes first" {
+  with_server(() => {
+    school = set_up()
+    jar = school.add_jar(printed_expiry: "2027-03-05")
+    expect school.decant(jar, "10").text_at("use_by") == "2027-03-05"
+    expect school.trainee.get("/containers/{jar}").text_at("opened_on") == "2027-03-01"
+  })
+}
