@@ -115,3 +115,8 @@ pub fn balance(container: Int) -> Text {
 pub fn School.decant(self, container: Int, grams: Str) -> Reply {
   @trainee.post("/containers/{container}/decant", "\{\"grams\":{grams}}")
 }
+
+// Weighs a container whose tare is 30 g.
+pub fn School.weigh(self, container: Int, gross_g: Str) -> Reply {
+  @instructor.post("/containers/{container}/weighings", "\{\"gross_g\":{gross_g},\"tare_g\":30}")
+}

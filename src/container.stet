@@ -4,20 +4,35 @@ import ./amounts { Grams, Portion, Weight }
 import ./days { Day }
 import ./expiry { KeepsDays, Life, is_within_limits }
 
+type Total = Grams where it >= 0
+
 pub type Container {
   pub readonly life: Life,
   pub readonly contents_g: Weight,
-  pub readonly used_g: Weight = 0,
-  pub readonly binned_g: Weight = 0,  // spilled or thrown away
+  pub readonly logged_g: Total = 0,    // what trainees say that they used
+  pub readonly used_g: Weight = 0,     // as much of that as has really gone
+  pub readonly binned_g: Weight = 0,   // spilled or thrown away
+  pub readonly missing_g: Weight = 0,  // gone, by the scale, without being logged
   pub readonly remaining_g: Weight,
+  pub readonly tare_g: Weight? = none,
   pub readonly is_discarded: Bool = false,
 }
-  claim @contents_g == @used_g + @binned_g + @remaining_g
+  claim @contents_g == @used_g + @binned_g + @missing_g + @remaining_g
+  claim @used_g == min(@logged_g, @used_g + @missing_g)
   claim if @is_discarded { @remaining_g == 0 }
 
 pub Container is Row
 
-pub type Refusal = sealed | already_open | not_yet_open | expired | not_enough | discarded
+pub type Refusal =
+  | sealed
+  | already_open
+  | not_yet_open
+  | expired
+  | not_enough
+  | discarded
+  | tare_unknown
+  | too_light
+  | too_heavy
 
 pub fn Container.sealed(size: Portion, printed_expiry: Day, keeps_days: KeepsDays) -> Container {
   claim result.contents_g == size and result.remaining_g == size
@@ -27,7 +42,7 @@ pub fn Container.sealed(size: Portion, printed_expiry: Day, keeps_days: KeepsDay
   Container { life, contents_g: size, remaining_g: size }
 }
 
-pub fn Container.wasted_g(self) -> Grams { @binned_g }
+pub fn Container.wasted_g(self) -> Grams { @binned_g + @missing_g }
 
 pub fn Container.open(edit self, day: Day) {
   claim succeeds
@@ -61,6 +76,7 @@ pub fn Container.use(edit self, grams: Portion, day: Day) {
   if not @life.is_good_on(day) { fail Refusal.expired }
   if grams > @remaining_g { fail Refusal.not_enough }
   @remaining_g -= grams
+  @logged_g += grams
   @used_g += grams
 }
 
@@ -91,7 +107,12 @@ pub fn Container.discard(edit self) {
 
 // Pours some into a new pot, and returns the pot. What's poured becomes the pot's contents, and is
 // no longer this container's. A sealed jar has to be opened to be poured from, so that opens it.
-pub fn Container.decant(edit self, grams: Portion, day: Day) -> Container {
+pub fn Container.decant(
+  edit self,
+  grams: Portion,
+  day: Day,
+  pot_tare: Weight? = none,
+) -> Container {
   claim succeeds == (is_within_limits(old @life, day) and grams <= old @remaining_g)
   claim if fails { self == old self }
 
@@ -115,5 +136,48 @@ pub fn Container.decant(edit self, grams: Portion, day: Day) -> Container {
   @life = @life.opened(day)
   @contents_g -= grams
   @remaining_g -= grams
-  Container { life: @life, contents_g: grams, remaining_g: grams }
+  Container { life: @life, contents_g: grams, remaining_g: grams, tare_g: pot_tare }
+}
+
+// Takes a reading of the scale, which has the container on it. A sealed jar is full, so its reading
+// gives its tare. For an open one, the scale is believed over the log.
+pub fn Container.weigh(edit self, gross: Weight, new_tare: Weight?) {
+  claim if fails { self == old self }
+  claim if succeeds { @tare_g is some(tare) and tare + @remaining_g == gross }
+  claim if succeeds and new_tare is not none { @tare_g == new_tare }
+  claim if new_tare is none and @life.is_open() { @tare_g == old @tare_g }
+
+  // A reading can be wrong, so it destroys nothing that the next one would need.
+  claim @logged_g == old @logged_g and @binned_g == old @binned_g
+  claim @life == old @life and @contents_g == old @contents_g
+
+  if @is_discarded { fail Refusal.discarded }
+  if not @life.is_open() {
+    if new_tare is not none { fail Refusal.sealed }
+    if gross < @remaining_g { fail Refusal.too_light }
+    @tare_g = gross - @remaining_g
+    return
+  }
+
+  tare = (new_tare else @tare_g) else fail Refusal.tare_unknown
+  if gross < tare { fail Refusal.too_light }
+  if gross - tare > @contents_g - @binned_g { fail Refusal.too_heavy }
+  self = @rebalanced(@logged_g, @binned_g, remaining: gross - tare)
+  @tare_g = tare
+}
+
+// What's neither left nor binned is use, as far as the log goes, and the rest is missing.
+fn Container.rebalanced(self, logged: Total, binned: Weight, remaining: Weight) -> Container {
+  require binned + remaining <= @contents_g, not @is_discarded or remaining == 0
+
+  gone = @contents_g - binned - remaining
+  used = min(logged, gone)
+  Container {
+    ..self,
+    logged_g: logged,
+    used_g: used,
+    binned_g: binned,
+    missing_g: gone - used,
+    remaining_g: remaining,
+  }
 }

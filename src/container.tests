@@ -44,3 +44,35 @@ test "pouring from a sealed jar opens it" {
   pot = jar.decant(40, on("2027-03-10"))
   expect jar.life.use_by() == on("2027-04-08") and pot.life.use_by() == on("2027-04-08")
 }
+
+test "a weighing turns what nobody logged into waste, and what was over-logged back into product" {
+  var jar = sealed_jar()
+  jar.weigh(130, none)
+  jar.open(on("2027-03-01"))
+  jar.use(20, on("2027-03-01"))
+  jar.spill(5)
+  jar.weigh(98, none)
+  expect (jar.used_g, jar.wasted_g(), jar.remaining_g) == (20, 12, 68)
+  jar.weigh(120, none)
+  expect (jar.used_g, jar.wasted_g(), jar.remaining_g) == (5, 5, 90)
+}
+
+test "a right reading undoes a wrong one" (wrong: Weight) {
+  var jar = open_jar()
+  jar.use(20, on("2027-03-01"))
+  jar.weigh(Grams.units(wrong.units % 15_000), 30) catch _ {}
+  jar.weigh(110, 30)
+  expect (jar.used_g, jar.wasted_g(), jar.remaining_g) == (20, 0, 80)
+}
+
+test "a reading that can't be true is refused" {
+  var jar = sealed_jar()
+  expect jar.weigh(99.99, none) fails :too_light
+  expect jar.weigh(130, 30) fails :sealed
+  jar.open(on("2027-03-01"))
+  jar.spill(5)
+  expect jar.weigh(100, none) fails :tare_unknown
+  expect jar.weigh(29.99, 30) fails :too_light
+  expect jar.weigh(125.01, 30) fails :too_heavy
+  jar.weigh(each(Grams(30), Grams(125)), 30)
+}

@@ -55,12 +55,16 @@ pub Migrations is db.Schema {
           keeps_days integer not null,
           opened_on date,
           contents_g numeric(8, 2) not null,
+          logged_g numeric(18, 2) not null,
           used_g numeric(8, 2) not null check (used_g >= 0),
           binned_g numeric(8, 2) not null check (binned_g >= 0),
+          missing_g numeric(8, 2) not null check (missing_g >= 0),
           remaining_g numeric(8, 2) not null check (remaining_g >= 0),
+          tare_g numeric(8, 2),
           is_discarded boolean not null,
           foreign key (product_id, keeps_days) references product (id, keeps_days) on update cascade,
-          constraint contents_add_up check (contents_g = used_g + binned_g + remaining_g));
+          constraint contents_add_up
+            check (contents_g = used_g + binned_g + missing_g + remaining_g));
         create index container_by_product on container (product_id, id)
         """,
     ),
@@ -102,7 +106,8 @@ pub Migrations is db.Schema {
           contents_g numeric(8, 2) not null,
           used_g numeric(8, 2) not null,
           wasted_g numeric(8, 2) not null,
-          constraint use_names_its_class check ((used_g <> 0) = (class_id is not null)));
+          logged_g numeric(8, 2) not null,
+          constraint use_names_its_class check ((logged_g <> 0) = (class_id is not null)));
         create index entry_by_container on entry (container_id, id);
         create index entry_by_class on entry (class_id)
         """,
@@ -112,8 +117,8 @@ pub Migrations is db.Schema {
       "totals_match_entries",
       "container",
       """
-        (contents_g, used_g, remaining_g) = (
-          select sum(contents_g), sum(used_g), sum(contents_g - used_g - wasted_g)
+        (contents_g, logged_g, used_g, remaining_g) = (
+          select sum(contents_g), sum(logged_g), sum(used_g), sum(contents_g - used_g - wasted_g)
           from entry where container_id = container.id)
         """,
     ),

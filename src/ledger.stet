@@ -8,11 +8,16 @@ import ./access
 import ./amounts { Grams }
 import ./container { Container }
 
-pub type Kind = received | opened | used | spilled | discarded | poured_out | poured_in
+pub type Kind = received | opened | used | spilled | discarded | poured_out | poured_in | weighed
 pub Kind is Json, Row
 
 // What an entry adds to its container's totals. The remainder follows from these.
-pub data Change is Json, Row { contents_g: Grams = 0, used_g: Grams = 0, wasted_g: Grams = 0 }
+pub data Change is Json, Row {
+  contents_g: Grams = 0,
+  used_g: Grams = 0,
+  wasted_g: Grams = 0,
+  logged_g: Grams = 0,
+}
 
 pub fn change_between(before: Container, after: Container) -> Change {
   claim after.remaining_g - before.remaining_g
@@ -22,10 +27,11 @@ pub fn change_between(before: Container, after: Container) -> Change {
     contents_g: after.contents_g - before.contents_g,
     used_g: after.used_g - before.used_g,
     wasted_g: after.wasted_g() - before.wasted_g(),
+    logged_g: after.logged_g - before.logged_g,
   }
 }
 
-// Why a container changed. Every change to its use names the class.
+// Why a container changed. A change to its logged use names the class.
 pub data Reason is Row { kind: Kind, class_id: Int? = none }
 
 pub data Entry is Row {
@@ -50,10 +56,10 @@ pub fn add(
 ) -> Int {
   row.required(tx.execute_one<Int>("""
     insert into {access.entries_for(caller)}
-      (container_id, kind, account_id, class_id, contents_g, used_g, wasted_g)
+      (container_id, kind, account_id, class_id, contents_g, used_g, wasted_g, logged_g)
     values (
       {container_id}, {reason.kind}, {access.account_id(caller)}, {reason.class_id},
-      {change.contents_g}, {change.used_g}, {change.wasted_g})
+      {change.contents_g}, {change.used_g}, {change.wasted_g}, {change.logged_g})
     returning id
     """))
 }

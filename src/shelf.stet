@@ -7,7 +7,7 @@ import server/http { SignedIn }
 import server/row
 import server/row_ids { Id }
 import ./access { Containers }
-import ./amounts { Grams }
+import ./amounts { Grams, Weight }
 import ./container { Container, Refusal }
 import ./days { Day }
 import ./ledger { Change, Reason }
@@ -32,11 +32,12 @@ pub fn add(edit tx: Tx, caller: SignedIn<Text>, labels: Labels, container: Conta
   added = row.required(tx.execute_one<Shelved>("""
     insert into {access.containers_for(caller)} (
       product_id, package_id, poured_from, station_id, printed_expiry, keeps_days, opened_on,
-      contents_g, used_g, binned_g, remaining_g, is_discarded)
+      contents_g, logged_g, used_g, binned_g, missing_g, remaining_g, tare_g, is_discarded)
     values (
       {labels.product_id}, {labels.package_id}, {labels.poured_from}, {labels.station_id},
       {life.printed_expiry}, {life.keeps_days}, {life.opened_on}, {container.contents_g},
-      {container.used_g}, {container.binned_g}, {container.remaining_g}, {container.is_discarded})
+      {container.logged_g}, {container.used_g}, {container.binned_g}, {container.missing_g},
+      {container.remaining_g}, {container.tare_g}, {container.is_discarded})
     returning *
     """))
   change = Change { contents_g: container.contents_g }
@@ -70,6 +71,9 @@ pub fn refused(refusal: Refusal) -> error.Error {
     :expired => error.conflict("the container had expired by that day", code: "expired")
     :not_enough => error.conflict("the container doesn't hold that much", code: "not_enough")
     :discarded => error.conflict("the container has been thrown away", code: "discarded")
+    :tare_unknown => error.conflict("the empty container's weight is needed", code: "tare_unknown")
+    :too_light => error.conflict("the container can't weigh that little", code: "too_light")
+    :too_heavy => error.conflict("the container can't weigh that much", code: "too_heavy")
   }
 }
 
@@ -96,6 +100,7 @@ pub data ContainerView {
   used_g: Grams,
   wasted_g: Grams,
   remaining_g: Grams,
+  tare_g: Weight?,
 }
 
 pub ContainerView is Json { writes_null = true }
@@ -118,5 +123,6 @@ pub fn Shelved.view(self, today: Day) -> ContainerView {
     used_g: @container.used_g,
     wasted_g: @container.wasted_g(),
     remaining_g: @container.remaining_g,
+    tare_g: @container.tare_g,
   }
 }

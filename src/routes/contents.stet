@@ -6,7 +6,7 @@ import server/http { Created, SignedIn }
 import server/owned
 import server/verbs { Verbs }
 import /src/access { Instructor }
-import /src/amounts { Portion }
+import /src/amounts { Portion, Weight }
 import /src/days
 import /src/ledger { Entry, Reason }
 import /src/shelf { ContainerView, Labels, Logged, Shelved }
@@ -19,6 +19,7 @@ pub fn add_routes(edit router: http.Router<Text>) {
   router.change("POST /containers/:id/spills", log_spill)
   router.change("POST /containers/:id/discard", discard)
   router.change("POST /containers/:id/decant", decant)
+  router.change("POST /containers/:id/weighings", weigh)
 }
 
 fn list_entries(_: SignedIn<Text>, edit tx: Tx, id: Int, paging: owned.Wanted<200>) -> Page<Entry> {
@@ -59,8 +60,8 @@ fn discard(instructor: Instructor, edit tx: Tx, id: Int) -> Created<Logged> {
   Created(shelf.record(edit tx, instructor.caller, before, container, Reason { kind: :discarded }))
 }
 
-// The pot stays at its source's station, unless another is given.
-data Pouring is Json { grams: Portion, station_id: Int? }
+// The pot stays at its source's station, unless another is given. `tare_g` is the empty pot.
+data Pouring is Json { grams: Portion, station_id: Int?, tare_g: Weight? }
 
 // Returns the new pot. Pots aren't topped up, since a mixture would have two sets of dates.
 fn decant(
@@ -74,8 +75,20 @@ fn decant(
   stations.check_exists(edit tx, station_id)
   today = days.today()
   var source = copy before.container
-  pot = source.decant(pouring.grams, today) catch refusal { fail shelf.refused(refusal) }
+  pot = source.decant(pouring.grams, today, pouring.tare_g) catch refusal {
+    fail shelf.refused(refusal)
+  }
+
   _ = shelf.record(edit tx, caller, before, source, Reason { kind: :poured_out })
   labels = Labels { ..before.labels, poured_from: id, station_id }
   Created(shelf.add(edit tx, caller, labels, pot).view(today))
+}
+
+data Reading is Json { gross_g: Weight, tare_g: Weight? }
+
+fn weigh(instructor: Instructor, edit tx: Tx, id: Int, reading: Reading) -> Created<Logged> {
+  before = shelf.lock(edit tx, instructor.caller, id)
+  var container = copy before.container
+  container.weigh(reading.gross_g, reading.tare_g) catch refusal { fail shelf.refused(refusal) }
+  Created(shelf.record(edit tx, instructor.caller, before, container, Reason { kind: :weighed }))
 }

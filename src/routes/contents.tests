@@ -106,3 +106,34 @@ test "pouring from a sealed jar opens it, and its printed date still comes first
     expect school.trainee.get("/containers/{jar}").text_at("opened_on") == "2027-03-01"
   })
 }
+
+test "an instructor's weighing settles a jar's account, in either direction" {
+  with_server(() => {
+    school = set_up()
+    (jar, class) = (school.add_jar(), school.add_class("2027-03-01", "30"))
+    path = "/containers/{jar}/weighings"
+    expect school.trainee.post(path, `{"gross_g":130}`).status() == 403
+    expect school.instructor.post(path, `{"gross_g":130}`).json_at("container.tare_g") == "30.00"
+    _ = school.trainee.post("/containers/{jar}/open", "")
+    _ = school.use(jar, class, "20")
+
+    expect school.instructor.post(path, `{"gross_g":103}`).status() == 201
+    expect balance(jar) == "100.00 = 20.00 used + 7.00 wasted + 73.00 left"
+    expect school.weigh(jar, "115").status() == 201
+    expect balance(jar) == "100.00 = 15.00 used + 0.00 wasted + 85.00 left"
+    expect is_refused(school.weigh(jar, "131"), "too_heavy")
+  })
+}
+
+test "a pot is weighed by its own tare, and not by its source's" {
+  with_server(() => {
+    school = set_up()
+    jar = school.add_open_jar()
+    _ = school.weigh(jar, "130")
+    pot = school.trainee.post("/containers/{jar}/decant", `{"grams":20,"tare_g":8}`).int_at("id")
+    expect school.instructor.post("/containers/{pot}/weighings", `{"gross_g":27}`).status() == 201
+    expect balance(pot) == "20.00 = 0.00 used + 1.00 wasted + 19.00 left"
+    path = "/containers/{school.decant(jar, "20").int_at("id")}/weighings"
+    expect is_refused(school.instructor.post(path, `{"gross_g":27}`), "tare_unknown")
+  })
+}
