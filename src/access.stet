@@ -52,6 +52,11 @@ fn acts_as(caller: SignedIn<Text>, role: Role) -> Bool {
 // Anyone but a trainee.
 pub type Employee = verbs.HasRole<Text, 1>
 
+// An entry is its author's to correct, or an instructor's.
+pub fn may_correct(caller: SignedIn<Text>, author_id: Int) -> Bool {
+  account_id(caller) == author_id or acts_as(caller, :instructor)
+}
+
 pub check Instructor { pub caller: SignedIn<Text> }
 
 pub Instructor is verbs.Caller<Text> {

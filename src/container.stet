@@ -5,6 +5,7 @@ import ./days { Day }
 import ./expiry { KeepsDays, Life, is_within_limits }
 
 type Total = Grams where it >= 0
+type Adjustment = Grams where -100_000 <= it <= 100_000
 
 pub type Container {
   pub readonly life: Life,
@@ -33,6 +34,7 @@ pub type Refusal =
   | tare_unknown
   | too_light
   | too_heavy
+  | does_not_fit
 
 pub fn Container.sealed(size: Portion, printed_expiry: Day, keeps_days: KeepsDays) -> Container {
   claim result.contents_g == size and result.remaining_g == size
@@ -164,6 +166,30 @@ pub fn Container.weigh(edit self, gross: Weight, new_tare: Weight?) {
   if gross - tare > @contents_g - @binned_g { fail Refusal.too_heavy }
   self = @rebalanced(@logged_g, @binned_g, remaining: gross - tare)
   @tare_g = tare
+}
+
+// Raises or lowers what was logged as used and as spilled. If the remainder has been measured since
+// the mistake was made, it's already right, and stays as it is.
+pub fn Container.correct(edit self, use: Adjustment, spill: Adjustment, is_measured: Bool) {
+  claim if fails { self == old self }
+  claim if succeeds {
+    @logged_g == old @logged_g + use and @binned_g == old @binned_g + spill
+  }
+
+  claim if succeeds and not is_measured and not @is_discarded {
+    @remaining_g == old @remaining_g - use - spill
+  }
+
+  claim if is_measured { @remaining_g == old @remaining_g }
+  claim @life == old @life and @contents_g == old @contents_g
+
+  (logged, binned) = (@logged_g + use, @binned_g + spill)
+  remaining = if is_measured or @is_discarded { @remaining_g } else { @remaining_g - use - spill }
+  if logged < 0 or binned < 0 or remaining < 0 or binned + remaining > @contents_g {
+    fail Refusal.does_not_fit
+  }
+
+  self = @rebalanced(logged, binned, remaining)
 }
 
 // What's neither left nor binned is use, as far as the log goes, and the rest is missing.

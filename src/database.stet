@@ -107,7 +107,8 @@ pub Migrations is db.Schema {
           used_g numeric(8, 2) not null,
           wasted_g numeric(8, 2) not null,
           logged_g numeric(8, 2) not null,
-          constraint use_names_its_class check ((logged_g <> 0) = (class_id is not null)));
+          binned_g numeric(8, 2) not null,
+          constraint use_names_its_class check (logged_g = 0 or class_id is not null));
         create index entry_by_container on entry (container_id, id);
         create index entry_by_class on entry (class_id)
         """,
@@ -117,8 +118,9 @@ pub Migrations is db.Schema {
       "totals_match_entries",
       "container",
       """
-        (contents_g, logged_g, used_g, remaining_g) = (
-          select sum(contents_g), sum(logged_g), sum(used_g), sum(contents_g - used_g - wasted_g)
+        (contents_g, logged_g, binned_g, used_g, remaining_g) = (
+          select sum(contents_g), sum(logged_g), sum(binned_g), sum(used_g),
+            sum(contents_g - used_g - wasted_g)
           from entry where container_id = container.id)
         """,
     ),
@@ -137,6 +139,13 @@ pub Migrations is db.Schema {
           select 1 from container source where source.id = new.poured_from
           and source.printed_expiry = new.printed_expiry and source.opened_on = new.opened_on
           and source.product_id = new.product_id)
+        """,
+    ),
+    db.step(
+      "add_corrections",
+      """
+        alter table entry add corrects bigint references entry;
+        create index entry_by_corrected on entry (corrects)
         """,
     ),
   ]

@@ -8,7 +8,17 @@ import ./access
 import ./amounts { Grams }
 import ./container { Container }
 
-pub type Kind = received | opened | used | spilled | discarded | poured_out | poured_in | weighed
+pub type Kind =
+  | received
+  | opened
+  | used
+  | spilled
+  | discarded
+  | poured_out
+  | poured_in
+  | weighed
+  | corrected
+
 pub Kind is Json, Row
 
 // What an entry adds to its container's totals. The remainder follows from these.
@@ -17,6 +27,7 @@ pub data Change is Json, Row {
   used_g: Grams = 0,
   wasted_g: Grams = 0,
   logged_g: Grams = 0,
+  binned_g: Grams = 0,  // the part of the waste that was spilled or thrown away
 }
 
 pub fn change_between(before: Container, after: Container) -> Change {
@@ -28,11 +39,12 @@ pub fn change_between(before: Container, after: Container) -> Change {
     used_g: after.used_g - before.used_g,
     wasted_g: after.wasted_g() - before.wasted_g(),
     logged_g: after.logged_g - before.logged_g,
+    binned_g: after.binned_g - before.binned_g,
   }
 }
 
 // Why a container changed. A change to its logged use names the class.
-pub data Reason is Row { kind: Kind, class_id: Int? = none }
+pub data Reason is Row { kind: Kind, class_id: Int? = none, corrects: Int? = none }
 
 pub data Entry is Row {
   id: Int,
@@ -41,6 +53,7 @@ pub data Entry is Row {
   account_id: Int,
   at: Moment,
   class_id: Int?,
+  corrects: Int?,
   change: Change,
 }
 
@@ -56,14 +69,32 @@ pub fn add(
 ) -> Int {
   row.required(tx.execute_one<Int>("""
     insert into {access.entries_for(caller)}
-      (container_id, kind, account_id, class_id, contents_g, used_g, wasted_g, logged_g)
+      (container_id, kind, account_id, class_id, corrects,
+      contents_g, used_g, wasted_g, logged_g, binned_g)
     values (
       {container_id}, {reason.kind}, {access.account_id(caller)}, {reason.class_id},
-      {change.contents_g}, {change.used_g}, {change.wasted_g}, {change.logged_g})
+      {reason.corrects}, {change.contents_g}, {change.used_g}, {change.wasted_g}, {change.logged_g},
+      {change.binned_g})
     returning id
     """))
 }
 
 pub fn names_class(edit tx: Tx, class_id: Int) -> Bool {
   tx.one<Int>("select id from {access.entries()} where class_id = {class_id} limit 1") is not none
+}
+
+// What a use or a spill comes to, after any corrections.
+pub fn amount_of(edit tx: Tx, entry: Entry) -> Grams {
+  row.required(tx.one<Grams>("""
+    select coalesce(sum(logged_g + binned_g), 0) from {access.entries()}
+    where id = {entry.id} or corrects = {entry.id}
+    """))
+}
+
+pub fn is_weighed_since(edit tx: Tx, entry: Entry) -> Bool {
+  tx.one<Int>("""
+    select id from {access.entries()}
+    where container_id = {entry.container_id} and id > {entry.id} and kind = {Kind.weighed} limit 1
+    """)
+    is not none
 }

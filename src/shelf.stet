@@ -74,6 +74,7 @@ pub fn refused(refusal: Refusal) -> error.Error {
     :tare_unknown => error.conflict("the empty container's weight is needed", code: "tare_unknown")
     :too_light => error.conflict("the container can't weigh that little", code: "too_light")
     :too_heavy => error.conflict("the container can't weigh that much", code: "too_heavy")
+    :does_not_fit => error.conflict("the container can't account for that", code: "does_not_fit")
   }
 }
 

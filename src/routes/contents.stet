@@ -6,7 +6,7 @@ import server/http { Created, SignedIn }
 import server/owned
 import server/verbs { Verbs }
 import /src/access { Instructor }
-import /src/amounts { Portion, Weight }
+import /src/amounts { Grams, Portion, Weight }
 import /src/days
 import /src/ledger { Entry, Reason }
 import /src/shelf { ContainerView, Labels, Logged, Shelved }
@@ -20,6 +20,7 @@ pub fn add_routes(edit router: http.Router<Text>) {
   router.change("POST /containers/:id/discard", discard)
   router.change("POST /containers/:id/decant", decant)
   router.change("POST /containers/:id/weighings", weigh)
+  router.change("POST /entries/:id/corrections", correct)
 }
 
 fn list_entries(_: SignedIn<Text>, edit tx: Tx, id: Int, paging: owned.Wanted<200>) -> Page<Entry> {
@@ -91,4 +92,27 @@ fn weigh(instructor: Instructor, edit tx: Tx, id: Int, reading: Reading) -> Crea
   var container = copy before.container
   container.weigh(reading.gross_g, reading.tare_g) catch refusal { fail shelf.refused(refusal) }
   Created(shelf.record(edit tx, instructor.caller, before, container, Reason { kind: :weighed }))
+}
+
+// What a use or a spill should have been, which is 0 if it never happened.
+data Correction is Json { grams: Weight }
+
+fn correct(caller: SignedIn<Text>, edit tx: Tx, id: Int, right: Correction) -> Created<Logged> {
+  entry = error.found(tx.find<Entry>(access.entries(), id))
+  if not access.may_correct(caller, entry.account_id) {
+    fail error.forbidden("only an instructor may correct someone else's entry")
+  }
+
+  if entry.kind is not :used | :spilled {
+    fail error.conflict("only a use or a spill can be corrected", code: "not_correctable")
+  }
+
+  before = shelf.lock(edit tx, caller, entry.container_id)
+  by = right.grams - ledger.amount_of(edit tx, entry)
+  (use, spill) = if entry.kind is :used { (by, Grams(0)) } else { (Grams(0), by) }
+  is_measured = ledger.is_weighed_since(edit tx, entry)
+  var container = copy before.container
+  container.correct(use, spill, is_measured) catch refusal { fail shelf.refused(refusal) }
+  reason = Reason { kind: :corrected, class_id: entry.class_id, corrects: id }
+  Created(shelf.record(edit tx, caller, before, container, reason))
 }

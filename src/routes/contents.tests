@@ -1,6 +1,6 @@
 import keys
 import tasks
-import server/scenarios
+import server/scenarios { Reply, TestClient }
 import /src/center { balance, is_refused, set_up, test_keys, with_server }
 
 with scenarios
@@ -135,5 +135,42 @@ test "a pot is weighed by its own tare, and not by its source's" {
     expect balance(pot) == "20.00 = 0.00 used + 1.00 wasted + 19.00 left"
     path = "/containers/{school.decant(jar, "20").int_at("id")}/weighings"
     expect is_refused(school.instructor.post(path, `{"gross_g":27}`), "tare_unknown")
+  })
+}
+
+fn amend(person: TestClient, entry: Int, grams: Str) -> Reply {
+  person.post("/entries/{entry}/corrections", "\{\"grams\":{grams}}")
+}
+
+test "a mistyped use or spill is corrected by its author or an instructor" {
+  with_server(() => {
+    school = set_up()
+    (jar, class) = (school.add_open_jar(), school.add_class("2027-03-01", "30"))
+    use = school.use(jar, class, "50").int_at("entry_id")
+    spill = school.trainee.post("/containers/{jar}/spills", `{"grams":9}`).int_at("entry_id")
+    expect amend(center.add_person("Ploy", "trainee"), use, "5").status() == 403
+    expect amend(school.purchaser, use, "5").status() == 403
+    for _ in 0..2 { expect amend(school.trainee, use, "5").status() == 201 }
+    expect amend(school.instructor, spill, "0").status() == 201
+    expect balance(jar) == "100.00 = 5.00 used + 0.00 wasted + 95.00 left"
+    expect is_refused(amend(school.trainee, use, "100.01"), "does_not_fit")
+    expect is_refused(amend(school.instructor, 1, "5"), "not_correctable")
+  })
+}
+
+test "a correction leaves alone a remainder that has been weighed or thrown away since" {
+  with_server(() => {
+    school = set_up()
+    (jar, class) = (school.add_open_jar(), school.add_class("2027-03-01", "30"))
+    use = school.use(jar, class, "2").int_at("entry_id")
+    _ = school.weigh(jar, "110")
+    expect balance(jar) == "100.00 = 2.00 used + 18.00 wasted + 80.00 left"
+    expect amend(school.trainee, use, "20").status() == 201
+    expect balance(jar) == "100.00 = 20.00 used + 0.00 wasted + 80.00 left"
+
+    last_use = school.use(jar, class, "10").int_at("entry_id")
+    _ = school.instructor.post("/containers/{jar}/discard", "")
+    expect amend(school.trainee, last_use, "0").status() == 201
+    expect balance(jar) == "100.00 = 20.00 used + 80.00 wasted + 0.00 left"
   })
 }
