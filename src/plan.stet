@@ -1,0 +1,87 @@
+// Which containers of one product a class should use.
+import sql { Row }
+import ./amounts { Grams, Portion, Weight }
+import ./days { Day }
+import ./expiry { Life, is_within_limits }
+
+// A container that has something in it.
+pub data Stock is Row { id: Int, station_id: Int, life: Life, remaining_g: Portion }
+
+pub data Pick { stock: Stock, grams: Portion }
+
+pub data Plan {
+  from_open: List<Pick>,
+  from_sealed: List<Pick>,
+  short_g: Weight,  // what the whole shelf can't cover
+}
+
+spec fn is_usable_and_open(stock: Stock, day: Day) -> Bool {
+  stock.life.opened_on is not none and is_within_limits(stock.life, day)
+}
+
+spec fn is_usable_and_sealed(stock: Stock, day: Day) -> Bool {
+  stock.life.opened_on is none and is_within_limits(stock.life, day)
+}
+
+spec fn held(stocks: [Stock]) -> Int { stocks.sum(stock => stock.remaining_g.units) }
+spec fn picked(picks: [Pick]) -> Int { picks.sum(pick => pick.grams.units) }
+
+pub fn for_class(shelf: [Stock], need: Weight, day: Day, station_id: Int) -> Plan {
+  // A new jar is never recommended when usable open ones can cover the class.
+  claim if held(shelf.filter(stock => is_usable_and_open(stock, day))) >= need.units {
+    result.from_sealed.is_empty() and result.short_g == 0
+  }
+
+  // Open containers give all that they can, and sealed ones all that they can of the rest.
+  claim picked(result.from_open)
+    == min(need.units, held(shelf.filter(stock => is_usable_and_open(stock, day))))
+  claim picked(result.from_sealed) == min(
+    need.units - picked(result.from_open),
+    held(shelf.filter(stock => is_usable_and_sealed(stock, day))),
+  )
+  claim picked(result.from_open) + picked(result.from_sealed) + result.short_g.units == need.units
+
+  // Nobody is sent to an expired container, or for more than it holds.
+  claim every pick in result.from_open {
+    shelf.has(pick.stock)
+      and is_usable_and_open(pick.stock, day)
+      and pick.grams <= pick.stock.remaining_g
+  }
+
+  claim every pick in result.from_sealed {
+    shelf.has(pick.stock)
+      and is_usable_and_sealed(pick.stock, day)
+      and pick.grams <= pick.stock.remaining_g
+  }
+
+  open = shelf.filter(stock => stock.life.is_open() and stock.life.is_good_on(day))
+  (from_open, uncovered) = draw(open.sorted_by(stock => turn_of(stock, station_id)), need)
+  sealed = shelf.filter(stock => not stock.life.is_open() and stock.life.is_good_on(day))
+  (from_sealed, short_g) = draw(sealed.sorted_by(stock => turn_of(stock, station_id)), uncovered)
+  Plan { from_open, from_sealed, short_g }
+}
+
+// Whatever expires first goes first. Then comes what's at hand, and then what's nearest to empty.
+fn turn_of(stock: Stock, station_id: Int) -> (Int, Bool, Int, Int) {
+  (Int(stock.life.use_by()), stock.station_id != station_id, stock.remaining_g.units, stock.id)
+}
+
+// Empties the containers in order until the need is met. Also returns what's still needed.
+fn draw(stocks: [Stock], need: Weight) -> (List<Pick>, Weight) {
+  claim picked(result.0) == min(need.units, held(stocks))
+  claim picked(result.0) + result.1.units == need.units
+  claim result.0.size <= stocks.size
+  claim every at, pick in result.0 {
+    pick.stock == stocks[at] and pick.grams <= pick.stock.remaining_g
+  }
+
+  var picks = List<Pick>(), uncovered = need
+  for stock in stocks {
+    if uncovered == 0 { break }
+    grams = min(uncovered, stock.remaining_g)
+    picks.push(Pick { stock, grams })
+    uncovered -= grams
+  }
+
+  (picks, uncovered)
+}
