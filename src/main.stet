@@ -16,6 +16,7 @@ import ./routes/accounts
 import ./routes/catalog
 import ./routes/containers
 import ./routes/contents
+import ./routes/plans
 import ./routes/stations
 import ./routes/timetable
 
@@ -26,6 +27,7 @@ fn add_routes(edit router: http.Router<Text>) {
   containers.add_routes(edit router)
   timetable.add_routes(edit router)
   contents.add_routes(edit router)
+  plans.add_routes(edit router)
   router.health("/healthz", () => true)
 }
 

@@ -11,6 +11,7 @@ import ./amounts { Grams, Weight }
 import ./container { Container, Refusal }
 import ./days { Day }
 import ./ledger { Change, Reason }
+import ./plan { Stock }
 
 // What a container holds, where that came from, and where it is. A pot has its first jar's package.
 pub data Labels is Row {
@@ -25,6 +26,14 @@ pub data Shelved is Row { id: Id<Containers>, labels: Labels, container: Contain
 // Reads a container in order to change it. Others who want to change it wait their turn.
 pub fn lock(edit tx: Tx, caller: SignedIn<Text>, id: Int) -> Shelved {
   error.found(tx.find_for_update<Shelved>(access.containers_for(caller), id))
+}
+
+// Every container that has some of the product left, even if it has expired.
+pub fn stock_of(edit tx: Tx, product_id: Int) -> List<Stock> {
+  tx.all<Stock>("""
+    select * from {access.containers()} where product_id = {product_id} and remaining_g > 0
+    order by id
+    """)
 }
 
 pub fn add(edit tx: Tx, caller: SignedIn<Text>, labels: Labels, container: Container) -> Shelved {

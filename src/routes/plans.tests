@@ -1,0 +1,52 @@
+import keys
+import server/scenarios
+import /src/center { School, is_refused, set_up, test_keys, with_server }
+
+with scenarios
+with keys.Keys, keys.KeyChecks = test_keys()
+
+fn plan_of(school: School, class: Int) -> Text {
+  school.trainee.get("/classes/{class}/plan").json_at("products.0")
+}
+
+test "a class goes to the open jar and its pot, and a later class to a new jar" {
+  with_server(() => {
+    school = set_up()
+    _ = school.add_jar()
+    _ = school.decant(school.add_open_jar("2027-02-10"), "30")
+    expect plan_of(school, school.add_class("2027-03-11", "100"))
+      == `{"product_id":1,"needed_g":100.00,"use_open":[`
+        + `{"container_id":3,"station_id":1,"use_by":"2027-03-11","grams":30.00},`
+        + `{"container_id":2,"station_id":1,"use_by":"2027-03-11","grams":70.00}],`
+        + `"open_new":[],"short_g":0.00}`
+    expect plan_of(school, school.add_class("2027-03-12", "120"))
+      == `{"product_id":1,"needed_g":120.00,"use_open":[],"open_new":[`
+        + `{"container_id":1,"station_id":1,"use_by":"2027-04-10","grams":100.00}],"short_g":20.00}`
+  })
+}
+
+test "what a class has already used doesn't send it to a new jar" {
+  with_server(() => {
+    school = set_up()
+    (_, jar) = (school.add_jar(), school.add_open_jar())
+    class = school.add_class("2027-03-01", "90")
+    _ = school.use(jar, class, "60")
+    expect plan_of(school, class).contains(`"grams":30.00}],"open_new":[]`)
+    _ = school.use(jar, class, "35")
+    expect plan_of(school, class).contains(`"needed_g":0.00,"use_open":[],"open_new":[]`)
+  })
+}
+
+test "a plan leaves out other products and discarded jars, and a past class has none" {
+  with_server(() => {
+    school = set_up()
+    gel = center.add_product("Gel", keeps_days: 30)
+    gel_jar = School { ..school, package: center.add_package(gel, "100", "50") }.add_open_jar()
+    _ = school.instructor.post("/containers/{school.add_open_jar()}/discard", "")
+    class = school.add_class("2027-03-01", "10")
+    expect school.use(gel_jar, class, "4").status() == 201
+    expect plan_of(school, class).ends_with(`"use_open":[],"open_new":[],"short_g":10.00}`)
+    past = school.add_class("2027-02-28", "10")
+    expect is_refused(school.trainee.get("/classes/{past}/plan"), "class_over")
+  })
+}
