@@ -151,3 +151,9 @@ Entries is tables.Shared { name = "entry" }
 
 pub fn entries() -> Rows<Entries> { Entries.rows().read_only() }
 pub fn entries_for(_: SignedIn<Text>) -> Writable<Entries, Everyone> { Entries.rows() }
+
+pub type Breaks {}
+Breaks is tables.Shared { name = "term_break" }
+
+pub fn breaks() -> Rows<Breaks> { Breaks.rows().read_only() }
+pub fn breaks_for(_: Instructor) -> Writable<Breaks, Everyone> { Breaks.rows() }

@@ -148,5 +148,14 @@ pub Migrations is db.Schema {
         create index entry_by_corrected on entry (corrects)
         """,
     ),
+    db.step(
+      "create_term_break",
+      """
+        create table term_break (
+          id bigserial primary key,
+          first_day date not null,
+          last_day date not null check (last_day >= first_day))
+        """,
+    ),
   ]
 }

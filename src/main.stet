@@ -13,6 +13,7 @@ import server/http
 import ./access { Role }
 import ./database
 import ./routes/accounts
+import ./routes/breaks
 import ./routes/catalog
 import ./routes/containers
 import ./routes/contents
@@ -28,6 +29,7 @@ fn add_routes(edit router: http.Router<Text>) {
   timetable.add_routes(edit router)
   contents.add_routes(edit router)
   plans.add_routes(edit router)
+  breaks.add_routes(edit router)
   router.health("/healthz", () => true)
 }
 

@@ -1,0 +1,75 @@
+import keys
+import server/scenarios
+import /src/center { School, created, is_refused, set_up, test_keys, with_server }
+
+with scenarios
+with keys.Keys, keys.KeyChecks = test_keys()
+
+fn add_break_of(school: School, first_day: Str, last_day: Str) -> Int {
+  body = "\{\"first_day\":\"{first_day}\",\"last_day\":\"{last_day}\"}"
+  created(school.instructor.post("/breaks", body))
+}
+
+test "the forecast follows the remaining classes, and prices what they leave" {
+  with_server(() => {
+    school = set_up()
+    _ = school.add_open_jar("2027-02-05")  // Its last day is 6 March.
+    _ = (school.add_jar(), school.add_jar())
+    for (day, grams) in [
+      ("2027-03-16", "25"),
+      ("2027-03-02", "60"),
+      ("2027-02-23", "500"),  // This one is over, and the next comes after the break.
+      ("2027-05-17", "500"),
+    ] {
+      _ = school.add_class(day, grams)
+    }
+
+    summer = add_break_of(school, "2027-03-20", "2027-05-16")
+    expect school.purchaser.get("/breaks/{summer}/forecast").body
+      == `{"spoils_before_break":{"value_baht":80.00,"containers":[{"container_id":1,`
+        + `"product_id":1,"station_id":1,"use_by":"2027-03-06","grams":40.00,"value_baht":80.00}]},`
+        + `"spoils_over_break":{"value_baht":150.00,"containers":[{"container_id":2,`
+        + `"product_id":1,"station_id":1,"use_by":"2027-04-14","grams":75.00,"value_baht":150.00}]},`
+        + `"shortages":[]}`
+    expect center.balance(2) == "100.00 = 0.00 used + 0.00 wasted + 100.00 left"
+  })
+}
+
+test "a sealed jar spoils by its printed date, unless it lasts until the first day back" {
+  with_server(() => {
+    school = set_up()
+    for printed in ["2027-05-17", "2027-05-16", "2027-03-20", "2027-03-19"] {
+      _ = school.add_jar(printed)
+    }
+
+    shown =
+      school.trainee.get("/breaks/{add_break_of(school, "2027-03-20", "2027-05-16")}/forecast")
+    expect shown.json_at("spoils_over_break.value_baht") == "400.00"
+    expect shown.int_at("spoils_over_break.containers.0.container_id") == 3
+    expect shown.int_at("spoils_over_break.containers.1.container_id") == 2
+    expect shown.int_at("spoils_before_break.containers.0.container_id") == 4
+  })
+}
+
+test "classes that share a jar, or have none, show up as a shortage" {
+  with_server(() => {
+    school = set_up()
+    path = "/breaks/{add_break_of(school, "2027-03-20", "2027-05-16")}/forecast"
+    for day in ["2027-03-01", "2027-03-03"] { _ = school.add_class(day, "70") }
+    expect school.trainee.get(path).json_at("shortages") == `[{"product_id":1,"grams":140.00}]`
+    _ = school.use(school.add_open_jar(), 1, "50")
+    expect school.trainee.get(path).json_at("shortages") == `[{"product_id":1,"grams":40.00}]`
+  })
+}
+
+test "a break can't end before it starts, and has no forecast once it's over" {
+  with_server(() => {
+    school = set_up()
+    backward = `{"first_day":"2027-03-20","last_day":"2027-03-19"}`
+    expect school.instructor.post("/breaks", backward).status() == 400
+    past = add_break_of(school, "2027-02-28", "2027-02-28")
+    expect is_refused(school.trainee.get("/breaks/{past}/forecast"), "break_over")
+    expect school.instructor.delete("/breaks/{past}").status() == 204
+    expect school.trainee.get("/breaks").int_at("items.size") == 0
+  })
+}
