@@ -18,6 +18,7 @@ import ./routes/catalog
 import ./routes/containers
 import ./routes/contents
 import ./routes/plans
+import ./routes/sizes
 import ./routes/stations
 import ./routes/timetable
 
@@ -30,6 +31,7 @@ fn add_routes(edit router: http.Router<Text>) {
   contents.add_routes(edit router)
   plans.add_routes(edit router)
   breaks.add_routes(edit router)
+  sizes.add_routes(edit router)
   router.health("/healthz", () => true)
 }
 

@@ -1,0 +1,68 @@
+import keys
+import server/scenarios
+import /src/center { add_package, set_up, test_keys, with_server }
+
+with scenarios
+with keys.Keys, keys.KeyChecks = test_keys()
+
+const term: Str = "/products/1/sizes?from=2027-01-01&to=2027-05-16"
+
+test "the size is chosen by what was used, or on request by what was planned" {
+  with_server(() => {
+    school = set_up()
+    (tub, tube) = (add_package(school.cream, "500", "600"), add_package(school.cream, "25", "80"))
+    for day in ["2027-01-11", "2027-02-22"] {
+      _ = school.use(school.add_open_jar(day), school.add_class(day, "450"), "20")
+    }
+
+    used = school.purchaser.get(term)
+    expect used.json_at("used_g") == "40.00" and used.int_at("cheapest_package_id") == tube
+    expect used.json_at("sizes.0")
+      == `{"package_id":3,"size_g":25.00,"price_baht":80.00,"jars":2,"cost_baht":160.00,`
+        + `"baht_per_gram_used":4.0000,"spoiled_g":10.00,"left_g":0.00}`
+    expect used.json_at("sizes.2.cost_baht") == "1200.00"
+    expect school.purchaser.get("{term}&basis=planned").int_at("cheapest_package_id") == tub
+
+    _ = school.purchaser.patch("/packages/{tube}", `{"is_on_sale":false}`)
+    expect school.purchaser.get(term).int_at("cheapest_package_id") == school.package
+  })
+}
+
+test "spills, missing product, corrected use and use that the scale disproved aren't replayed" {
+  with_server(() => {
+    school = set_up()
+    (early, late) = (school.add_class("2027-02-20", "1"), school.add_class("2027-03-01", "1"))
+    over_logged = school.add_open_jar("2027-02-20")
+    _ = (school.use(over_logged, early, "30"), school.use(over_logged, late, "10"))
+    _ = school.weigh(over_logged, "110")  // Only 20 g have gone.
+
+    pot = school.decant(school.add_open_jar(), "50").int_at("id")
+    _ = school.use(pot, late, "7")
+    _ = school.trainee.post("/containers/{pot}/spills", `{"grams":3}`)
+    _ = school.weigh(pot, "40")
+
+    mistake = school.use(school.add_open_jar(), late, "9").int_at("entry_id")
+    _ = school.trainee.post("/entries/{mistake}/corrections", `{"grams":0}`)
+
+    expect school.purchaser.get(term).json_at("used_g") == "27.00"
+    one_day = "/products/1/sizes?from=2027-03-01&to=2027-03-01"
+    expect school.purchaser.get(one_day).json_at("used_g") == "12.00"
+  })
+}
+
+test "no size is named for a product that wasn't used, and a period has to run forward" {
+  with_server(() => {
+    school = set_up()
+    _ = school.use(school.add_open_jar(), school.add_class("2027-03-01", "5"), "5")
+    gel = center.add_product("Gel", keeps_days: 30)
+    _ = add_package(gel, "100", "50")
+    for basis in ["used", "planned"] {
+      expect school.purchaser.get(
+        "/products/{gel}/sizes?from=2027-01-01&to=2027-05-16&basis={basis}"
+      ).body == `{"used_g":0.00,"cheapest_package_id":null,"sizes":[]}`
+    }
+
+    expect school.purchaser.get("/products/1/sizes?from=2027-01-02&to=2027-01-01").status() == 400
+    expect school.trainee.get(term).status() == 403
+  })
+}
