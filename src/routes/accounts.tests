@@ -14,3 +14,13 @@ test "only the admin hands out tokens, and a new token ends the last one" {
     expect nok.get("/stations").status() == 401
   })
 }
+
+test "someone who has left is still listed, but can't sign in" {
+  with_server(() => {
+    mali = add_person("Mali", "trainee")
+    expect mali.get("/accounts").status() == 403
+    expect admin().delete("/accounts/2/token").status() == 204
+    expect mali.get("/stations").status() == 401
+    expect admin().get("/accounts").json_at("items.1") == `{"id":2,"name":"Mali","role":"trainee"}`
+  })
+}
