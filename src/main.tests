@@ -1,0 +1,65 @@
+// Tests of every route at once, including any that are added later.
+import keys
+import server/access_test { Customer }
+import server/request_search
+import server/scenarios
+import server/test_db
+import ./center { School, add_package, add_person, add_product, add_station, with_server }
+
+with scenarios
+with keys.Keys, keys.KeyChecks = center.test_keys()
+
+// Sends each kind of request once, so that the searches have examples to vary.
+fn busy_school(name: Str) -> Customer {
+  cream = add_product("{name} cream", keeps_days: 30)
+  school = School {
+    trainee: add_person("{name} trainee", "trainee"),
+    instructor: add_person("{name} instructor", "instructor"),
+    purchaser: add_person("{name} purchaser", "purchaser"),
+    station: add_station("{name} room"),
+    cream,
+    package: add_package(cream, "100", "200"),
+  }
+
+  (jar, class) = (school.add_open_jar(), school.add_class("2027-03-01", "30"))
+  _ = (school.add_jar(), school.add_class("2027-03-08", "30"))
+  needs = "\{\"product_id\":{add_product("{name} gel", keeps_days: 7)},\"grams\":2},"
+  two_needs = school.class_body("2027-03-01", "30").replace("[", "[{needs}")
+  expect school.instructor.put("/classes/{class}", two_needs).status() == 200
+  entry = school.use(jar, class, "5").int_at("entry_id")
+  _ = school.trainee.post("/entries/{entry}/corrections", `{"grams":6}`)
+  _ = school.trainee.post("/containers/{jar}/spills", `{"grams":1}`)
+  _ = (school.decant(jar, "10"), school.weigh(jar, "110"))
+  _ = school.instructor.post("/breaks", `{"first_day":"2027-03-20","last_day":"2027-05-16"}`)
+  _ = school.purchaser.get("/products/{cream}/sizes?from=2027-03-01&to=2027-05-16")
+
+  (trainee, instructor, purchaser) = (school.trainee, school.instructor, school.purchaser)
+  Customer {
+    people: [instructor, purchaser, trainee],
+    staff: [center.admin()],
+    staff_only: ["/accounts/*"],
+    refused: [
+      (trainee, "POST /containers/:id/weighings"),
+      (trainee, "POST /containers/:id/discard"),
+      (purchaser, "POST /containers/:id/weighings"),
+      (purchaser, "POST /containers/:id/discard"),
+    ],
+    never_changes: [
+      ([trainee, instructor], "select * from product join package on product_id = product.id"),
+      ([trainee, purchaser], "select * from class left join need on class_id = class.id"),
+      ([trainee, purchaser], "select * from term_break"),
+      ([trainee, purchaser], "select * from station"),
+      ([trainee], "select id from container where poured_from is null"),
+    ],
+  }
+}
+
+test "each role changes only what's its own to change" {
+  set_time_limit(5m)
+  access_test.run(with_server, busy_school, [:shared("/*")], read_rows: test_db.rows)
+}
+
+test "no run of requests breaks a rule of the database, or panics" (seed: request_search.Seed) {
+  set_time_limit(5m)
+  request_search.run(with_server, seed, busy_school)
+}
