@@ -1,0 +1,132 @@
+#!/usr/bin/env python3
+"""Runs two copies of the built server on one database: a rush on one jar, and then a large year."""
+import datetime
+import json
+import os
+import subprocess
+import time
+import urllib.error
+import urllib.request
+from concurrent.futures import ThreadPoolExecutor
+from decimal import Decimal
+
+TOKEN = "a token for the busy center"
+PORTS = [int(os.environ["PORT"]), int(os.environ["PORT"]) + 1]
+THAILAND = datetime.timezone(datetime.timedelta(hours=7))
+TODAY = datetime.datetime.now(THAILAND).date()
+direct = urllib.request.build_opener(urllib.request.ProxyHandler({}))
+
+
+def day(offset):
+    return str(TODAY + datetime.timedelta(days=offset))
+
+
+def call(path, body=None, copy=0, token=TOKEN):
+    request = urllib.request.Request(
+        f"http://127.0.0.1:{PORTS[copy]}{path}",
+        data=None if body is None else json.dumps(body).encode(),
+        headers={"authorization": f"Bearer {token}", "content-type": "application/json"},
+    )
+    try:
+        with direct.open(request, timeout=60) as reply:
+            return reply.status, json.load(reply, parse_float=Decimal)
+    except urllib.error.HTTPError as reply:
+        return reply.code, json.load(reply)
+
+
+def ok(path, body=None):
+    status, reply = call(path, body)
+    assert status in (200, 201), (path, status, reply)
+    return reply
+
+
+def timed(path):
+    started = time.monotonic()
+    reply = ok(path)
+    print(f"{time.monotonic() - started:.2f} s for {path}")
+    return reply
+
+
+def wait_until_up(copy):
+    for _ in range(300):
+        try:
+            return call("/stations", copy=copy)
+        except OSError:
+            time.sleep(0.1)
+    raise SystemExit("the server didn't start")
+
+
+def add_product(name):
+    product = ok("/products", {"name": name, "keeps_days": 30})["id"]
+    package = ok(f"/products/{product}/packages", {"size_g": 100, "price_baht": 200})["id"]
+    return product, package
+
+
+def add_jar(package):
+    return ok("/containers", {"package_id": package, "station_id": 1, "printed_expiry": day(900)})["id"]
+
+
+def add_class(offset, products):
+    needs = [{"product_id": product, "grams": 3} for product in products]
+    body = {"title": "Facials", "station_id": 1, "day": day(offset), "starts_at": "09:00", "needs": needs}
+    return ok("/classes", body)["id"]
+
+
+def rush(trainees):
+    """Everyone takes 2.5 g at once, so exactly 40 of them get some."""
+    product, package = add_product("Cream")
+    jar, lesson = add_jar(package), add_class(0, [product])
+    ok(f"/containers/{jar}/open?on={day(0)}", {})
+    accounts = [ok("/accounts", {"name": f"Trainee {n}", "role": "trainee"}) for n in range(trainees)]
+    tokens = [ok(f"/accounts/{account['id']}/token", {})["token"] for account in accounts]
+
+    def log_use(n):
+        return call(f"/containers/{jar}/uses", {"class_id": lesson, "grams": 2.5}, n % 2, tokens[n])
+
+    started = time.monotonic()
+    with ThreadPoolExecutor(trainees) as pool:
+        replies = list(pool.map(log_use, range(trainees)))
+    print(f"{time.monotonic() - started:.2f} s for the rush")
+    outcomes = sorted(reply.get("code", str(status)) for status, reply in replies)
+    assert outcomes == ["201"] * 40 + ["not_enough"] * (trainees - 40), outcomes
+    shown = ok(f"/containers/{jar}")
+    assert (shown["used_g"], shown["remaining_g"]) == (100, 0), shown
+
+
+def large_year(classes, jars_each):
+    """Every class needs the most products that one may."""
+    catalog = [add_product(f"Tint {n}") for n in range(100)]
+    products = [product for product, _ in catalog]
+    for _, package in catalog * jars_each:
+        add_jar(package)
+    lessons = [add_class(1 + n * 360 // classes, products) for n in range(classes)]
+    for size in range(1, 200):
+        ok(f"/products/{products[0]}/packages", {"size_g": size * 500, "price_baht": size * 900})
+
+    assert len(timed(f"/classes/{lessons[0]}/plan")["products"]) == 100
+    assert len(timed("/classes")["items"]) == 200
+    advice = timed(f"/products/{products[0]}/sizes?from=2000-01-01&to=2199-12-31&basis=planned")
+    assert advice["used_g"] == 3 * classes and advice["cheapest_package_id"] == catalog[0][1]
+
+    term_break = ok("/breaks", {"first_day": day(361), "last_day": day(1000)})["id"]
+    forecast = timed(f"/breaks/{term_break}/forecast")
+    losses = forecast["spoils_before_break"]["containers"] + forecast["spoils_over_break"]["containers"]
+    spoiled = sum(loss["grams"] for loss in losses)
+    short = sum(each["grams"] for each in forecast["shortages"] if each["product_id"] in products)
+    assert 100 * 100 * jars_each - spoiled == 100 * 3 * classes - short, (spoiled, short)
+
+
+servers = []
+try:
+    for copy, port in enumerate(PORTS):
+        settings = dict(os.environ, PORT=str(port), ADMIN_TOKEN=TOKEN)
+        with open(f"server{copy}.log", "w") as log:
+            servers.append(subprocess.Popen([os.environ["PROGRAM"]], env=settings, stderr=log))
+        wait_until_up(copy)
+    ok("/stations", {"name": "Facials"})
+    rush(trainees=60)
+    large_year(classes=1000, jars_each=20)
+finally:
+    for server in servers:
+        server.terminate()
+        server.wait()
