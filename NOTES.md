@@ -20,3 +20,34 @@
 5. No class is sent to an expired container, or for more than a container holds.
 6. The size that the purchaser is told to buy costs least for the product used, spoilage included.
 7. No logged amount is lost or counted twice, even when a whole class logs at once.
+
+## Other rules
+- Years run from 2000 to 2199, so a Buddhist year such as 2570 is refused.
+- Everything is weighed, including liquids. A container or a class's need is at most 100 kg.
+- A limit after opening is in days, up to 3,650. Correcting a product's limit corrects all of its
+  containers, even open ones.
+- A package's size and price never change. For a new price, add a package and take the old one off
+  sale. Only packages on sale are replayed.
+- A jar has to be opened before use is logged, and an opening can't be undone or redated. Decanting
+  opens a sealed jar.
+- Decanting always fills a new pot, and can't be corrected. What's poured leaves the source's
+  contents and becomes the pot's.
+- Use is dated by its class. It's refused if the class is on a later day than today, or if the
+  container wasn't open and good on that day. A class with logged use can't change its day or be
+  canceled.
+- A weighing sets the remainder. If more is left than the log implies, missing product is found
+  first, and then use is reduced. The log itself is kept, so a right reading undoes a wrong one.
+- A use that's logged after a weighing is taken to have happened after it. If it hadn't, the grams
+  count as both use and waste until the next weighing, so log first and then weigh.
+- A correction changes the remainder only if the container hasn't been weighed or thrown away since
+  the entry that it corrects.
+- An expired container keeps its remainder until an instructor discards it.
+- A plan takes from any station: soonest to expire first, then the class's own station, then the
+  emptiest. It covers what the class hasn't logged yet, and a past day's class has none.
+- A forecast runs the classes from today to the end of the break, and buys nothing. It lists what
+  won't be good on the day after the break, valued at the price of its package.
+- A replay buys one size only, starts with an empty shelf, shares one open jar among the stations,
+  and assumes that printed dates are far off. Spills and missing product aren't replayed. If a
+  weighing reduced a container's use, each of its classes is scaled down alike.
+- Sizes that cost the same are ranked by less spoilage, and then by the smaller size. If nothing was
+  used, no size is named.

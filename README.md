@@ -1,3 +1,91 @@
 # Before the Jar Goes Off
 
-An HTTP service that tracks opened beauty products across training stations. See SPEC.md.
+An HTTP service for a vocational center's beauty courses. It tracks opened creams, tints and gels
+across training stations, sends each class to jars that are already open, predicts what will spoil
+over a term break, and tells the purchaser which package size costs least once spoilage is counted.
+
+## Running it
+It needs Postgres 14 or later, and makes its own tables. Build it with `stet build`, and then:
+
+    export ADMIN_TOKEN=$(openssl rand -hex 16)
+    kit/bin/with-database tmp/main &
+
+That starts a development database. For a real one, set `DATABASE_URL` and run the program itself.
+It listens on `HOST` and `PORT`, which are 127.0.0.1 and 8080 unless you set them.
+
+    api() { path=$1; shift; curl -s "127.0.0.1:8080$path" -H "Authorization: Bearer $ADMIN_TOKEN" "$@"; echo; }
+    day() { TZ=Asia/Bangkok date -d "$1 days" +%F; }
+
+    api /stations --json '{"name": "Facials"}'
+    api /products --json '{"name": "Massage cream", "keeps_days": 30}'
+    api /products/1/packages --json '{"size_g": 500, "price_baht": 600}'
+    api /products/1/packages --json '{"size_g": 100, "price_baht": 200}'
+    api /containers --json '{"package_id": 1, "station_id": 1, "printed_expiry": "'$(day 400)'"}'
+    api /classes --json '{"title": "Massage", "station_id": 1, "day": "'$(day 0)'",
+      "starts_at": "09:00", "needs": [{"product_id": 1, "grams": 60}]}'
+    api /classes/1/plan                     # open jar 1, since no jar is open
+    api /containers/1/open -X POST
+    api /containers/1/uses --json '{"class_id": 1, "grams": 60}'
+    api /containers/1/weighings --json '{"gross_g": 475, "tare_g": 40}'  # 5 g are missing
+    api /breaks --json '{"first_day": "'$(day 7)'", "last_day": "'$(day 60)'"}'
+    api /breaks/1/forecast                  # 435 g will spoil, worth 522 baht
+    api "/products/1/sizes?from=$(day 0)&to=$(day 60)"                   # buy the 100 g jar
+
+## Routes
+Everyone sends a bearer token. The admin may do all that the other roles may, and "staff" is anyone
+but a trainee. Amounts are grams and baht, to two places. Days are YYYY-MM-DD, in Thai time.
+
+| Route | Who | Input (`?` is optional) |
+|-|-|-|
+| `GET`, `POST /accounts` | admin | `name`, `role`: trainee, instructor, purchaser or admin |
+| `POST`, `DELETE /accounts/:id/token` | admin | Issues a token in place of the last, or revokes it |
+| `POST /stations` | instructor | `name` |
+| `POST /products`, `PUT /products/:id` | purchaser | `name`, `keeps_days` after opening |
+| `POST /products/:id/packages` | purchaser | `size_g`, `price_baht` |
+| `PATCH /packages/:id` | purchaser | `is_on_sale` |
+| `POST /containers` | staff | `package_id`, `station_id`, `printed_expiry` |
+| `DELETE /containers/:id` | staff | Takes a sealed jar off the record |
+| `PATCH /containers/:id` | all | `station_id` |
+| `POST /containers/:id/open` | all | Query: `on?`, if it was opened before today |
+| `POST /containers/:id/uses` | all | `class_id`, `grams` |
+| `POST /containers/:id/spills` | all | `grams` |
+| `POST /containers/:id/decant` | all | `grams`, and the new pot's `station_id?` and `tare_g?` |
+| `POST /containers/:id/weighings` | instructor | `gross_g`, `tare_g?`. Weighing a sealed jar finds its tare |
+| `POST /containers/:id/discard` | instructor | What's left becomes waste |
+| `POST /entries/:id/corrections` | its author, instructor | The `grams` that a use or a spill should have been |
+| `POST /classes`, `PUT`, `DELETE /classes/:id` | instructor | `title`, `station_id`, `day`, `starts_at`, and up to 100 `needs` of `product_id` and `grams` for the whole class |
+| `POST /breaks`, `DELETE /breaks/:id` | instructor | `first_day`, `last_day` |
+| `GET /classes/:id/plan` | all | Which containers to use, and what's short |
+| `GET /breaks/:id/forecast` | all | What spoils before and over the break, and what runs short |
+| `GET /products/:id/sizes` | staff | Query: `from`, `to`, `basis?`: used (the default) or planned |
+| `GET /containers` | all | Query: `product_id?`, `station_id?`, `in_stock?` |
+| `GET /classes` | all | Query: `from?`, `to?` |
+| `GET /stations`, `/products`, `/products/:id/packages`, `/containers/:id`, `/containers/:id/entries`, `/breaks` | all | |
+
+A list has up to 200 `items`, or `limit`. If it has a `next`, pass that as `after`. A write that's
+sent again with the same `Idempotency-Key` header is done once. A refusal has an `error`, and often
+a `code` such as `expired`, or the `field` at fault. `/healthz` needs no token.
+
+## What's proved
+These hold for every input of the functions that decide them, whenever those return.
+- A container's last day is the earlier of its printed date and its limit after opening, and no use
+  is accepted for a later day.
+- A pot has its source's dates, decanting moves neither date later, and it makes and loses nothing.
+- Contents equal use, waste and remainder exactly, after every kind of change.
+- A plan has no new jar when the usable open ones hold enough. No pick is from an expired container,
+  or is more than that container holds, and a class is short only by what the shelf can't cover.
+- A replay's jars add up to what was used, spoiled and left, and the size that's named costs no more
+  than any other that was replayed.
+
+Postgres also checks at each commit that contents add up, that a container's totals match its
+history, and that its printed date and day of opening aren't reset, in it or in a new pot.
+
+## What's only tested
+- Everything between HTTP and those functions: loading the right rows, adding up what was used,
+  roles, retries, and many people logging at once.
+- The order in which containers are picked, and that none is picked twice.
+- The forecast, against a model that takes a gram at a time.
+- That a replay spoils its jars on the right day and buys no more than it must, against the planner
+  and against a search of the ways to open jars.
+
+NOTES.md has the open questions, and the smaller rules.
