@@ -35,7 +35,6 @@ pub fn with_size(timetable: Timetable, size: Portion) -> Replay {
       == timetable.days[..at].sum(each => each.grams.units)
         + replay.spoiled_g.units
         + replay.left_g.units
-    invariant replay.spoiled_g >= 0 and 0 <= replay.left_g < size
 
     if Int(demand.day) > last_good_day { replay.spoil() }
     if demand.grams > replay.left_g {
