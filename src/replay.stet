@@ -70,7 +70,8 @@ pub fn rank(timetable: Timetable, offers: [Offer]) -> List<Costed> {
 
   claim if succeeds {
     every each in result {
-      each.replay == with_size(timetable, each.offer.size_g)
+      offers.has(each.offer)
+        and each.replay == with_size(timetable, each.offer.size_g)
         and each.cost_baht.units == each.replay.jars * each.offer.price_baht.units
     }
   }

@@ -60,6 +60,21 @@ fn compare_sizes(_: Employee, request: http.Request, id: Int, period: Period) ->
 
 // If nothing was used, there's nothing to choose a size by.
 fn advise(timetable: Timetable, offers: [Offer]) -> Advice {
+  claim if succeeds {
+    (result.cheapest_package_id is none)
+      == (offers.is_empty() or timetable.days.sum(day => day.grams.units) == 0)
+  }
+
+  // No other size would have cost the purchaser less than the one that's named.
+  claim if succeeds and result.cheapest_package_id is some(id) {
+    any named in offers {
+      named.id == id and every other in offers {
+        replay.with_size(timetable, named.size_g).jars * named.price_baht.units
+          <= replay.with_size(timetable, other.size_g).jars * other.price_baht.units
+      }
+    }
+  }
+
   claim if succeeds and result.cheapest_package_id is some(id) {
     result.sizes.size == offers.size
       and result.sizes[0].package_id == id
