@@ -1,16 +1,7 @@
 # Notes
 
 ## Open questions about the spec
-- **Should a class's plan set product aside for earlier classes?** It doesn't. A plan goes by what's
-  on the shelf now, so that it never sends for a new jar while open ones hold enough. Two classes
-  can therefore be pointed at the same jar, and should ask again as they start. The forecast does
-  take the classes in turn, and reports what will run short.
-- **Does product that's left when a replay ends count as a cost?** It does: sizes are ranked by the
-  money spent, and what's left is shown beside that. Crediting it would favor a large tub that goes
-  off a week later. A replay of a whole term and its break is the fairest.
-- **Is product that a weighing can't find use or waste?** Waste, since nobody logged it.
-- **Is a container good on its last day?** It's good through its printed date. The day that it's
-  opened is the first day of its limit, so it's never used for longer than the limit.
+None.
 
 ## Rules that must always hold
 1. A container expires at the earlier of its printed date and its limit after opening.
@@ -26,6 +17,7 @@
 - Everything is weighed, including liquids. A container or a class's need is at most 100 kg.
 - A limit after opening is in days, up to 3,650. Correcting a product's limit corrects all of its
   containers, even open ones.
+- A container is good through its printed date, and its day of opening is day one of its limit.
 - A package's size and price never change. For a new price, add a package and take the old one off
   sale. Only packages on sale are replayed.
 - A jar has to be opened before use is logged, and an opening can't be undone or redated. Decanting
@@ -37,6 +29,7 @@
   canceled.
 - A weighing sets the remainder. If more is left than the log implies, missing product is found
   first, and then use is reduced. The log itself is kept, so a right reading undoes a wrong one.
+- Missing product, which a weighing can't find and nobody has logged, is waste.
 - A use that's logged after a weighing is taken to have happened after it. If it hadn't, the grams
   count as both use and waste until the next weighing, so log first and then weigh.
 - A correction changes the remainder only if the container hasn't been weighed or thrown away since
@@ -44,10 +37,14 @@
 - An expired container keeps its remainder until an instructor discards it.
 - A plan takes from any station: soonest to expire first, then the class's own station, then the
   emptiest. It covers what the class hasn't logged yet, and a past day's class has none.
+- A plan sets nothing aside for other classes. Two classes can be pointed at the same jar, and
+  should ask again as they start.
 - A forecast runs the classes from today to the end of the break, and buys nothing. It lists what
   won't be good on the day after the break, valued at the price of its package.
 - A replay buys one size only, starts with an empty shelf, shares one open jar among the stations,
   and assumes that printed dates are far off. Spills and missing product aren't replayed. If a
   weighing reduced a container's use, each of its classes is scaled down alike.
+- What's left after a replay earns no credit. Sizes are ranked by the money spent, and what's left
+  is shown beside that.
 - Sizes that cost the same are ranked by less spoilage, and then by the smaller size. If nothing was
   used, no size is named.
