@@ -116,7 +116,7 @@ pub fn School.decant(self, container: Int, grams: Str) -> Reply {
   @trainee.post("/containers/{container}/decant", "\{\"grams\":{grams}}")
 }
 
-// Weighs a container whose tare is 30 g.
-pub fn School.weigh(self, container: Int, gross_g: Str) -> Reply {
-  @instructor.post("/containers/{container}/weighings", "\{\"gross_g\":{gross_g},\"tare_g\":30}")
+pub fn School.weigh(self, container: Int, gross_g: Str, tare_g: Str = "30") -> Reply {
+  body = "\{\"gross_g\":{gross_g},\"tare_g\":{tare_g}}"
+  @instructor.post("/containers/{container}/weighings", body)
 }

@@ -1,7 +1,7 @@
 import keys
 import tasks
-import server/scenarios { Reply, TestClient }
-import /src/center { balance, is_refused, set_up, test_keys, with_server }
+import server/scenarios { Reply, TestClient, wait }
+import /src/center { School, balance, is_refused, set_up, test_keys, with_server }
 
 with scenarios
 with keys.Keys, keys.KeyChecks = test_keys()
@@ -172,5 +172,145 @@ test "a correction leaves alone a remainder that has been weighed or thrown away
     _ = school.instructor.post("/containers/{jar}/discard", "")
     expect amend(school.trainee, last_use, "0").status() == 201
     expect balance(jar) == "100.00 = 20.00 used + 80.00 wasted + 0.00 left"
+  })
+}
+
+// ## Use that's logged after a weighing
+
+// Returns a 100 g jar that was opened three days ago and weighed today, and yesterday's class.
+fn weighed_today(school: School, gross_g: Str) -> (Int, Int) {
+  jar = school.add_open_jar("2027-02-26")
+  expect school.weigh(jar, gross_g, tare_g: "20").status() == 201
+  (jar, school.add_class("2027-02-28", "30"))
+}
+
+test "yesterday's use counts once after today's weighing, so no new jar is opened" {
+  with_server(() => {
+    school = set_up()
+    (jar, yesterday) = weighed_today(school, "90")
+    expect school.use(jar, yesterday, "30").status() == 201
+    expect balance(jar) == "100.00 = 30.00 used + 0.00 wasted + 70.00 left"
+
+    _ = school.add_jar()
+    plan = school.trainee.get("/classes/{school.add_class("2027-03-01", "60")}/plan")
+    expect plan.int_at("products.0.use_open.0.container_id") == jar
+    expect plan.json_at("products.0.use_open.0.grams") == "60.00"
+    expect plan.json_at("products.0.open_new") == "[]"
+  })
+}
+
+test "yesterday's use is limited by a weighed jar's contents, and not by its remainder" {
+  with_server(() => {
+    school = set_up()
+    (jar, yesterday) = weighed_today(school, "40")
+    expect school.use(jar, yesterday, "80").status() == 201
+    expect balance(jar) == "100.00 = 80.00 used + 0.00 wasted + 20.00 left"
+    expect is_refused(school.use(jar, yesterday, "20.01"), "not_enough")
+    expect school.use(jar, yesterday, "20").status() == 201
+    expect balance(jar) == "100.00 = 80.00 used + 0.00 wasted + 20.00 left"
+  })
+}
+
+test "correcting yesterday's use leaves today's weighed remainder alone" {
+  with_server(() => {
+    school = set_up()
+    (jar, yesterday) = weighed_today(school, "90")
+    use = school.use(jar, yesterday, "10").int_at("entry_id")
+    expect balance(jar) == "100.00 = 10.00 used + 20.00 wasted + 70.00 left"
+    expect amend(school.trainee, use, "25").status() == 201
+    expect balance(jar) == "100.00 = 25.00 used + 5.00 wasted + 70.00 left"
+    expect amend(school.trainee, use, "0").status() == 201
+    expect balance(jar) == "100.00 = 0.00 used + 30.00 wasted + 70.00 left"
+  })
+}
+
+test "if yesterday's use is more than is missing, the scale is believed and the log is kept" {
+  with_server(() => {
+    school = set_up()
+    (jar, yesterday) = weighed_today(school, "90")
+    expect school.use(jar, yesterday, "40").status() == 201
+    expect balance(jar) == "100.00 = 30.00 used + 0.00 wasted + 70.00 left"
+    sizes = school.purchaser.get("/products/{school.cream}/sizes?from=2027-02-28&to=2027-02-28")
+    expect sizes.json_at("used_g") == "30.00"
+    expect school.weigh(jar, "80", tare_g: "20").status() == 201
+    expect balance(jar) == "100.00 = 40.00 used + 0.00 wasted + 60.00 left"
+  })
+}
+
+test "use on the day of a weighing comes off the remainder, and yesterday's doesn't" {
+  with_server(() => {
+    school = set_up()
+    (jar, yesterday) = weighed_today(school, "90")
+    use = school.use(jar, school.add_class("2027-03-01", "10"), "10").int_at("entry_id")
+    expect balance(jar) == "100.00 = 10.00 used + 30.00 wasted + 60.00 left"
+    expect school.use(jar, yesterday, "30").status() == 201
+    expect balance(jar) == "100.00 = 40.00 used + 0.00 wasted + 60.00 left"
+    expect amend(school.trainee, use, "15").status() == 201
+    expect balance(jar) == "100.00 = 45.00 used + 0.00 wasted + 55.00 left"
+  })
+}
+
+test "a sealed jar's weighing hasn't seen yesterday's use" {
+  with_server(() => {
+    school = set_up()
+    jar = school.add_jar()
+    expect school.instructor.post("/containers/{jar}/weighings", `{"gross_g":120}`).status() == 201
+    expect school.trainee.post("/containers/{jar}/open?on=2027-02-26", "").status() == 200
+    expect school.use(jar, school.add_class("2027-02-28", "30"), "30").status() == 201
+    expect balance(jar) == "100.00 = 30.00 used + 0.00 wasted + 70.00 left"
+  })
+}
+
+test "a class is yesterday's to a weighing after midnight in Thailand" {
+  (until_weighing, expected) = each(
+    (8h + 30m, "100.00 = 30.00 used + 0.00 wasted + 70.00 left"),   // 00:30 on 2 March
+    (7h + 30m, "100.00 = 30.00 used + 30.00 wasted + 40.00 left"),  // 23:30 on 1 March
+  )
+  with_server(() => {
+    school = set_up()
+    (jar, class) = (school.add_open_jar("2027-02-27"), school.add_class("2027-03-01", "30"))
+    wait(until_weighing)
+    expect school.weigh(jar, "90", tare_g: "20").status() == 201
+    wait(17h - until_weighing)  // 09:00 on 2 March
+    expect school.use(jar, class, "30").status() == 201
+    expect balance(jar) == expected
+  })
+}
+
+test "a weighing lifts no other refusal of use from yesterday or before" {
+  with_server(() => {
+    school = set_up()
+    jar = school.add_open_jar("2027-01-10")  // Its last day was 8 February.
+    expect school.weigh(jar, "100").status() == 201
+    expect is_refused(school.use(jar, school.add_class("2027-01-09", "1"), "1"), "not_yet_open")
+    expect is_refused(school.use(jar, school.add_class("2027-02-09", "1"), "1"), "expired")
+    class = school.add_class("2027-02-08", "1")
+    expect school.use(jar, class, "1").status() == 201
+    expect school.instructor.post("/containers/{jar}/discard", "").status() == 201
+    expect is_refused(school.use(jar, class, "1"), "discarded")
+  })
+}
+
+test "trainees who log yesterday's use at once can't log more than a weighed jar held" {
+  with_server(() => {
+    school = set_up()
+    (jar, yesterday) = weighed_today(school, "25")
+    statuses = tasks.map_index(5, _ => school.use(jar, yesterday, "30").status())
+    expect statuses.sorted() == [201, 201, 201, 409, 409]
+    expect balance(jar) == "100.00 = 90.00 used + 5.00 wasted + 5.00 left"
+  })
+}
+
+test "yesterday's use counts once if it's logged while the jar is being weighed" {
+  with_server(() => {
+    school = set_up()
+    (jar, yesterday) = (school.add_open_jar("2027-02-26"), school.add_class("2027-02-28", "30"))
+    weigher = each(0..4)
+    replies = tasks.map_index(4, i => {
+      if i == weigher { school.weigh(jar, "100") } else { school.use(jar, yesterday, "10") }
+    })
+
+    expect replies.all(reply => reply.status() == 201)
+    expect balance(jar) == "100.00 = 30.00 used + 0.00 wasted + 70.00 left"
   })
 }
