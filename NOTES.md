@@ -1,7 +1,9 @@
 # Notes
 
 ## Open questions about the spec
-None.
+- **May a correction take a container's logged use past its contents?** It may, if it leaves the
+  remainder alone, though logging that much as a new use gets `not_enough`. The scale is still
+  believed, so the use that's shown is never more than has gone.
 
 ## Rules that must always hold
 1. A container expires at the earlier of its printed date and its limit after opening.
@@ -11,6 +13,7 @@ None.
 5. No class is sent to an expired container, or for more than a container holds.
 6. The size that the purchaser is told to buy costs least for the product used, spoilage included.
 7. No logged amount is lost or counted twice, even when a whole class logs at once.
+8. Logging or correcting a use from a day before a weighing never changes what's left.
 
 ## Other rules
 - Years run from 2000 to 2199, so a Buddhist year such as 2570 is refused.
@@ -30,10 +33,9 @@ None.
 - A weighing sets the remainder. If more is left than the log implies, missing product is found
   first, and then use is reduced. The log itself is kept, so a right reading undoes a wrong one.
 - Missing product, which a weighing can't find and nobody has logged, is waste.
-- A use that's logged after a weighing is taken to have happened after it. If it hadn't, the grams
-  count as both use and waste until the next weighing, so log first and then weigh.
+- A pot goes by its own weighings, and not by its source's.
 - A correction changes the remainder only if the container hasn't been weighed or thrown away since
-  the entry that it corrects.
+  the entry that it corrects, and that entry isn't a use that was already weighed.
 - An expired container keeps its remainder until an instructor discards it.
 - A plan takes from any station: soonest to expire first, then the class's own station, then the
   emptiest. It covers what the class hasn't logged yet, and a past day's class has none.

@@ -66,12 +66,27 @@ A list has up to 200 `items`, or `limit`. If it has a `next`, pass that as `afte
 sent again with the same `Idempotency-Key` header is done once. A refusal has an `error`, and often
 a `code` such as `expired`, or the `field` at fault. `/healthz` needs no token.
 
+## Use that's logged after a weighing
+A use is *already weighed* if its class's day is earlier than the day of the container's latest
+weighing. A sealed jar's weighing only finds its tare, and doesn't count. Logging or correcting such
+a use leaves the remainder alone. It turns missing product into use, as far as any is missing, and
+beyond that the scale is believed and the log is kept. Logging it gets `not_enough` only if the
+container's logged use would then exceed its contents.
+
+**When the class and the latest weighing share a day,** nobody can tell which came first. A use
+that's logged after that weighing comes off the remainder. If the class really came first, its grams
+count as both use and waste until the next weighing, or get `not_enough` if less than that is left.
+So on the day of a class, log first and then weigh.
+
 ## What's proved
 These hold for every input of the functions that decide them, whenever those return.
 - A container's last day is the earlier of its printed date and its limit after opening, and no use
   is accepted for a later day.
 - A pot has its source's dates, decanting moves neither date later, and it makes and loses nothing.
 - Contents equal use, waste and remainder exactly, after every kind of change.
+- Logging a use from a day before the latest weighing never changes what's left, and turns missing
+  product into use as far as any is missing. Nor does a correction change what's left, once its use
+  is found to be already weighed.
 - A plan has no new jar when the usable open ones hold enough. No pick is from an expired container,
   or is more than that container holds, and a class is short only by what the shelf can't cover.
 - A replay's jars add up to what was used, spoiled and left, and the size that's named costs no more
@@ -83,6 +98,8 @@ history, and that its printed date and day of opening aren't reset, in it or in 
 ## What's only tested
 - Everything between HTTP and those functions: loading the right rows, adding up what was used,
   roles, retries, and many people logging at once.
+- Finding the day of a container's latest weighing, and whether a corrected use is already weighed,
+  against drawn weeks of late logs and corrections.
 - The order in which containers are picked, and that none is picked twice.
 - The forecast, against a model that takes a gram at a time.
 - That a replay spoils its jars on the right day and buys no more than it must, against the planner

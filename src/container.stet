@@ -58,24 +58,45 @@ pub fn Container.open(edit self, day: Day) {
   @life = @life.opened(day)
 }
 
-// Takes out what a trainee used in a class that met on `day`.
-pub fn Container.use(edit self, grams: Portion, day: Day) {
+// Whether a container's latest weighing has seen what a class used. If the two share a day, nobody
+// can tell which came first, and the use is taken to have happened when it's logged.
+pub fn is_already_weighed(class_day: Day, weighed_on: Day?) -> Bool {
+  weighed_on is some(weighed) and class_day < weighed
+}
+
+// Logs what a trainee used in a class that met on `day`. That comes off the remainder, unless the
+// latest weighing has already taken it off.
+pub fn Container.use(edit self, grams: Portion, day: Day, weighed_on: Day?) {
+  spec is_before_weighing = weighed_on is some(weighed) and day < weighed
   claim succeeds
     == (old @life.opened_on is some(opened)
       and opened <= day
       and is_within_limits(old @life, day)
-      and grams <= old @remaining_g)
+      and not old @is_discarded
+      and grams
+        <= if is_before_weighing { old @contents_g - old @logged_g } else { old @remaining_g })
   claim if fails { self == old self }
-  claim if succeeds {
+  claim if succeeds { @logged_g == old @logged_g + grams }
+  claim if succeeds and not is_before_weighing {
     @used_g == old @used_g + grams and @remaining_g == old @remaining_g - grams
   }
 
-  claim @life == old @life and @contents_g == old @contents_g
+  claim if succeeds and is_before_weighing { @used_g == old @used_g + min(grams, old @missing_g) }
+
+  // What the scale has seen to be gone is never taken out a second time.
+  claim if is_before_weighing { @remaining_g == old @remaining_g }
+  claim @life == old @life and @contents_g == old @contents_g and @binned_g == old @binned_g
 
   if @is_discarded { fail Refusal.discarded }
   opened = @life.opened_on else fail Refusal.sealed
   if day < opened { fail Refusal.not_yet_open }
   if not @life.is_good_on(day) { fail Refusal.expired }
+  if is_already_weighed(day, weighed_on) {
+    if grams > @contents_g - @logged_g { fail Refusal.not_enough }
+    self = @rebalanced(@logged_g + grams, @binned_g, @remaining_g)
+    return
+  }
+
   if grams > @remaining_g { fail Refusal.not_enough }
   @remaining_g -= grams
   @logged_g += grams

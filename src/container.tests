@@ -10,24 +10,24 @@ fn open_jar() -> Container {
 
 test "use, a spill and throwing away account for all of a jar" {
   var jar = open_jar()
-  jar.use(60.25, on("2027-03-02"))
+  jar.use(60.25, on("2027-03-02"), weighed_on: none)
   jar.spill(0.1)
   expect jar.remaining_g == 39.65
   jar.discard()
   expect jar.used_g == 60.25 and jar.wasted_g() == 39.75 and jar.remaining_g == 0
-  expect jar.use(1, on("2027-03-02")) fails :discarded
+  expect jar.use(1, on("2027-03-02"), weighed_on: none) fails :discarded
 }
 
 test "a jar is used only from its opening to its last day, and only for what it holds" {
   var jar = sealed_jar()
-  expect jar.use(1, on("2027-03-01")) fails :sealed
+  expect jar.use(1, on("2027-03-01"), weighed_on: none) fails :sealed
   expect jar.open(on("2028-01-01")) fails :expired
   jar.open(on("2027-03-01"))
   expect jar.open(on("2027-03-02")) fails :already_open
-  expect jar.use(1, on("2027-02-28")) fails :not_yet_open
-  expect jar.use(1, on("2027-03-31")) fails :expired
-  expect jar.use(100.01, on("2027-03-30")) fails :not_enough
-  jar.use(100, on("2027-03-30"))
+  expect jar.use(1, on("2027-02-28"), weighed_on: none) fails :not_yet_open
+  expect jar.use(1, on("2027-03-31"), weighed_on: none) fails :expired
+  expect jar.use(100.01, on("2027-03-30"), weighed_on: none) fails :not_enough
+  jar.use(100, on("2027-03-30"), weighed_on: none)
 }
 
 test "a pot poured from a pot expires with the first jar" {
@@ -49,7 +49,7 @@ test "a weighing turns what nobody logged into waste, and what was over-logged b
   var jar = sealed_jar()
   jar.weigh(130, none)
   jar.open(on("2027-03-01"))
-  jar.use(20, on("2027-03-01"))
+  jar.use(20, on("2027-03-01"), weighed_on: none)
   jar.spill(5)
   jar.weigh(98, none)
   expect (jar.used_g, jar.wasted_g(), jar.remaining_g) == (20, 12, 68)
@@ -59,7 +59,7 @@ test "a weighing turns what nobody logged into waste, and what was over-logged b
 
 test "a right reading undoes a wrong one" (wrong: Weight) {
   var jar = open_jar()
-  jar.use(20, on("2027-03-01"))
+  jar.use(20, on("2027-03-01"), weighed_on: none)
   jar.weigh(Grams.units(wrong.units % 15_000), 30) catch _ {}
   jar.weigh(110, 30)
   expect (jar.used_g, jar.wasted_g(), jar.remaining_g) == (20, 0, 80)

@@ -7,6 +7,7 @@ import server/row
 import ./access
 import ./amounts { Grams }
 import ./container { Container }
+import ./days { Day }
 
 pub type Kind =
   | received
@@ -97,4 +98,18 @@ pub fn is_weighed_since(edit tx: Tx, entry: Entry) -> Bool {
     where container_id = {entry.container_id} and id > {entry.id} and kind = {Kind.weighed} limit 1
     """)
     is not none
+}
+
+// The day of a container's latest weighing since it was opened, or as a pot, filled. Pouring opens
+// a jar too. A sealed jar's weighing only finds its tare, so it doesn't count.
+pub fn last_weighed_on(edit tx: Tx, container_id: Int) -> Day? {
+  history = access.entries().where("container_id = {container_id}")
+  at = try tx.one<Moment>("""
+    select at from {history}
+    where kind = {Kind.weighed} and id > (
+      select min(id) from {history}
+      where kind in ({Kind.opened}, {Kind.poured_out}, {Kind.poured_in}))
+    order by at desc limit 1
+    """)
+  days.day_at(at)
 }

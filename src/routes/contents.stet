@@ -4,9 +4,11 @@ import json { Json }
 import server/db { Page, Tx }
 import server/http { Created, SignedIn }
 import server/owned
+import server/row
 import server/verbs { Verbs }
 import /src/access { Instructor }
 import /src/amounts { Grams, Portion, Weight }
+import /src/container { is_already_weighed }
 import /src/days
 import /src/ledger { Entry, Reason }
 import /src/shelf { ContainerView, Labels, Logged, Shelved }
@@ -35,12 +37,15 @@ fn log_use(caller: SignedIn<Text>, edit tx: Tx, id: Int, use: Use) -> Created<Lo
   before = shelf.lock(edit tx, caller, id)
   found = tx.find<Class>(access.classes(), use.class_id)
   class = error.check_field("class_id", found, "isn't a class")
-  if class.day > days.today() {
+  today = days.today()
+  if class.day > today {
     fail error.conflict("that class hasn't met yet", code: "class_not_held")
   }
 
+  // Most use is for today's class, and no weighing can be from a later day than that.
+  weighed_on = if class.day < today { ledger.last_weighed_on(edit tx, id) } else { none }
   var container = copy before.container
-  container.use(use.grams, class.day) catch refusal { fail shelf.refused(refusal) }
+  container.use(use.grams, class.day, weighed_on) catch refusal { fail shelf.refused(refusal) }
   reason = Reason { kind: :used, class_id: use.class_id }
   Created(shelf.record(edit tx, caller, before, container, reason))
 }
@@ -110,9 +115,17 @@ fn correct(caller: SignedIn<Text>, edit tx: Tx, id: Int, right: Correction) -> C
   before = shelf.lock(edit tx, caller, entry.container_id)
   by = right.grams - ledger.amount_of(edit tx, entry)
   (use, spill) = if entry.kind is :used { (by, Grams(0)) } else { (Grams(0), by) }
-  is_measured = ledger.is_weighed_since(edit tx, entry)
+  is_measured = has_scale_seen(edit tx, entry)
   var container = copy before.container
   container.correct(use, spill, is_measured) catch refusal { fail shelf.refused(refusal) }
   reason = Reason { kind: :corrected, class_id: entry.class_id, corrects: id }
   Created(shelf.record(edit tx, caller, before, container, reason))
+}
+
+// Whether the container was weighed after a use or a spill was logged, or after the use's day.
+fn has_scale_seen(edit tx: Tx, entry: Entry) -> Bool {
+  if ledger.is_weighed_since(edit tx, entry) { return true }
+  class_id = entry.class_id else return false
+  class = row.required(tx.find<Class>(access.classes(), class_id))
+  is_already_weighed(class.day, ledger.last_weighed_on(edit tx, entry.container_id))
 }

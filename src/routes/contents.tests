@@ -314,3 +314,15 @@ test "yesterday's use counts once if it's logged while the jar is being weighed"
     expect balance(jar) == "100.00 = 30.00 used + 0.00 wasted + 70.00 left"
   })
 }
+
+test "a source's weighing hasn't seen yesterday's use of its pot" {
+  with_server(() => {
+    school = set_up()
+    (jar, class) = (school.add_open_jar(), school.add_class("2027-03-01", "30"))
+    pot = school.decant(jar, "40").int_at("id")
+    wait(24h)
+    expect school.weigh(jar, "90").status() == 201
+    expect school.use(pot, class, "30").status() == 201
+    expect balance(pot) == "40.00 = 30.00 used + 0.00 wasted + 10.00 left"
+  })
+}
