@@ -165,6 +165,16 @@ pub fn Container.decant(
 // Takes a reading of the scale, which has the container on it. A sealed jar is full, so its reading
 // gives its tare. For an open one, the scale is believed over the log.
 pub fn Container.weigh(edit self, gross: Weight, new_tare: Weight?) {
+  claim if old @life.opened_on is none {
+    succeeds == (not old @is_discarded and new_tare is none and gross >= old @remaining_g)
+      and @remaining_g == old @remaining_g
+  } else {
+    succeeds
+      == (not old @is_discarded
+        and (new_tare else old @tare_g) is some(tare)
+        and tare <= gross <= tare + old @contents_g - old @binned_g)
+  }
+
   claim if fails { self == old self }
   claim if succeeds { @tare_g is some(tare) and tare + @remaining_g == gross }
   claim if succeeds and new_tare is not none { @tare_g == new_tare }
@@ -192,6 +202,12 @@ pub fn Container.weigh(edit self, gross: Weight, new_tare: Weight?) {
 // Raises or lowers what was logged as used and as spilled. If the remainder has been measured since
 // the mistake was made, it's already right, and stays as it is.
 pub fn Container.correct(edit self, use: Adjustment, spill: Adjustment, is_measured: Bool) {
+  spec taken = if is_measured or (old @is_discarded) { 0 } else { use.units + spill.units }
+  claim succeeds
+    == (old @logged_g + use >= 0
+      and old @binned_g + spill >= 0
+      and taken <= old @remaining_g.units
+      and spill.units <= old @used_g.units + old @missing_g.units + taken)
   claim if fails { self == old self }
   claim if succeeds {
     @logged_g == old @logged_g + use and @binned_g == old @binned_g + spill
@@ -227,4 +243,38 @@ fn Container.rebalanced(self, logged: Total, binned: Weight, remaining: Weight) 
     missing_g: gone - used,
     remaining_g: remaining,
   }
+}
+
+// ## Rules about several changes
+// Nothing calls these. Each is proved to return true, whatever it's given.
+
+// A wrong reading of an open container never stands in the way of a right one, or leaves a trace.
+pub fn right_reading_undoes_wrong(
+  jar: Container,
+  wrong: Weight,
+  right: Weight,
+  tare: Weight,
+) -> Bool {
+  claim result
+
+  var weighed_once = copy jar, weighed_twice = copy jar
+  weighed_once.weigh(right, tare) catch _ { return true }
+  weighed_twice.weigh(wrong, tare) catch _ {}
+  weighed_twice.weigh(right, tare) catch _ { return false }
+  weighed_twice == weighed_once
+}
+
+// A mistyped correction can always be taken back at once, and then leaves no trace.
+pub fn correction_can_be_undone(
+  jar: Container,
+  use: Adjustment,
+  spill: Adjustment,
+  is_measured: Bool,
+) -> Bool {
+  claim result
+
+  var corrected = copy jar
+  corrected.correct(use, spill, is_measured) catch _ { return true }
+  corrected.correct(-use, -spill, is_measured) catch _ { return false }
+  corrected == jar
 }
