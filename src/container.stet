@@ -60,7 +60,7 @@ pub fn Container.open(edit self, day: Day) {
 
 // Whether a container's latest weighing has seen what a class used. If the two share a day, nobody
 // can tell which came first, and the use is taken to have happened when it's logged.
-pub fn is_already_weighed(class_day: Day, weighed_on: Day?) -> Bool {
+fn is_already_weighed(class_day: Day, weighed_on: Day?) -> Bool {
   weighed_on is some(weighed) and class_day < weighed
 }
 
@@ -199,34 +199,59 @@ pub fn Container.weigh(edit self, gross: Weight, new_tare: Weight?) {
   @tare_g = tare
 }
 
-// Raises or lowers what was logged as used and as spilled. If the remainder has been measured since
-// the mistake was made, it's already right, and stays as it is.
-pub fn Container.correct(edit self, use: Adjustment, spill: Adjustment, is_measured: Bool) {
-  spec taken = if is_measured or (old @is_discarded) { 0 } else { use.units + spill.units }
+// Entries are numbered in the order that they're made.
+pub data Weighing { entry_id: Int, day: Day }
+
+// A use or a spill that was logged wrongly. A use is dated by its class, and a spill has no day.
+pub data Mistake { entry_id: Int, class_day: Day? }
+
+// Raises or lowers what was logged. If the latest weighing came after the entry, or after the use's
+// day, the remainder is already right, and stays as it is.
+pub fn Container.correct(edit self, mistake: Mistake, by: Adjustment, latest: Weighing?) {
+  spec is_settled = (old @is_discarded)
+    or (latest is some(weighing)
+      and (mistake.entry_id < weighing.entry_id
+        or (mistake.class_day is some(day) and day < weighing.day)))
+  spec is_use = mistake.class_day is not none
+
+  // No total may fall below zero. Only what has gone can be put back, or turn out to be a spill.
   claim succeeds
-    == (old @logged_g + use >= 0
-      and old @binned_g + spill >= 0
-      and taken <= old @remaining_g.units
-      and spill.units <= old @used_g.units + old @missing_g.units + taken)
+    == ((if is_use { old @logged_g + by >= 0 } else { old @binned_g + by >= 0 })
+      and (if not is_settled { by <= old @remaining_g })
+      and (if is_use and not is_settled { -by <= old @used_g + old @missing_g })
+      and (if is_settled and not is_use { by <= old @used_g + old @missing_g }))
   claim if fails { self == old self }
-  claim if succeeds {
-    @logged_g == old @logged_g + use and @binned_g == old @binned_g + spill
+  claim if succeeds and is_use {
+    @logged_g == old @logged_g + by and @binned_g == old @binned_g
   }
 
-  claim if succeeds and not is_measured and not @is_discarded {
-    @remaining_g == old @remaining_g - use - spill
+  claim if succeeds and not is_use {
+    @logged_g == old @logged_g and @binned_g == old @binned_g + by
   }
 
-  claim if is_measured { @remaining_g == old @remaining_g }
+  claim if succeeds and not is_settled { @remaining_g == old @remaining_g - by }
+  claim if is_settled { @remaining_g == old @remaining_g }
   claim @life == old @life and @contents_g == old @contents_g
 
-  (logged, binned) = (@logged_g + use, @binned_g + spill)
-  remaining = if is_measured or @is_discarded { @remaining_g } else { @remaining_g - use - spill }
+  logged = if mistake.class_day is none { @logged_g } else { @logged_g + by }
+  binned = if mistake.class_day is none { @binned_g + by } else { @binned_g }
+  remaining = if @is_discarded or has_scale_seen(mistake, latest) {
+    @remaining_g
+  } else {
+    @remaining_g - by
+  }
+
   if logged < 0 or binned < 0 or remaining < 0 or binned + remaining > @contents_g {
     fail Refusal.does_not_fit
   }
 
   self = @rebalanced(logged, binned, remaining)
+}
+
+fn has_scale_seen(mistake: Mistake, latest: Weighing?) -> Bool {
+  weighing = latest else return false
+  if mistake.entry_id < weighing.entry_id { return true }
+  mistake.class_day is some(day) and is_already_weighed(day, weighing.day)
 }
 
 // What's neither left nor binned is use, as far as the log goes, and the rest is missing.
@@ -267,14 +292,14 @@ pub fn right_reading_undoes_wrong(
 // A mistyped correction can always be taken back at once, and then leaves no trace.
 pub fn correction_can_be_undone(
   jar: Container,
-  use: Adjustment,
-  spill: Adjustment,
-  is_measured: Bool,
+  mistake: Mistake,
+  by: Adjustment,
+  latest: Weighing?,
 ) -> Bool {
   claim result
 
   var corrected = copy jar
-  corrected.correct(use, spill, is_measured) catch _ { return true }
-  corrected.correct(-use, -spill, is_measured) catch _ { return false }
+  corrected.correct(mistake, by, latest) catch _ { return true }
+  corrected.correct(mistake, -by, latest) catch _ { return false }
   corrected == jar
 }

@@ -6,8 +6,8 @@ import server/http { SignedIn }
 import server/row
 import ./access
 import ./amounts { Grams }
-import ./container { Container }
-import ./days { Day }
+import ./container { Container, Weighing }
+import ./days
 
 pub type Kind =
   | received
@@ -92,24 +92,19 @@ pub fn amount_of(edit tx: Tx, entry: Entry) -> Grams {
     """))
 }
 
-pub fn is_weighed_since(edit tx: Tx, entry: Entry) -> Bool {
-  tx.one<Int>("""
-    select id from {access.entries()}
-    where container_id = {entry.container_id} and id > {entry.id} and kind = {Kind.weighed} limit 1
-    """)
-    is not none
-}
+data Stamp is Row { id: Int, at: Moment }
 
-// The day of a container's latest weighing since it was opened, or as a pot, filled. Pouring opens
-// a jar too. A sealed jar's weighing only finds its tare, so it doesn't count.
-pub fn last_weighed_on(edit tx: Tx, container_id: Int) -> Day? {
+// A container's latest weighing since it was opened, or as a pot, filled. Pouring opens a jar too.
+// A sealed jar's weighing only finds its tare, so it doesn't count. An entry's time is when its
+// transaction began, so the last of two that raced may have the earlier time.
+pub fn latest_weighing(edit tx: Tx, container_id: Int) -> Weighing? {
   history = access.entries().where("container_id = {container_id}")
-  at = try tx.one<Moment>("""
-    select at from {history}
+  latest = try tx.one<Stamp>("""
+    select id, max(at) over () as at from {history}
     where kind = {Kind.weighed} and id > (
       select min(id) from {history}
       where kind in ({Kind.opened}, {Kind.poured_out}, {Kind.poured_in}))
-    order by at desc limit 1
+    order by id desc limit 1
     """)
-  days.day_at(at)
+  Weighing { entry_id: latest.id, day: days.day_at(latest.at) }
 }

@@ -12,6 +12,8 @@ import server/db { Db, Tx }
 import server/http
 import ./access { Role }
 import ./database
+import ./days
+import ./ledger
 import ./routes/accounts
 import ./routes/breaks
 import ./routes/catalog
@@ -21,6 +23,26 @@ import ./routes/plans
 import ./routes/sizes
 import ./routes/stations
 import ./routes/timetable
+import ./shelf
+
+// These two cover every route, including any that's added later. A change to a container starts
+// from what its own transaction read under a lock.
+claim before shelf.record(_, _, was, _, _) inside db.change {
+  last shelf.lock returned locked and locked == was
+}
+
+// Logging or correcting a use from a day before a weighing never changes what's left. So to change
+// that, a route has to have found that the class is today's, or that no weighing is from a later
+// day.
+claim before shelf.record(_, _, was, now, reason) inside db.change {
+  if reason.class_id is some(class_id) and now.remaining_g != was.container.remaining_g {
+    last timetable.day_of(_, class_id) returned some(day)
+      and ((last days.today returned today and day == today)
+        or (last ledger.latest_weighing(_, asked) returned latest
+          and asked == was.id.value
+          and if latest is some(weighing) { weighing.day <= day }))
+  }
+}
 
 fn add_routes(edit router: http.Router<Text>) {
   accounts.add_routes(edit router)

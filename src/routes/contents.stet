@@ -8,12 +8,12 @@ import server/row
 import server/verbs { Verbs }
 import /src/access { Instructor }
 import /src/amounts { Grams, Portion, Weight }
-import /src/container { is_already_weighed }
+import /src/container { Mistake }
 import /src/days
 import /src/ledger { Entry, Reason }
 import /src/shelf { ContainerView, Labels, Logged, Shelved }
 import ./stations
-import ./timetable { Class }
+import ./timetable
 
 pub fn add_routes(edit router: http.Router<Text>) {
   router.query("GET /containers/:id/entries", list_entries)
@@ -34,18 +34,24 @@ data Use is Json { class_id: Int, grams: Portion }
 
 // The use is dated by its class, so it can be logged late.
 fn log_use(caller: SignedIn<Text>, edit tx: Tx, id: Int, use: Use) -> Created<Logged> {
+  // What's sent is saved once, for its class.
+  claim shelf.record.calls.size <= 1
+  claim if succeeds { shelf.record returned _ }
+  claim before shelf.record(_, _, was, now, why) {
+    now.logged_g == was.container.logged_g + use.grams and why.class_id == some(use.class_id)
+  }
+
   before = shelf.lock(edit tx, caller, id)
-  found = tx.find<Class>(access.classes(), use.class_id)
-  class = error.check_field("class_id", found, "isn't a class")
+  day = error.check_field("class_id", timetable.day_of(edit tx, use.class_id), "isn't a class")
   today = days.today()
-  if class.day > today {
+  if day > today {
     fail error.conflict("that class hasn't met yet", code: "class_not_held")
   }
 
   // Most use is for today's class, and no weighing can be from a later day than that.
-  weighed_on = if class.day < today { ledger.last_weighed_on(edit tx, id) } else { none }
+  latest = if day < today { ledger.latest_weighing(edit tx, before.id.value) } else { none }
   var container = copy before.container
-  container.use(use.grams, class.day, weighed_on) catch refusal { fail shelf.refused(refusal) }
+  container.use(use.grams, day, latest?.day) catch refusal { fail shelf.refused(refusal) }
   reason = Reason { kind: :used, class_id: use.class_id }
   Created(shelf.record(edit tx, caller, before, container, reason))
 }
@@ -103,6 +109,16 @@ fn weigh(instructor: Instructor, edit tx: Tx, id: Int, reading: Reading) -> Crea
 data Correction is Json { grams: Weight }
 
 fn correct(caller: SignedIn<Text>, edit tx: Tx, id: Int, right: Correction) -> Created<Logged> {
+  // The log moves once, by just the difference from what the entry came to.
+  claim shelf.record.calls.size <= 1
+  claim if succeeds { shelf.record returned _ }
+  claim before shelf.record(_, _, was, now, why) {
+    why.corrects == some(id)
+      and last ledger.amount_of returned wrong
+      and now.logged_g + now.binned_g + wrong
+        == was.container.logged_g + was.container.binned_g + right.grams
+  }
+
   entry = error.found(tx.find<Entry>(access.entries(), id))
   if not access.may_correct(caller, entry.account_id) {
     fail error.forbidden("only an instructor may correct someone else's entry")
@@ -114,18 +130,11 @@ fn correct(caller: SignedIn<Text>, edit tx: Tx, id: Int, right: Correction) -> C
 
   before = shelf.lock(edit tx, caller, entry.container_id)
   by = right.grams - ledger.amount_of(edit tx, entry)
-  (use, spill) = if entry.kind is :used { (by, Grams(0)) } else { (Grams(0), by) }
-  is_measured = has_scale_seen(edit tx, entry)
+  class_day = entry.class_id.map(class_id => row.required(timetable.day_of(edit tx, class_id)))
+  mistake = Mistake { entry_id: id, class_day }
+  latest = ledger.latest_weighing(edit tx, before.id.value)
   var container = copy before.container
-  container.correct(use, spill, is_measured) catch refusal { fail shelf.refused(refusal) }
+  container.correct(mistake, by, latest) catch refusal { fail shelf.refused(refusal) }
   reason = Reason { kind: :corrected, class_id: entry.class_id, corrects: id }
   Created(shelf.record(edit tx, caller, before, container, reason))
-}
-
-// Whether the container was weighed after a use or a spill was logged, or after the use's day.
-fn has_scale_seen(edit tx: Tx, entry: Entry) -> Bool {
-  if ledger.is_weighed_since(edit tx, entry) { return true }
-  class_id = entry.class_id else return false
-  class = row.required(tx.find<Class>(access.classes(), class_id))
-  is_already_weighed(class.day, ledger.last_weighed_on(edit tx, entry.container_id))
 }

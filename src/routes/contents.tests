@@ -175,6 +175,27 @@ test "a correction leaves alone a remainder that has been weighed or thrown away
   })
 }
 
+test "a weighed spill can grow only by what has gone, and no more than that can be put back" {
+  with_server(() => {
+    school = set_up()
+    (jar, class) = (school.add_open_jar(), school.add_class("2027-03-01", "30"))
+    _ = school.weigh(jar, "130")
+    spill = school.trainee.post("/containers/{jar}/spills", `{"grams":5}`).int_at("entry_id")
+    _ = school.weigh(jar, "120")
+    use = school.use(jar, class, "30").int_at("entry_id")
+    expect amend(school.trainee, spill, "10").status() == 201
+    expect balance(jar) == "100.00 = 30.00 used + 10.00 wasted + 60.00 left"
+
+    expect is_refused(amend(school.trainee, spill, "40.01"), "does_not_fit")
+    expect amend(school.trainee, spill, "40").status() == 201
+    expect balance(jar) == "100.00 = 0.00 used + 40.00 wasted + 60.00 left"
+    expect is_refused(amend(school.trainee, use, "29.99"), "does_not_fit")
+    expect amend(school.trainee, spill, "10").status() == 201
+    expect amend(school.trainee, use, "0").status() == 201
+    expect balance(jar) == "100.00 = 0.00 used + 10.00 wasted + 90.00 left"
+  })
+}
+
 // ## Use that's logged after a weighing
 
 // Returns a 100 g jar that was opened three days ago and weighed today, and yesterday's class.

@@ -32,6 +32,10 @@ pub data Class is Row {
   starts_at: TimeOfDay,
 }
 
+pub fn day_of(edit tx: Tx, class_id: Int) -> Day? {
+  tx.find<Class>(access.classes(), class_id)?.day
+}
+
 // How much of a product the whole class needs.
 data Need is Json, Row { product_id: Int, grams: Portion }
 data ClassNeed is Row { class_id: Int, need: Need }
