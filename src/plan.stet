@@ -26,6 +26,18 @@ spec fn is_usable_and_sealed(stock: Stock, day: Day) -> Bool {
 spec fn held(stocks: [Stock]) -> Int { stocks.sum(stock => stock.remaining_g.units) }
 spec fn picked(picks: [Pick]) -> Int { picks.sum(pick => pick.grams.units) }
 
+spec fn goes_before(first: Stock, second: Stock, station_id: Int) -> Bool {
+  if first.life.use_by() != second.life.use_by() {
+    return first.life.use_by() < second.life.use_by()
+  }
+
+  if (first.station_id == station_id) != (second.station_id == station_id) {
+    return first.station_id == station_id
+  }
+
+  first.remaining_g < second.remaining_g
+}
+
 pub fn for_class(shelf: [Stock], need: Weight, day: Day, station_id: Int) -> Plan {
   // A new jar is never recommended when usable open ones can cover the class.
   claim if held(shelf.filter(stock => is_usable_and_open(stock, day))) >= need.units {
@@ -54,11 +66,82 @@ pub fn for_class(shelf: [Stock], need: Weight, day: Day, station_id: Int) -> Pla
       and pick.grams <= pick.stock.remaining_g
   }
 
+  // No container is picked twice, so its one pick is all that's asked of it.
+  claim if shelf.all_distinct(stock => stock.id) {
+    (result.from_open + result.from_sealed).all_distinct(pick => pick.stock.id)
+  }
+
+  // A container is only picked once all of its kind that go before it are emptied.
+  claim every pick in result.from_open {
+    every stock in shelf {
+      if is_usable_and_open(stock, day) and goes_before(stock, pick.stock, station_id) {
+        result.from_open.has(Pick { stock, grams: stock.remaining_g })
+      }
+    }
+  }
+
+  claim every pick in result.from_sealed {
+    every stock in shelf {
+      if is_usable_and_sealed(stock, day) and goes_before(stock, pick.stock, station_id) {
+        result.from_sealed.has(Pick { stock, grams: stock.remaining_g })
+      }
+    }
+  }
+
+  // Nor is a second new jar opened while the first has anything in it.
+  claim every at, pick in result.from_sealed {
+    at == result.from_sealed.size - 1 or pick.grams == pick.stock.remaining_g
+  }
+
   open = shelf.filter(stock => stock.life.is_open() and stock.life.is_good_on(day))
-  (from_open, uncovered) = draw(open.sorted_by(stock => turn_of(stock, station_id)), need)
+  (from_open, uncovered) = draw_in_turn(open, need, station_id)
   sealed = shelf.filter(stock => not stock.life.is_open() and stock.life.is_good_on(day))
-  (from_sealed, short_g) = draw(sealed.sorted_by(stock => turn_of(stock, station_id)), uncovered)
+  (from_sealed, short_g) = draw_in_turn(sealed, uncovered, station_id)
+  prove if shelf.all_distinct(stock => stock.id) { open.all_distinct(stock => stock.id) }
+  prove if shelf.all_distinct(stock => stock.id) { sealed.all_distinct(stock => stock.id) }
+  prove if shelf.all_distinct(stock => stock.id) {
+    every first in from_open {
+      every second in from_sealed { first.stock.id != second.stock.id }
+    }
+  }
+
   Plan { from_open, from_sealed, short_g }
+}
+
+fn draw_in_turn(stocks: [Stock], need: Weight, station_id: Int) -> (List<Pick>, Weight) {
+  claim picked(result.0) == min(need.units, held(stocks))
+  claim picked(result.0) + result.1.units == need.units
+  claim every pick in result.0 {
+    stocks.has(pick.stock) and pick.grams <= pick.stock.remaining_g
+  }
+
+  claim every at, pick in result.0 {
+    at == result.0.size - 1 or pick.grams == pick.stock.remaining_g
+  }
+
+  claim if stocks.all_distinct(stock => stock.id) { result.0.all_distinct(pick => pick.stock.id) }
+  claim every pick in result.0 {
+    every stock in stocks {
+      if goes_before(stock, pick.stock, station_id) {
+        result.0.has(Pick { stock, grams: stock.remaining_g })
+      }
+    }
+  }
+
+  in_turn = stocks.sorted_by(stock => turn_of(stock, station_id))
+  prove every i in 0..in_turn.size {
+    every j in 0..in_turn.size {
+      if goes_before(in_turn[i], in_turn[j], station_id) { i < j }
+    }
+  }
+
+  prove every stock in stocks { in_turn.has(stock) }
+  (picks, uncovered) = draw(in_turn, need)
+  prove every i in 0..picks.size - 1 {
+    picks[i] == Pick { stock: in_turn[i], grams: in_turn[i].remaining_g }
+  }
+
+  (picks, uncovered)
 }
 
 // Whatever expires first goes first. Then comes what's at hand, and then what's nearest to empty.
@@ -73,6 +156,10 @@ fn draw(stocks: [Stock], need: Weight) -> (List<Pick>, Weight) {
   claim result.0.size <= stocks.size
   claim every at, pick in result.0 {
     pick.stock == stocks[at] and pick.grams <= pick.stock.remaining_g
+  }
+
+  claim every at, pick in result.0 {
+    at == result.0.size - 1 or pick.grams == pick.stock.remaining_g
   }
 
   var picks = List<Pick>(), uncovered = need
