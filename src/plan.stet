@@ -15,15 +15,15 @@ pub data Plan {
   short_g: Weight,  // what the whole shelf can't cover
 }
 
-spec fn is_usable_and_open(stock: Stock, day: Day) -> Bool {
+pub spec fn is_usable_and_open(stock: Stock, day: Day) -> Bool {
   stock.life.opened_on is not none and is_within_limits(stock.life, day)
 }
 
-spec fn is_usable_and_sealed(stock: Stock, day: Day) -> Bool {
+pub spec fn is_usable_and_sealed(stock: Stock, day: Day) -> Bool {
   stock.life.opened_on is none and is_within_limits(stock.life, day)
 }
 
-spec fn held(stocks: [Stock]) -> Int { stocks.sum(stock => stock.remaining_g.units) }
+pub spec fn held(stocks: [Stock]) -> Int { stocks.sum(stock => stock.remaining_g.units) }
 spec fn picked(picks: [Pick]) -> Int { picks.sum(pick => pick.grams.units) }
 
 spec fn goes_before(first: Stock, second: Stock, station_id: Int) -> Bool {

@@ -50,3 +50,27 @@ test "a plan leaves out other products and discarded jars, and a past class has 
     expect is_refused(school.trainee.get("/classes/{past}/plan"), "class_over")
   })
 }
+
+test "each product is planned from its own jars, starting at the class's station" {
+  with_server(() => {
+    facials = set_up()
+    nails = School { ..facials, station: center.add_station("Nails") }
+    gel = center.add_product("Gel", keeps_days: 7)
+    (far, at_hand) = (facials.add_open_jar(), nails.add_open_jar())
+    _ = School { ..facials, package: center.add_package(gel, "20", "50") }.add_jar()
+    expect nails.use(at_hand, nails.add_class("2027-03-01", "5"), "5").status() == 201
+    expect facials.use(far, facials.add_class("2027-03-01", "10"), "10").status() == 201
+
+    body =
+      nails.class_body("2027-03-01", "100").replace("[", "[\{\"product_id\":{gel},\"grams\":25},")
+    class = center.created(nails.instructor.post("/classes", body))
+    expect nails.trainee.get("/classes/{class}/plan").body
+      == `{"class_id":3,"day":"2027-03-01","products":[`
+        + `{"product_id":1,"needed_g":100.00,"use_open":[`
+        + `{"container_id":2,"station_id":2,"use_by":"2027-03-30","grams":95.00},`
+        + `{"container_id":1,"station_id":1,"use_by":"2027-03-30","grams":5.00}],`
+        + `"open_new":[],"short_g":0.00},`
+        + `{"product_id":2,"needed_g":25.00,"use_open":[],"open_new":[`
+        + `{"container_id":3,"station_id":1,"use_by":"2027-03-07","grams":20.00}],"short_g":5.00}]}`
+  })
+}
