@@ -12,13 +12,42 @@ type Total = Grams where it >= 0
 
 pub data Demand is Row { day: Day, grams: Total }
 
-// The days are in order, and none is after `last_day`.
 pub data Timetable { days: List<Demand>, last_day: Day, keeps_days: KeepsDays }
+  where every at in 1..days.size { days[at - 1].day <= days[at].day },
+    every demand in days { demand.day <= last_day }
 
 pub data Replay {
   jars: Int = 0,
   spoiled_g: Grams = 0,
   left_g: Grams = 0,  // in the open jar, and still good
+}
+
+type Count = Int where it >= 0
+
+// Some jars that are opened on one day.
+pub data Opening { day: Day, jars: Count }
+
+spec fn jars_in(openings: [Opening]) -> Int { openings.sum(opening => opening.jars) }
+
+// What a replay should come to, in hundredths of a gram. What's left is in the newest jar.
+spec data Shelf { openings: List<Opening>, spoiled: Int, left: Int }
+
+// A jar is good for `keeps_days` days, of which the day that it's opened is the first.
+spec fn on_morning_of(day: Int, shelf: Shelf, keeps_days: KeepsDays) -> Shelf {
+  if shelf.openings.last() is some(newest) and day - Int(newest.day) < keeps_days { return shelf }
+  Shelf { ..shelf, spoiled: shelf.spoiled + shelf.left, left: 0 }
+}
+
+spec fn shelf_after(days: [Demand], size: Portion, keeps_days: KeepsDays) -> Shelf {
+  claim 0 <= result.left < size.units
+
+  demand = days.last() else return Shelf { openings: [], spoiled: 0, left: 0 }
+  last_night = shelf_after(days[..days.size - 1], size, keeps_days)
+  shelf = on_morning_of(Int(demand.day), last_night, keeps_days)
+  lacking = demand.grams.units - shelf.left
+  if lacking <= 0 { return Shelf { ..shelf, left: -lacking } }
+  opening = Opening { day: demand.day, jars: lacking.ceil_div(size.units) }
+  Shelf { ..shelf, openings: shelf.openings + [opening], left: opening.jars * size.units - lacking }
 }
 
 pub fn with_size(timetable: Timetable, size: Portion) -> Replay {
@@ -29,12 +58,29 @@ pub fn with_size(timetable: Timetable, size: Portion) -> Replay {
       + result.left_g.units
   claim result.spoiled_g >= 0 and 0 <= result.left_g < size
 
+  // Each jar spoils on the day that its limit ends, and what's left is good on the day after.
+  spec at_end = shelf_after(timetable.days, size, timetable.keeps_days)
+  spec day_after = on_morning_of(Int(timetable.last_day) + 1, at_end, timetable.keeps_days)
+  claim result.jars == jars_in(at_end.openings)
+  claim result.spoiled_g.units == day_after.spoiled and result.left_g.units == day_after.left
+
   var replay = Replay {}, last_good_day = 0
   for at, demand in timetable.days {
     invariant replay.jars * size.units
       == timetable.days[..at].sum(each => each.grams.units)
         + replay.spoiled_g.units
         + replay.left_g.units
+
+    spec shelf = shelf_after(timetable.days[..at], size, timetable.keeps_days)
+
+    invariant replay.jars == jars_in(shelf.openings)
+    invariant replay.spoiled_g.units == shelf.spoiled and replay.left_g.units == shelf.left
+    invariant last_good_day
+      == if shelf.openings.last() is some(newest) {
+        Int(newest.day) + timetable.keeps_days - 1
+      } else {
+        0
+      }
 
     if Int(demand.day) > last_good_day { replay.spoil() }
     if demand.grams > replay.left_g {
