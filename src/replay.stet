@@ -3,6 +3,8 @@
 // The shelf starts empty. As in a class's plan, stations share the open jar, and the next is opened
 // only when that one is empty or has expired. Jars are bought fresh, so only the limit after
 // opening ends one.
+part proofs/replay
+
 import sql { Row }
 import ./amounts { Baht, Grams, Portion, Price }
 import ./days { Day }
@@ -22,19 +24,52 @@ pub data Replay {
   left_g: Grams = 0,  // in the open jar, and still good
 }
 
-type Count = Int where it >= 0
+type Count = Int where it >= 1
 
 // Some jars that are opened on one day.
 pub data Opening { day: Day, jars: Count }
 
 spec fn jars_in(openings: [Opening]) -> Int { openings.sum(opening => opening.jars) }
 
+spec fn needed(days: [Demand]) -> Int { days.sum(demand => demand.grams.units) }
+
+spec fn opened_by(openings: [Opening], day: Int) -> Int {
+  openings.sum(opening => if Int(opening.day) <= day { opening.jars } else { 0 })
+}
+
+// A run of classes can only draw on jars that are open by its last day, and hadn't gone off before
+// its first.
+spec fn covers(
+  openings: [Opening],
+  timetable: Timetable,
+  size: Portion,
+  first: Int,
+  last: Int,
+) -> Bool {
+  require 0 <= first <= last < timetable.days.size
+
+  opened = opened_by(openings, Int(timetable.days[last].day))
+  gone_off = opened_by(openings, Int(timetable.days[first].day) - timetable.keeps_days)
+  needed(timetable.days[first..last + 1]) <= size.units * (opened - gone_off)
+}
+
+// Any way of serving every class from good jars passes this, whichever jar each class takes from.
+spec fn is_enough(openings: [Opening], timetable: Timetable, size: Portion) -> Bool {
+  every last in 0..timetable.days.size {
+    every first in 0..=last { covers(openings, timetable, size, first, last) }
+  }
+}
+
 // What a replay should come to, in hundredths of a gram. What's left is in the newest jar.
 spec data Shelf { openings: List<Opening>, spoiled: Int, left: Int }
 
 // A jar is good for `keeps_days` days, of which the day that it's opened is the first.
+spec fn has_good_jar(shelf: Shelf, day: Int, keeps_days: KeepsDays) -> Bool {
+  shelf.openings.last() is some(newest) and day - Int(newest.day) < keeps_days
+}
+
 spec fn on_morning_of(day: Int, shelf: Shelf, keeps_days: KeepsDays) -> Shelf {
-  if shelf.openings.last() is some(newest) and day - Int(newest.day) < keeps_days { return shelf }
+  if has_good_jar(shelf, day, keeps_days) { return shelf }
   Shelf { ..shelf, spoiled: shelf.spoiled + shelf.left, left: 0 }
 }
 
@@ -61,8 +96,18 @@ pub fn with_size(timetable: Timetable, size: Portion) -> Replay {
   // Each jar spoils on the day that its limit ends, and what's left is good on the day after.
   spec at_end = shelf_after(timetable.days, size, timetable.keeps_days)
   spec day_after = on_morning_of(Int(timetable.last_day) + 1, at_end, timetable.keeps_days)
-  claim result.jars == jars_in(at_end.openings)
   claim result.spoiled_g.units == day_after.spoiled and result.left_g.units == day_after.left
+
+  // No size looks cheaper than it is by using spoiled product, or dearer by buying a needless jar.
+  claim result.jars == jars_in(at_end.openings) and is_enough(at_end.openings, timetable, size) by {
+    own_jars_are_enough(timetable, size)
+  }
+
+  claim every other: List<Opening> {
+    if is_enough(other, timetable, size) { result.jars <= jars_in(other) }
+  } by {
+    no_fewer_are_enough(timetable, size, other)
+  }
 
   var replay = Replay {}, last_good_day = 0
   for at, demand in timetable.days {

@@ -8,7 +8,7 @@ import /src/access { Employee }
 import /src/amounts { Baht, Grams }
 import /src/days { Day }
 import /src/demand
-import /src/replay { Costed, Offer, Timetable }
+import /src/replay { Costed, Offer, Replay, Timetable }
 import ./catalog { Product }
 
 pub fn add_routes(edit router: http.Router<Text>) {
@@ -79,6 +79,23 @@ fn advise(timetable: Timetable, offers: [Offer]) -> Advice {
     result.sizes.size == offers.size
       and result.sizes[0].package_id == id
       and every size in result.sizes { result.sizes[0].cost_baht <= size.cost_baht }
+  }
+
+  // Each size is shown with its own replay's figures.
+  claim if succeeds {
+    result.used_g.units == timetable.days.sum(day => day.grams.units)
+  }
+
+  claim if succeeds {
+    every size in result.sizes {
+      any offer in offers {
+        (size.package_id, size.size_g, size.price_baht)
+            == (offer.id, offer.size_g, offer.price_baht)
+          and size.cost_baht.units == size.jars * offer.price_baht.units
+          and Replay { jars: size.jars, spoiled_g: size.spoiled_g, left_g: size.left_g }
+            == replay.with_size(timetable, offer.size_g)
+      }
+    }
   }
 
   used_g = timetable.days.sum(day => Grams(day.grams))
