@@ -24,7 +24,7 @@ pub spec fn is_usable_and_sealed(stock: Stock, day: Day) -> Bool {
 }
 
 pub spec fn held(stocks: [Stock]) -> Int { stocks.sum(stock => stock.remaining_g.units) }
-spec fn picked(picks: [Pick]) -> Int { picks.sum(pick => pick.grams.units) }
+pub spec fn picked(picks: [Pick]) -> Int { picks.sum(pick => pick.grams.units) }
 
 spec fn goes_before(first: Stock, second: Stock, station_id: Int) -> Bool {
   if first.life.use_by() != second.life.use_by() {
@@ -93,6 +93,13 @@ pub fn for_class(shelf: [Stock], need: Weight, day: Day, station_id: Int) -> Pla
     at == result.from_sealed.size - 1 or pick.grams == pick.stock.remaining_g
   }
 
+  // A class is only short once every usable container is emptied.
+  claim every stock in shelf {
+    if result.short_g > 0 and is_within_limits(stock.life, day) {
+      (result.from_open + result.from_sealed).has(Pick { stock, grams: stock.remaining_g })
+    }
+  }
+
   open = shelf.filter(stock => stock.life.is_open() and stock.life.is_good_on(day))
   (from_open, uncovered) = draw_in_turn(open, need, station_id)
   sealed = shelf.filter(stock => not stock.life.is_open() and stock.life.is_good_on(day))
@@ -128,6 +135,10 @@ fn draw_in_turn(stocks: [Stock], need: Weight, station_id: Int) -> (List<Pick>, 
     }
   }
 
+  claim if result.1 > 0 {
+    every stock in stocks { result.0.has(Pick { stock, grams: stock.remaining_g }) }
+  }
+
   in_turn = stocks.sorted_by(stock => turn_of(stock, station_id))
   prove every i in 0..in_turn.size {
     every j in 0..in_turn.size {
@@ -160,6 +171,10 @@ fn draw(stocks: [Stock], need: Weight) -> (List<Pick>, Weight) {
 
   claim every at, pick in result.0 {
     at == result.0.size - 1 or pick.grams == pick.stock.remaining_g
+  }
+
+  claim if result.1 > 0 {
+    result.0.size == stocks.size and every pick in result.0 { pick.grams == pick.stock.remaining_g }
   }
 
   var picks = List<Pick>(), uncovered = need
