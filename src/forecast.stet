@@ -12,7 +12,7 @@ pub data Outlook { left: List<Stock>, short_g: Grams }
 pub spec fn has_distinct_ids(stocks: [Stock]) -> Bool { stocks.all_distinct(stock => stock.id) }
 
 // It's the same container, with no more in it and neither date reset. It's only opened to be used.
-pub spec fn is_left_of(left: Stock, stock: Stock) -> Bool {
+spec fn is_left_of(left: Stock, stock: Stock) -> Bool {
   if left == stock { return true }
   opened = left.life.opened_on else return false
   left.remaining_g < stock.remaining_g
@@ -194,6 +194,12 @@ pub fn spoiled_after(left: [Stock], last_day: Day) -> List<Stock> {
       if Int(back) == Int(last_day) + 1 { result.has(stock) or is_within_limits(stock.life, back) }
     }
   }
+
+  claim every stock in left {
+    if stock.life.use_by() <= last_day { result.has(stock) }
+  }
+
+  claim if has_distinct_ids(left) { has_distinct_ids(result) }
 
   left.filter(stock => stock.life.use_by() <= last_day).sorted_by(stock => Int(stock.life.use_by()))
 }

@@ -62,6 +62,44 @@ test "classes that share a jar, or have none, show up as a shortage" {
   })
 }
 
+test "each product runs by itself, and a pot is valued by its jar's package" {
+  with_server(() => {
+    school = set_up()
+    gel = center.add_product("Gel", keeps_days: 25)
+    with_gel = School { ..school, cream: gel, package: center.add_package(gel, "30", "100") }
+    _ = (school.add_open_jar(), school.decant(with_gel.add_jar(), "10"))
+    _ = (school.add_class("2027-03-02", "60"), with_gel.add_class("2027-03-02", "9"))
+    _ = with_gel.add_class("2027-05-16", "4")  // This is on the break's last day.
+    _ = school.instructor.post("/containers/{school.add_open_jar()}/discard", "")
+
+    summer = add_break_of(school, "2027-03-20", "2027-05-16")
+    expect school.trainee.get("/breaks/{summer}/forecast").body
+      == `{"spoils_before_break":{"value_baht":0.00,"containers":[]},`
+        + `"spoils_over_break":{"value_baht":150.00,"containers":[`
+        + `{"container_id":2,"product_id":2,"station_id":1,"use_by":"2027-03-25",`
+        + `"grams":20.00,"value_baht":66.67},`
+        + `{"container_id":3,"product_id":2,"station_id":1,"use_by":"2027-03-25",`
+        + `"grams":1.00,"value_baht":3.33},`
+        + `{"container_id":1,"product_id":1,"station_id":1,"use_by":"2027-03-30",`
+        + `"grams":40.00,"value_baht":80.00}]},"shortages":[{"product_id":2,"grams":4.00}]}`
+  })
+}
+
+test "of two classes on one day, the earlier one opens the jar at its station" {
+  with_server(() => {
+    facials = set_up()
+    nails = School { ..facials, station: center.add_station("Nails") }
+    (_, at_nails) = (facials.add_jar(), nails.add_jar())
+    _ = facials.add_class("2027-03-02", "10")
+    earlier = nails.class_body("2027-03-02", "10").replace("09:00", "08:00")
+    _ = created(nails.instructor.post("/classes", earlier))
+
+    shown = nails.trainee.get("/breaks/{add_break_of(nails, "2027-03-20", "2027-05-16")}/forecast")
+    expect shown.json_at("spoils_over_break.value_baht") == "160.00"
+    expect shown.int_at("spoils_over_break.containers.0.container_id") == at_nails
+  })
+}
+
 test "a break can't end before it starts, and has no forecast once it's over" {
   with_server(() => {
     school = set_up()
