@@ -21,6 +21,14 @@ pub type Container {
   claim @contents_g == @used_g + @binned_g + @missing_g + @remaining_g
   claim @used_g == min(@logged_g, @used_g + @missing_g)
   claim if @is_discarded { @remaining_g == 0 }
+  // No change resets a date, adds to the contents or brings back what was thrown away.
+  claim every method {
+    @life.printed_expiry == old @life.printed_expiry
+      and @life.keeps_days == old @life.keeps_days
+      and (old @life.opened_on is none or @life.opened_on == old @life.opened_on)
+      and @contents_g <= old @contents_g
+      and (@is_discarded or not old @is_discarded)
+  }
 
 pub Container is Row
 
@@ -107,6 +115,7 @@ pub fn Container.spill(edit self, grams: Portion) {
   claim succeeds == (old @life.is_open() and grams <= old @remaining_g)
   claim if fails { self == old self }
   claim if succeeds { @remaining_g == old @remaining_g - grams }
+  claim @logged_g == old @logged_g and @missing_g == old @missing_g
   claim @life == old @life and @contents_g == old @contents_g and @used_g == old @used_g
 
   if @is_discarded { fail Refusal.discarded }
@@ -120,6 +129,7 @@ pub fn Container.spill(edit self, grams: Portion) {
 pub fn Container.discard(edit self) {
   claim succeeds == not old @is_discarded
   claim @is_discarded
+  claim @logged_g == old @logged_g and @missing_g == old @missing_g
   claim @life == old @life and @contents_g == old @contents_g and @used_g == old @used_g
 
   if @is_discarded { fail Refusal.discarded }
@@ -147,6 +157,7 @@ pub fn Container.decant(
   claim if succeeds { result.life.use_by() <= (old @life).use_by() }
 
   // Nothing is made or lost.
+  claim @logged_g == old @logged_g and @missing_g == old @missing_g
   claim if succeeds { result.contents_g == grams and result.remaining_g == grams }
   claim if succeeds { @contents_g + grams == old @contents_g }
   claim if succeeds {

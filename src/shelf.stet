@@ -10,6 +10,7 @@ import ./access { Containers }
 import ./amounts { Grams, Weight }
 import ./container { Container, Refusal }
 import ./days { Day }
+import ./expiry { is_within_limits }
 import ./ledger { Change, Reason }
 import ./plan { Stock }
 
@@ -118,6 +119,10 @@ pub ContainerView is Json { writes_null = true }
 pub fn Shelved.view(self, today: Day) -> ContainerView {
   claim result.contents_g == result.used_g + result.wasted_g + result.remaining_g
   claim result.use_by == @container.life.use_by()
+
+  // An expired container is never shown as fit to use, and a good one never as expired.
+  claim (result.status is :sealed | :open)
+    == (@container.remaining_g > 0 and is_within_limits(@container.life, today))
 
   ContainerView {
     id: @id,
