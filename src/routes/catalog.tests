@@ -15,6 +15,9 @@ test "the purchaser lists a product and its sizes, and takes one off sale" {
     expect nok.put("/products/{cream}", `{"name":"Cream","keeps_days":30}`).status() == 200
     expect kru.get("/products").int_at("items.0.keeps_days") == 30
 
+    gel = center.add_product("Gel", keeps_days: 7)
+    expect nok.put("/products/{gel}", body).status() == 409
+
     small = created(nok.post("/products/{cream}/packages", `{"size_g":50,"price_baht":89.5}`))
     expect nok.patch("/packages/{small}", `{"is_on_sale":false}`).status() == 200
     expect kru.get("/products/{cream}/packages").json_at("items")

@@ -196,6 +196,62 @@ test "a weighed spill can grow only by what has gone, and no more than that can 
   })
 }
 
+// ## Different changes at once
+
+test "corrections of one entry that are sent at once don't add up" {
+  with_server(() => {
+    school = set_up()
+    (jar, class) = (school.add_open_jar(), school.add_class("2027-03-01", "30"))
+    use = school.use(jar, class, "10").int_at("entry_id")
+    replies = tasks.map_index(4, _ => amend(school.trainee, use, "25"))
+    expect replies.all(reply => reply.status() == 201)
+    expect balance(jar) == "100.00 = 25.00 used + 0.00 wasted + 75.00 left"
+  })
+}
+
+test "a use, a spill and a pouring at once can't take the same grams" {
+  with_server(() => {
+    school = set_up()
+    (jar, class) = (school.add_open_jar(), school.add_class("2027-03-01", "30"))
+    first = each(0..3)
+    outcomes = tasks.map_index(3, i => {
+      (reply, expected) = match (first + i) % 3 {
+        0 => (school.use(jar, class, "60"), "100.00 = 60.00 used + 0.00 wasted + 40.00 left")
+        1 => (school.decant(jar, "60"), "40.00 = 0.00 used + 0.00 wasted + 40.00 left")
+        else => (
+          school.trainee.post("/containers/{jar}/spills", `{"grams":60}`),
+          "100.00 = 0.00 used + 60.00 wasted + 40.00 left",
+        )
+      }
+
+      (reply, copy expected)
+    })
+
+    expect outcomes.count(((reply, _)) => is_refused(reply, "not_enough")) == 2
+    shown = balance(jar)
+    expect outcomes.any(((reply, expected)) => reply.status() == 201 and expected == shown)
+  })
+}
+
+test "a class isn't moved past a jar's last day while use of that jar is being logged" {
+  with_server(() => {
+    school = set_up()
+    (jar, class) = (school.add_open_jar(), school.add_class("2027-03-01", "30"))
+    (mover, moved) = (each(0..2), school.class_body("2027-04-30", "30"))
+    replies = tasks.map_index(2, i => {
+      if i == mover {
+        school.instructor.put("/classes/{class}", moved)
+      } else {
+        school.use(jar, class, "5")
+      }
+    })
+
+    (move, use) = (replies[mover], replies[1 - mover])
+    expect (use.status() == 201 and is_refused(move, "has_use"))
+      or (move.status() == 200 and is_refused(use, "class_not_held"))
+  })
+}
+
 // ## Use that's logged after a weighing
 
 // Returns a 100 g jar that was opened three days ago and weighed today, and yesterday's class.

@@ -37,6 +37,17 @@ test "what a class has already used doesn't send it to a new jar" {
   })
 }
 
+test "a class's plan follows a correction of what it used" {
+  with_server(() => {
+    school = set_up()
+    (_, jar) = (school.add_jar(), school.add_open_jar())
+    class = school.add_class("2027-03-01", "100")
+    entry = school.use(jar, class, "6").int_at("entry_id")
+    expect school.trainee.post("/entries/{entry}/corrections", `{"grams":60}`).status() == 201
+    expect plan_of(school, class).ends_with(`"grams":40.00}],"open_new":[],"short_g":0.00}`)
+  })
+}
+
 test "a plan leaves out other products and discarded jars, and a past class has none" {
   with_server(() => {
     school = set_up()

@@ -50,6 +50,22 @@ test "spills, missing product, corrected use and use that the scale disproved ar
   })
 }
 
+test "a replay goes by the product's limit, and by the last day of its period" {
+  with_server(() => {
+    school = set_up()
+    for day in ["2027-03-31", "2027-03-01", "2027-03-30"] { _ = school.add_class(day, "10") }
+    for (to, expected) in [
+      ("2027-03-29", "1 bought, 0.00 spoiled, 90.00 left"),
+      ("2027-03-30", "1 bought, 80.00 spoiled, 0.00 left"),
+      ("2027-03-31", "2 bought, 80.00 spoiled, 90.00 left"),
+    ] {
+      shown = school.purchaser.get("/products/1/sizes?from=2027-03-01&to={to}&basis=planned")
+      (spoiled, left) = (shown.json_at("sizes.0.spoiled_g"), shown.json_at("sizes.0.left_g"))
+      expect "{shown.int_at("sizes.0.jars")} bought, {spoiled} spoiled, {left} left" == expected
+    }
+  })
+}
+
 test "no size is named for a product that wasn't used, and a period has to run forward" {
   with_server(() => {
     school = set_up()
