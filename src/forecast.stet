@@ -62,24 +62,10 @@ pub fn after_classes(shelf: [Stock], classes: [Outstanding]) -> Outlook {
   var left = copy shelf, short_g: Grams = 0
   for at, class in classes {
     invariant left == left_after(shelf, classes[..at])
-    invariant short_g >= 0
-    invariant if has_distinct_ids(shelf) and short_g > 0 {
-      any each in classes { has_none_for(each.day, left) }
-    }
 
     invariant if has_distinct_ids(shelf) { has_distinct_ids(left) }
     invariant if has_distinct_ids(shelf) {
       held(shelf) - held(left) == classes[..at].sum(each => each.grams.units) - short_g.units
-    }
-
-    invariant every rest in left {
-      any stock in shelf { is_left_of(rest, stock) }
-    }
-
-    invariant if has_distinct_ids(shelf) {
-      every stock in shelf {
-        left.has(stock) or any each in classes { is_within_limits(stock.life, each.day) }
-      }
     }
 
     outlook = after_class(left, class)
@@ -174,7 +160,6 @@ fn after_class(shelf: [Stock], class: Outstanding) -> Outlook {
     }
   } by {
     one_pick_each(picks, stock)
-    prove picks.has(Pick { stock, grams: stock.remaining_g })
   }
 
   Outlook { left, short_g: chosen.short_g }

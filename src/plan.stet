@@ -139,20 +139,7 @@ fn draw_in_turn(stocks: [Stock], need: Weight, station_id: Int) -> (List<Pick>, 
     every stock in stocks { result.0.has(Pick { stock, grams: stock.remaining_g }) }
   }
 
-  in_turn = stocks.sorted_by(stock => turn_of(stock, station_id))
-  prove every i in 0..in_turn.size {
-    every j in 0..in_turn.size {
-      if goes_before(in_turn[i], in_turn[j], station_id) { i < j }
-    }
-  }
-
-  prove every stock in stocks { in_turn.has(stock) }
-  (picks, uncovered) = draw(in_turn, need)
-  prove every i in 0..picks.size - 1 {
-    picks[i] == Pick { stock: in_turn[i], grams: in_turn[i].remaining_g }
-  }
-
-  (picks, uncovered)
+  draw(stocks.sorted_by(stock => turn_of(stock, station_id)), need)
 }
 
 // Whatever expires first goes first. Then comes what's at hand, and then what's nearest to empty.

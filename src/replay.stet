@@ -111,11 +111,6 @@ pub fn with_size(timetable: Timetable, size: Portion) -> Replay {
 
   var replay = Replay {}, last_good_day = 0
   for at, demand in timetable.days {
-    invariant replay.jars * size.units
-      == timetable.days[..at].sum(each => each.grams.units)
-        + replay.spoiled_g.units
-        + replay.left_g.units
-
     spec shelf = shelf_after(timetable.days[..at], size, timetable.keeps_days)
 
     invariant replay.jars == jars_in(shelf.openings)

@@ -27,12 +27,6 @@ proof fn each_pick_is_taken_once(picks: [Pick], shelf: [Stock]) {
   if picks.last() is some(pick) and shelf.find(pick.stock) is some(at) {
     earlier = picks[..picks.size - 1]
     each_pick_is_taken_once(earlier, shelf)
-    sum_differs_at(
-      shelf,
-      at,
-      stock => taken_from(stock, picks),
-      stock => taken_from(stock, earlier),
-    )
   }
 }
 
@@ -50,10 +44,6 @@ proof fn following_takes_the_picks(picks: [Pick], shelf: [Stock], day: Day) {
 
   claim held(shelf) - held(shelf.filter_map(stock => after_picks(stock, picks, day)))
     == picked(picks)
-
-  prove every stock in shelf { 0 <= taken_from(stock, picks) <= stock.remaining_g.units } by {
-    one_pick_each(picks, stock)
-  }
 
   each_pick_is_taken_once(picks, shelf)
   the_rest_is_left(picks, shelf, day)

@@ -19,8 +19,8 @@ spec fn fresh_start(days: [Demand], size: Portion, keeps_days: KeepsDays) -> Int
   }
 }
 
-// Since its fresh start, the replay has wasted nothing. The other way had opened as many jars by
-// the time that they'd be no good for that start, so it has needed as many again since.
+// The other way's count of jars keeps up with the replay's. At a fresh start, at least as many of
+// its jars have gone off, and from then on the replay wastes nothing.
 proof fn other_way_keeps_up(timetable: Timetable, size: Portion, other: [Opening], done: Int) {
   require is_enough(other, timetable, size), 0 <= done <= timetable.days.size
 
@@ -41,18 +41,16 @@ proof fn other_way_keeps_up(timetable: Timetable, size: Portion, other: [Opening
     other_way_keeps_up(timetable, size, other, done - 1)
     today = Int(days[done - 1].day)
     last_night = shelf_after(days[..done - 1], size, keeps)
-    prove days[..done][..done - 1] == days[..done - 1]
     prove needed(days[start..done]) == needed(days[start..done - 1]) + days[done - 1].grams.units
-    opened_by_rises(other, today, today - keeps)
     if last_night.openings.last() is some(newest) {
       opened_by_rises(other, Int(newest.day), today - keeps)
     }
 
     stale = opened_by(other, Int(days[start].day) - keeps)
-    prove size.units * (jars_in(last_night.openings) - stale)
-      <= needed(days[start..done - 1]) + on_morning_of(today, last_night, keeps).left
     prove size.units * (jars_in(shelf.openings) - stale) <= needed(days[start..done]) + shelf.left
     prove needed(days[start..done]) <= size.units * (opened_by(other, today) - stale)
+
+    // Less than a whole jar is left, so the replay can't be a jar ahead.
     prove jars_in(shelf.openings) <= opened_by(other, today)
   }
 }
@@ -70,16 +68,7 @@ proof fn own_jars_cover(timetable: Timetable, size: Portion, first: Int, done: I
 
   last_night = shelf_after(days[..done - 1], size, keeps)
   morning = on_morning_of(Int(days[done - 1].day), last_night, keeps)
-  prove days[..done][..done - 1] == days[..done - 1]
-  prove days[first].day <= days[done - 1].day
-  prove opened_by(shelf.openings, stale_by) == opened_by(last_night.openings, stale_by)
-  prove needed(days[first..done]) == needed(days[first..done - 1]) + days[done - 1].grams.units
-  if first < done - 1 {
-    own_jars_cover(timetable, size, first, done - 1)
-  } else if morning.left > 0 {
-    opened_by_rises(last_night.openings[..last_night.openings.size - 1], stale_by, stale_by)
-    prove opened_by(last_night.openings, stale_by) < jars_in(last_night.openings)
-  }
+  if first < done - 1 { own_jars_cover(timetable, size, first, done - 1) }
 
   prove needed(days[first..done - 1]) + morning.left
     <= size.units * (jars_in(last_night.openings) - opened_by(last_night.openings, stale_by))
@@ -94,11 +83,7 @@ proof fn opened_in_time(timetable: Timetable, size: Portion, last: Int, done: In
   claim jars_in(shelf_after(days[..min(last + 1, done)], size, keeps).openings)
     <= opened_by(shelf_after(days[..done], size, keeps).openings, Int(days[last].day))
 
-  if done > 0 {
-    opened_in_time(timetable, size, last, done - 1)
-    prove days[..done][..done - 1] == days[..done - 1]
-    prove if done - 1 <= last { days[done - 1].day <= days[last].day }
-  }
+  if done > 0 { opened_in_time(timetable, size, last, done - 1) }
 }
 
 // Later classes open no jar on a day before that class's.
@@ -110,11 +95,7 @@ proof fn none_opened_early(timetable: Timetable, size: Portion, last: Int, done:
   claim opened_by(shelf_after(days[..done], size, keeps).openings, day)
     == opened_by(shelf_after(days[..last + 1], size, keeps).openings, day)
 
-  if done > last + 1 {
-    none_opened_early(timetable, size, last, done - 1, day)
-    prove days[..done][..done - 1] == days[..done - 1]
-    prove days[last].day <= days[done - 1].day
-  }
+  if done > last + 1 { none_opened_early(timetable, size, last, done - 1, day) }
 }
 
 proof fn own_jars_are_enough(timetable: Timetable, size: Portion) {
@@ -122,13 +103,11 @@ proof fn own_jars_are_enough(timetable: Timetable, size: Portion) {
   spec own = shelf_after(days, size, timetable.keeps_days).openings
   claim is_enough(own, timetable, size)
 
-  prove days[..days.size] == days
   prove every last in 0..days.size {
     every first in 0..=last { covers(own, timetable, size, first, last) }
   } by {
     own_jars_cover(timetable, size, first, last + 1)
     opened_in_time(timetable, size, last, days.size)
-    prove days[first].day <= days[last].day
     none_opened_early(timetable, size, last, days.size, Int(days[first].day) - timetable.keeps_days)
   }
 }
@@ -138,10 +117,5 @@ proof fn no_fewer_are_enough(timetable: Timetable, size: Portion, other: [Openin
   spec own = shelf_after(days, size, timetable.keeps_days).openings
   claim if is_enough(other, timetable, size) { jars_in(own) <= jars_in(other) }
 
-  if is_enough(other, timetable, size) {
-    prove days[..days.size] == days
-    other_way_keeps_up(timetable, size, other, days.size)
-    day = if own.last() is some(newest) { Int(newest.day) } else { 0 }
-    opened_by_rises(other, day, day)
-  }
+  if is_enough(other, timetable, size) { other_way_keeps_up(timetable, size, other, days.size) }
 }

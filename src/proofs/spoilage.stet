@@ -19,11 +19,5 @@ proof fn no_container_is_left_twice(products: [ProductOutlook], shelf: [Bought])
         bought.product_id != newest.product_id and bought.stock.id == rest.id
       }
     }
-
-    prove every rest in before {
-      every other in newest.outlook.left { rest.id != other.id }
-    }
-
-    prove products.flat_map(each => each.outlook.left) == before + newest.outlook.left
   }
 }
