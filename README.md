@@ -79,30 +79,61 @@ count as both use and waste until the next weighing, or get `not_enough` if less
 So on the day of a class, log first and then weigh.
 
 ## What's proved
-These hold for every input of the functions that decide them, whenever those return.
-- A container's last day is the earlier of its printed date and its limit after opening, and no use
-  is accepted for a later day.
+These hold for every input, whenever the code returns. No proof sees what a SQL statement does, so
+each starts from the rows that were read, and takes it that no container is read twice. Those about
+a reply stop just before it's written as JSON.
+
+**Containers**
+- A container's last day is the earlier of its printed date and its limit after opening. No use is
+  accepted for a later day, and it's then never shown as open or sealed.
 - A pot has its source's dates, decanting moves neither date later, and it makes and loses nothing.
 - Contents equal use, waste and remainder exactly, after every kind of change.
-- Logging a use from a day before the latest weighing never changes what's left, and turns missing
-  product into use as far as any is missing. Nor does a correction change what's left, once its use
-  is found to be already weighed.
-- A plan has no new jar when the usable open ones hold enough. No pick is from an expired container,
-  or is more than that container holds, and a class is short only by what the shelf can't cover.
-- A replay's jars add up to what was used, spoiled and left, and the size that's named costs no more
-  than any other that was replayed.
+- Each kind of change is accepted exactly when its rules allow. A right reading undoes a wrong one,
+  and a correction can be taken back if nothing has happened since.
+- Logging or correcting a use from a day before the latest weighing never changes what's left. Any
+  route that records a change to the remainder for a class has first found that the class is today's,
+  or that no weighing is from a later day. Logging such a use turns missing product into use, as far
+  as any is missing.
+- A use or a correction that succeeds is recorded once, for the amount that was sent, on a container
+  that the same transaction read under a lock.
 
-Postgres also checks at each commit that contents add up, that a container's totals match its
-history, and that its printed date and day of opening aren't reset, in it or in a new pot.
+**The plan that's sent**
+- It has no new jar when the usable open ones hold enough, and is short only by what the shelf can't
+  cover.
+- No container is picked when it has expired, or twice, or for more than it holds.
+
+The planner behind it only picks an open or a sealed container once those of its kind that go before
+it are emptied. NOTES.md gives that order.
+
+**The forecast**
+- Each class follows its plan, from what the one before it left of that product. What goes from the
+  shelf is just what the classes need, less the shortage, and no date is reset.
+- It lists exactly the containers that are then left and expire by the end of the break, once each,
+  as spoiling before or over it. Each is valued at its share of its package's price, and the totals
+  add up.
+- It lists each product that runs short, and none does unless a class took all that was good.
+
+**Package sizes**
+- A replay spoils each jar when its limit after opening ends, and its jars add up to what was used,
+  spoiled and left.
+- For every run of classes, the jars that are open and good during it hold what it needs. No way of
+  opening fewer jars of that size does that.
+- Each size is shown with its own replay's jars, cost, spoilage and remainder, and the one that's
+  named costs no more than any other that was replayed.
+
+## What's checked as it runs
+Postgres checks at each commit that contents add up, that a container's totals match its history,
+and that its printed date and day of opening aren't reset, in it or in a new pot. The server checks
+that a replay's days are in order, and that none is past its end.
 
 ## What's only tested
-- Everything between HTTP and those functions: loading the right rows, adding up what was used,
-  roles, retries, and many people logging at once.
-- Finding the day of a container's latest weighing, and whether a corrected use is already weighed,
-  against drawn weeks of late logs and corrections.
-- The order in which containers are picked, and that none is picked twice.
-- The forecast, against a model that takes a gram at a time.
-- That a replay spoils its jars on the right day and buys no more than it must, against the planner
-  and against a search of the ways to open jars.
+- The SQL: loading the right containers, classes and packages, putting classes in order of time,
+  adding up what was used, what's still needed and what an entry comes to, and saving a change.
+- Finding a container's latest weighing and a class's day, against drawn weeks of late logs and
+  corrections. The server's clock and the database's have to agree on the day.
+- That the routes hand the proved functions the rest of what they need, such as a forecast's and a
+  replay's rows, a reading, or which entry is being corrected, and that they let a valid request in.
+- Roles, retries, and many people logging, correcting, pouring or weighing at once.
+- The order in which a reply lists containers, and how sizes that cost the same are ranked.
 
 NOTES.md has the open questions, and the smaller rules.

@@ -25,8 +25,8 @@ import ./routes/stations
 import ./routes/timetable
 import ./shelf
 
-// These two cover every route, including any that's added later. A change to a container starts
-// from what its own transaction read under a lock.
+// These two cover every route that calls shelf.record, including any that's added later. A change
+// to a container starts from what its own transaction read under a lock.
 claim before shelf.record(_, _, was, _, _) inside db.change {
   last shelf.lock returned locked and locked == was
 }
