@@ -7,6 +7,8 @@
 - **May a spill be corrected to more than a later weighing found to be gone?** It may, up to all
   that has gone by now. The excess is taken out of the use that's shown, even use that was logged
   after the weighing. Lowering that use can then get `does_not_fit` until the spill is put right.
+- **May a pot's use be logged for a class from before the pot was filled?** It may, since a pot has
+  its source's day of opening, and the day that it was filled isn't looked at.
 
 ## Rules that must always hold
 1. A container expires at the earlier of its printed date and its limit after opening.

@@ -88,8 +88,8 @@ a reply stop just before it's written as JSON.
   accepted for a later day, and it's then never shown as open or sealed.
 - A pot has its source's dates, decanting moves neither date later, and it makes and loses nothing.
 - Contents equal use, waste and remainder exactly, after every kind of change.
-- Each kind of change is accepted exactly when its rules allow. A right reading undoes a wrong one,
-  and a correction can be taken back if nothing has happened since.
+- Each kind of change is accepted exactly when its rules allow. A right reading that gives its tare
+  undoes a wrong one, and a correction can be taken back if nothing has happened since.
 - Logging or correcting a use from a day before the latest weighing never changes what's left. Any
   route that records a change to the remainder for a class has first found that the class is today's,
   or that no weighing is from a later day. Logging such a use turns missing product into use, as far

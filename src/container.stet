@@ -288,6 +288,7 @@ fn Container.rebalanced(self, logged: Total, binned: Weight, remaining: Weight) 
 pub fn right_reading_undoes_wrong(
   jar: Container,
   wrong: Weight,
+  wrong_tare: Weight?,
   right: Weight,
   tare: Weight,
 ) -> Bool {
@@ -295,7 +296,7 @@ pub fn right_reading_undoes_wrong(
 
   var weighed_once = copy jar, weighed_twice = copy jar
   weighed_once.weigh(right, tare) catch _ { return true }
-  weighed_twice.weigh(wrong, tare) catch _ {}
+  weighed_twice.weigh(wrong, wrong_tare) catch _ {}
   weighed_twice.weigh(right, tare) catch _ { return false }
   weighed_twice == weighed_once
 }
