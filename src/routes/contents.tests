@@ -196,6 +196,24 @@ test "a weighed spill can grow only by what has gone, and no more than that can 
   })
 }
 
+test "a weighed use can't be corrected to more than could have been logged" {
+  with_server(() => {
+    school = set_up()
+    (jar, yesterday) = weighed_today(school, "50")
+    _ = school.use(jar, school.add_class("2027-02-27", "60"), "60")
+    use = school.use(jar, yesterday, "10").int_at("entry_id")
+    for grams in ["100000", "40.01"] {
+      expect is_refused(amend(school.trainee, use, grams), "does_not_fit")
+    }
+
+    expect amend(school.trainee, use, "40").status() == 201
+
+    // Today's use goes by the remainder, so it can take the log past the contents.
+    expect school.use(jar, school.add_class("2027-03-01", "30"), "30").status() == 201
+    expect amend(school.trainee, use, "39").status() == 201
+  })
+}
+
 // ## Different changes at once
 
 test "corrections of one entry that are sent at once don't add up" {
