@@ -315,3 +315,22 @@ pub fn correction_can_be_undone(
   corrected.correct(mistake, -by, latest) catch _ { return false }
   corrected == jar
 }
+
+// Raising a use is accepted just when logging the extra grams would be, and comes to the same.
+pub fn raising_a_use_is_like_logging_more(
+  jar: Container,
+  day: Day,
+  grams: Portion,
+  weighed_on: Day?,
+) -> Bool {
+  claim result
+
+  var logged = copy jar, raised = copy jar
+  logged.use(grams, day, weighed_on) catch refusal {
+    if refusal is not :not_enough { return true }
+  }
+
+  latest = weighed_on.map(weighed => Weighing { entry_id: 1, day: weighed })
+  raised.correct(Mistake { entry_id: 2, class_day: day }, grams, latest) catch _ {}
+  raised == logged
+}
