@@ -1,9 +1,6 @@
 # Notes
 
 ## Open questions about the spec
-- **May a correction take a container's logged use past its contents?** It may, if it leaves the
-  remainder alone, though logging that much as a new use gets `not_enough`. The scale is still
-  believed, so the use that's shown is never more than has gone.
 - **May a spill be corrected to more than a later weighing found to be gone?** It may, up to all
   that has gone by now. The excess is taken out of the use that's shown, even use that was logged
   after the weighing. Lowering that use can then get `does_not_fit` until the spill is put right.

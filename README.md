@@ -71,7 +71,8 @@ A use is *already weighed* if its class's day is earlier than the day of the con
 weighing. A sealed jar's weighing only finds its tare, and doesn't count. Logging or correcting such
 a use leaves the remainder alone. It turns missing product into use, as far as any is missing, and
 beyond that the scale is believed and the log is kept. Logging it gets `not_enough` only if the
-container's logged use would then exceed its contents.
+container's logged use would then exceed its contents. Raising any use that a weighing has seen has
+the same limit, and gets `does_not_fit`.
 
 **When the class and the latest weighing share a day,** nobody can tell which came first. A use
 that's logged after that weighing comes off the remainder. If the class really came first, its grams
@@ -89,7 +90,9 @@ a reply stop just before it's written as JSON.
 - A pot has its source's dates, decanting moves neither date later, and it makes and loses nothing.
 - Contents equal use, waste and remainder exactly, after every kind of change.
 - Each kind of change is accepted exactly when its rules allow. A right reading that gives its tare
-  undoes a wrong one, and a correction can be taken back if nothing has happened since.
+  undoes a wrong one, and raising a use is the same as logging the extra grams.
+- A correction can be taken back if nothing has happened since, unless that would raise the logged
+  use past the contents.
 - Logging or correcting a use from a day before the latest weighing never changes what's left. Any
   route that records a change to the remainder for a class has first found that the class is today's,
   or that no weighing is from a later day. Logging such a use turns missing product into use, as far

@@ -230,6 +230,7 @@ pub fn Container.correct(edit self, mistake: Mistake, by: Adjustment, latest: We
     == ((if is_use { old @logged_g + by >= 0 } else { old @binned_g + by >= 0 })
       and (if not is_settled { by <= old @remaining_g })
       and (if is_use and not is_settled { -by <= old @used_g + old @missing_g })
+      and (if is_settled and is_use and by > 0 { old @logged_g + by <= old @contents_g })
       and (if is_settled and not is_use { by <= old @used_g + old @missing_g }))
   claim if fails { self == old self }
   claim if succeeds and is_use {
@@ -247,6 +248,7 @@ pub fn Container.correct(edit self, mistake: Mistake, by: Adjustment, latest: We
   logged = if mistake.class_day is none { @logged_g } else { @logged_g + by }
   binned = if mistake.class_day is none { @binned_g + by } else { @binned_g }
   remaining = if @is_discarded or has_scale_seen(mistake, latest) {
+    if logged > @logged_g and logged > @contents_g { fail Refusal.does_not_fit }
     @remaining_g
   } else {
     @remaining_g - by
@@ -301,7 +303,8 @@ pub fn right_reading_undoes_wrong(
   weighed_twice == weighed_once
 }
 
-// A mistyped correction can always be taken back at once, and then leaves no trace.
+// A mistyped correction can be taken back at once, unless that would raise the logged use past the
+// contents. It then leaves no trace.
 pub fn correction_can_be_undone(
   jar: Container,
   mistake: Mistake,
@@ -312,7 +315,10 @@ pub fn correction_can_be_undone(
 
   var corrected = copy jar
   corrected.correct(mistake, by, latest) catch _ { return true }
-  corrected.correct(mistake, -by, latest) catch _ { return false }
+  corrected.correct(mistake, -by, latest) catch _ {
+    return jar.logged_g > corrected.logged_g and jar.logged_g > jar.contents_g
+  }
+
   corrected == jar
 }
 
