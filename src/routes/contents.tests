@@ -214,6 +214,34 @@ test "a weighed use can't be corrected to more than could have been logged" {
   })
 }
 
+test "a use that's raised after its jar was thrown away comes out of the waste" {
+  with_server(() => {
+    school = set_up()
+    (jar, class) = (school.add_open_jar(), school.add_class("2027-03-01", "30"))
+    use = school.use(jar, class, "2").int_at("entry_id")
+    _ = school.instructor.post("/containers/{jar}/discard", "")
+    for _ in 0..2 { expect amend(school.trainee, use, "20").status() == 201 }
+    expect balance(jar) == "100.00 = 20.00 used + 80.00 wasted + 0.00 left"
+    expect is_refused(amend(school.trainee, use, "100.01"), "does_not_fit")
+  })
+}
+
+test "a spill that's corrected after its jar was thrown away leaves the use alone" {
+  with_server(() => {
+    school = set_up()
+    jar = school.add_open_jar()
+    _ = school.use(jar, school.add_class("2027-03-01", "30"), "30")
+    spill = school.trainee.post("/containers/{jar}/spills", `{"grams":5}`).int_at("entry_id")
+    _ = school.instructor.post("/containers/{jar}/discard", "")
+    for grams in ["20", "70", "0"] {
+      expect amend(school.trainee, spill, grams).status() == 201
+      expect balance(jar) == "100.00 = 30.00 used + 70.00 wasted + 0.00 left"
+    }
+
+    expect is_refused(amend(school.trainee, spill, "70.01"), "does_not_fit")
+  })
+}
+
 // ## Different changes at once
 
 test "corrections of one entry that are sent at once don't add up" {
