@@ -340,3 +340,20 @@ pub fn raising_a_use_is_like_logging_more(
   raised.correct(Mistake { entry_id: 2, class_day: day }, grams, latest) catch _ {}
   raised == logged
 }
+
+// Throwing a container away measures nothing, so it doesn't matter whether a correction came first.
+pub fn correction_outlasts_discard(
+  jar: Container,
+  mistake: Mistake,
+  by: Adjustment,
+  latest: Weighing?,
+) -> Bool {
+  claim result
+
+  var corrected_first = copy jar, discarded_first = copy jar
+  discarded_first.discard() catch _ { return true }
+  discarded_first.correct(mistake, by, latest) catch _ {}
+  corrected_first.correct(mistake, by, latest) catch _ {}
+  corrected_first.discard() catch _ { return false }
+  discarded_first == corrected_first
+}
