@@ -38,6 +38,8 @@
 - A pot goes by its own weighings, and not by its source's.
 - A correction changes the remainder only if the container hasn't been weighed or thrown away since
   the entry that it corrects, and that entry isn't a use that was already weighed.
+- A discard bins what the books have left. A later correction that would have changed that amount
+  corrects the discard too, by a second entry.
 - A reading is refused if it's less than the tare, or leaves more than the contents less what was
   spilled. A correction is refused if it would take any of a container's totals below zero.
 - An expired container keeps its remainder until an instructor discards it.

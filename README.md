@@ -92,7 +92,7 @@ a reply stop just before it's written as JSON.
 - Each kind of change is accepted exactly when its rules allow. A right reading that gives its tare
   undoes a wrong one, and raising a use is the same as logging the extra grams.
 - A correction can be taken back if nothing has happened since, unless that would raise the logged
-  use past the contents.
+  use past the contents. It comes to the same whether it's made before or after a discard.
 - Logging or correcting a use from a day before the latest weighing never changes what's left. Any
   route that records a change to the remainder for a class has first found that the class is today's,
   or that no weighing is from a later day. Logging such a use turns missing product into use, as far

@@ -216,49 +216,63 @@ pub data Weighing { entry_id: Int, day: Day }
 // A use or a spill that was logged wrongly. A use is dated by its class, and a spill has no day.
 pub data Mistake { entry_id: Int, class_day: Day? }
 
+// What a correction needs to know from a container's entries.
+pub data History { latest: Weighing?, discarded_g: Weight = 0 }
+
 // Raises or lowers what was logged. If the latest weighing came after the entry, or after the use's
 // day, the remainder is already right, and stays as it is.
-pub fn Container.correct(edit self, mistake: Mistake, by: Adjustment, latest: Weighing?) {
-  spec is_settled = (old @is_discarded)
-    or (latest is some(weighing)
-      and (mistake.entry_id < weighing.entry_id
-        or (mistake.class_day is some(day) and day < weighing.day)))
+//
+// A discard bins whatever the books have left, so what it binned stands in for the remainder.
+// Returns how much that changes by.
+pub fn Container.correct(edit self, mistake: Mistake, by: Adjustment, history: History) -> Grams {
+  require history.discarded_g <= @binned_g
+
+  spec is_settled = history.latest is some(weighing)
+    and (mistake.entry_id < weighing.entry_id
+      or (mistake.class_day is some(day) and day < weighing.day))
   spec is_use = mistake.class_day is not none
+  spec thrown_away = if old @is_discarded { history.discarded_g } else { Grams(0) }
 
   // No total may fall below zero. Only what has gone can be put back, or turn out to be a spill.
   claim succeeds
-    == ((if is_use { old @logged_g + by >= 0 } else { old @binned_g + by >= 0 })
-      and (if not is_settled { by <= old @remaining_g })
+    == ((if is_use { old @logged_g + by >= 0 } else { old @binned_g + by >= thrown_away })
+      and (if not is_settled { by <= old @remaining_g + thrown_away })
       and (if is_use and not is_settled { -by <= old @used_g + old @missing_g })
       and (if is_settled and is_use and by > 0 { old @logged_g + by <= old @contents_g })
       and (if is_settled and not is_use { by <= old @used_g + old @missing_g }))
   claim if fails { self == old self }
+  claim if succeeds {
+    result == if @is_discarded and not is_settled { -by } else { Grams(0) }
+  }
+
   claim if succeeds and is_use {
-    @logged_g == old @logged_g + by and @binned_g == old @binned_g
+    @logged_g == old @logged_g + by and @binned_g == old @binned_g + result
   }
 
   claim if succeeds and not is_use {
-    @logged_g == old @logged_g and @binned_g == old @binned_g + by
+    @logged_g == old @logged_g and @binned_g == old @binned_g + by + result
   }
 
-  claim if succeeds and not is_settled { @remaining_g == old @remaining_g - by }
-  claim if is_settled { @remaining_g == old @remaining_g }
+  claim if succeeds and not is_settled { @remaining_g + result == old @remaining_g - by }
+  claim if is_settled or @is_discarded { @remaining_g == old @remaining_g }
   claim @life == old @life and @contents_g == old @contents_g
 
-  logged = if mistake.class_day is none { @logged_g } else { @logged_g + by }
-  binned = if mistake.class_day is none { @binned_g + by } else { @binned_g }
-  remaining = if @is_discarded or has_scale_seen(mistake, latest) {
+  discarded: Grams = if @is_discarded { history.discarded_g } else { 0 }
+  var logged: Grams = @logged_g, spilled = @binned_g - discarded, left = @remaining_g + discarded
+  if mistake.class_day is none { spilled += by } else { logged += by }
+  if has_scale_seen(mistake, history.latest) {
     if logged > @logged_g and logged > @contents_g { fail Refusal.does_not_fit }
-    @remaining_g
   } else {
-    @remaining_g - by
+    left -= by
   }
 
-  if logged < 0 or binned < 0 or remaining < 0 or binned + remaining > @contents_g {
+  if logged < 0 or spilled < 0 or left < 0 or spilled + left > @contents_g {
     fail Refusal.does_not_fit
   }
 
-  self = @rebalanced(logged, binned, remaining)
+  still_discarded: Grams = if @is_discarded { left } else { 0 }
+  self = @rebalanced(logged, spilled + still_discarded, left - still_discarded)
+  still_discarded - discarded
 }
 
 fn has_scale_seen(mistake: Mistake, latest: Weighing?) -> Bool {
@@ -309,13 +323,16 @@ pub fn correction_can_be_undone(
   jar: Container,
   mistake: Mistake,
   by: Adjustment,
-  latest: Weighing?,
+  history: History,
 ) -> Bool {
+  require history.discarded_g <= jar.binned_g
+
   claim result
 
   var corrected = copy jar
-  corrected.correct(mistake, by, latest) catch _ { return true }
-  corrected.correct(mistake, -by, latest) catch _ {
+  discarded_by = corrected.correct(mistake, by, history) catch _ { return true }
+  since = History { ..history, discarded_g: history.discarded_g + discarded_by }
+  _ = corrected.correct(mistake, -by, since) catch _ {
     return jar.logged_g > corrected.logged_g and jar.logged_g > jar.contents_g
   }
 
@@ -337,7 +354,7 @@ pub fn raising_a_use_is_like_logging_more(
   }
 
   latest = weighed_on.map(weighed => Weighing { entry_id: 1, day: weighed })
-  raised.correct(Mistake { entry_id: 2, class_day: day }, grams, latest) catch _ {}
+  _ = raised.correct(Mistake { entry_id: 2, class_day: day }, grams, History { latest }) catch _ {}
   raised == logged
 }
 
@@ -352,8 +369,9 @@ pub fn correction_outlasts_discard(
 
   var corrected_first = copy jar, discarded_first = copy jar
   discarded_first.discard() catch _ { return true }
-  discarded_first.correct(mistake, by, latest) catch _ {}
-  corrected_first.correct(mistake, by, latest) catch _ {}
+  after_discard = History { latest, discarded_g: jar.remaining_g }
+  _ = discarded_first.correct(mistake, by, after_discard) catch _ {}
+  _ = corrected_first.correct(mistake, by, History { latest }) catch _ {}
   corrected_first.discard() catch _ { return false }
   discarded_first == corrected_first
 }

@@ -5,7 +5,7 @@ import server/db { Tx }
 import server/http { SignedIn }
 import server/row
 import ./access
-import ./amounts { Grams }
+import ./amounts { Grams, Weight }
 import ./container { Container, Weighing }
 import ./days
 
@@ -44,8 +44,17 @@ pub fn change_between(before: Container, after: Container) -> Change {
   }
 }
 
+fn Change.plus_binned(self, grams: Grams) -> Change {
+  Change { ..self, wasted_g: @wasted_g + grams, binned_g: @binned_g + grams }
+}
+
 // Why a container changed. A change to its logged use names the class.
-pub data Reason is Row { kind: Kind, class_id: Int? = none, corrects: Int? = none }
+pub data Reason {
+  kind: Kind,
+  class_id: Int? = none,
+  corrects: Int? = none,
+  corrects_discard_by: Grams = 0,
+}
 
 pub data Entry is Row {
   id: Int,
@@ -60,8 +69,26 @@ pub data Entry is Row {
 
 pub Entry is Json
 
-// Returns the entry's id.
+// Returns the entry's id. If a correction also changes what was thrown away, that part is a second
+// entry, which corrects the discard.
 pub fn add(
+  edit tx: Tx,
+  caller: SignedIn<Text>,
+  container_id: Int,
+  reason: Reason,
+  change: Change,
+) -> Int {
+  by = reason.corrects_discard_by
+  id = insert(edit tx, caller, container_id, reason, change.plus_binned(-by))
+  if by != 0 {
+    knock_on = Reason { kind: :corrected, corrects: discard_of(edit tx, container_id).id }
+    _ = insert(edit tx, caller, container_id, knock_on, Change {}.plus_binned(by))
+  }
+
+  id
+}
+
+fn insert(
   edit tx: Tx,
   caller: SignedIn<Text>,
   container_id: Int,
@@ -84,7 +111,19 @@ pub fn names_class(edit tx: Tx, class_id: Int) -> Bool {
   tx.one<Int>("select id from {access.entries()} where class_id = {class_id} limit 1") is not none
 }
 
-// What a use or a spill comes to, after any corrections.
+// The container has to have been thrown away.
+fn discard_of(edit tx: Tx, container_id: Int) -> Entry {
+  row.required(tx.one<Entry>("""
+    select * from {access.entries()} where container_id = {container_id} and kind = {Kind.discarded}
+    """))
+}
+
+// What was left in a container when it was thrown away, after any corrections.
+pub fn discarded_from(edit tx: Tx, container_id: Int) -> Weight {
+  amount_of(edit tx, discard_of(edit tx, container_id))
+}
+
+// What a use, a spill or a discard comes to, after any corrections.
 pub fn amount_of(edit tx: Tx, entry: Entry) -> Grams {
   row.required(tx.one<Grams>("""
     select coalesce(sum(logged_g + binned_g), 0) from {access.entries()}

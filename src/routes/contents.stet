@@ -8,7 +8,7 @@ import server/row
 import server/verbs { Verbs }
 import /src/access { Instructor }
 import /src/amounts { Grams, Portion, Weight }
-import /src/container { Mistake }
+import /src/container { History, Mistake }
 import /src/days
 import /src/ledger { Entry, Reason }
 import /src/shelf { ContainerView, Labels, Logged, Shelved }
@@ -114,9 +114,10 @@ fn correct(caller: SignedIn<Text>, edit tx: Tx, id: Int, right: Correction) -> C
   claim if succeeds { shelf.record returned _ }
   claim before shelf.record(_, _, was, now, why) {
     why.corrects == some(id)
+      and (was.container.is_discarded or why.corrects_discard_by == 0)
       and last ledger.amount_of returned wrong
       and now.logged_g + now.binned_g + wrong
-        == was.container.logged_g + was.container.binned_g + right.grams
+        == was.container.logged_g + was.container.binned_g + right.grams + why.corrects_discard_by
   }
 
   entry = error.found(tx.find<Entry>(access.entries(), id))
@@ -129,12 +130,27 @@ fn correct(caller: SignedIn<Text>, edit tx: Tx, id: Int, right: Correction) -> C
   }
 
   before = shelf.lock(edit tx, caller, entry.container_id)
-  by = right.grams - ledger.amount_of(edit tx, entry)
   class_day = entry.class_id.map(class_id => row.required(timetable.day_of(edit tx, class_id)))
   mistake = Mistake { entry_id: id, class_day }
-  latest = ledger.latest_weighing(edit tx, before.id.value)
+  history = history_of(edit tx, before)
+  by = right.grams - ledger.amount_of(edit tx, entry)
   var container = copy before.container
-  container.correct(mistake, by, latest) catch refusal { fail shelf.refused(refusal) }
-  reason = Reason { kind: :corrected, class_id: entry.class_id, corrects: id }
+  corrects_discard_by = container.correct(mistake, by, history) catch refusal {
+    fail shelf.refused(refusal)
+  }
+
+  reason = Reason { kind: :corrected, class_id: entry.class_id, corrects: id, corrects_discard_by }
   Created(shelf.record(edit tx, caller, before, container, reason))
+}
+
+fn history_of(edit tx: Tx, shelved: Shelved) -> History {
+  id = shelved.id.value
+  History {
+    latest: ledger.latest_weighing(edit tx, id),
+    discarded_g: if shelved.container.is_discarded {
+      ledger.discarded_from(edit tx, id)
+    } else {
+      0
+    },
+  }
 }

@@ -223,6 +223,12 @@ test "a use that's raised after its jar was thrown away comes out of the waste" 
     for _ in 0..2 { expect amend(school.trainee, use, "20").status() == 201 }
     expect balance(jar) == "100.00 = 20.00 used + 80.00 wasted + 0.00 left"
     expect is_refused(amend(school.trainee, use, "100.01"), "does_not_fit")
+
+    history = school.trainee.get("/containers/{jar}/entries")
+    expect history.int_at("items.4.corrects") == use
+      and history.json_at("items.4.change.used_g") == "18.00"
+    expect history.int_at("items.5.corrects") == history.int_at("items.3.id")
+    expect history.json_at("items.5.change.wasted_g") == "-18.00"
   })
 }
 
