@@ -175,7 +175,7 @@ test "a correction leaves alone a remainder that has been weighed or thrown away
   })
 }
 
-test "a weighed spill can grow only by what has gone, and no more than that can be put back" {
+test "a weighed spill can grow only to what that weighing found to be gone" {
   with_server(() => {
     school = set_up()
     (jar, class) = (school.add_open_jar(), school.add_class("2027-03-01", "30"))
@@ -186,11 +186,10 @@ test "a weighed spill can grow only by what has gone, and no more than that can 
     expect amend(school.trainee, spill, "10").status() == 201
     expect balance(jar) == "100.00 = 30.00 used + 10.00 wasted + 60.00 left"
 
-    expect is_refused(amend(school.trainee, spill, "40.01"), "does_not_fit")
-    expect amend(school.trainee, spill, "40").status() == 201
-    expect balance(jar) == "100.00 = 0.00 used + 40.00 wasted + 60.00 left"
-    expect is_refused(amend(school.trainee, use, "29.99"), "does_not_fit")
-    expect amend(school.trainee, spill, "10").status() == 201
+    for grams in ["10.01", "40", "40.01"] {
+      expect is_refused(amend(school.trainee, spill, grams), "does_not_fit")
+    }
+
     expect amend(school.trainee, use, "0").status() == 201
     expect balance(jar) == "100.00 = 0.00 used + 10.00 wasted + 90.00 left"
   })
