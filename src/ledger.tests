@@ -1,7 +1,7 @@
 // The books against what really happened to a container, however late it was written down.
 import keys
-import server/scenarios { wait }
-import ./center { School, balance, created, set_up, test_keys, with_server }
+import server/scenarios { Reply, wait }
+import ./center { School, balance, created, is_refused, set_up, test_keys, with_server }
 
 with scenarios
 with keys.Keys, keys.KeyChecks = test_keys()
@@ -81,5 +81,115 @@ test "each gram counts once, however late it's logged or corrected" (origin: Ori
 
       wait(24h, jumps: 1)
     }
+  })
+}
+
+// ## Reports and readings that may be wrong
+// The server moves a jar's totals a step at a time. The model works them out afresh from what each
+// entry now says, and refuses a step if the books couldn't then be true.
+
+type Some = Int where 0 <= it <= 100
+
+type Step =
+  | use(days_late: Few, grams: Amount)
+  | spill(Amount)
+  | correct(which: Few, grams: Some)
+  | weigh(left: Some)
+
+// A spill has no day.
+data Line { entry: Int = 0, days_late: Few?, grams: Int, is_weighed: Bool = false }
+
+// The books of a 100 g jar. `gone` is what its latest weighing found.
+data Books { lines: List<Line> = [], gone: Int? = none, is_discarded: Bool = false }
+
+fn Books.total(self, is_use: Bool, is_weighed: Bool) -> Int {
+  @lines
+    .filter(line => (line.days_late is not none) == is_use and line.is_weighed == is_weighed)
+    .sum(line => line.grams)
+}
+
+fn Books.logged(self, is_weighed: Bool) -> Int { @total(is_use: true, is_weighed) }
+fn Books.spilled(self, is_weighed: Bool) -> Int { @total(is_use: false, is_weighed) }
+fn Books.all_logged(self) -> Int { @logged(is_weighed: true) + @logged(is_weighed: false) }
+
+fn Books.weighed_use(self) -> Int {
+  min(@logged(is_weighed: true), (@gone else 0) - @spilled(is_weighed: true))
+}
+
+fn Books.left(self) -> Int {
+  100 - (@gone else 0) - @logged(is_weighed: false) - @spilled(is_weighed: false)
+}
+
+fn Books.can_follow(self, before: Books) -> Bool {
+  is_weighed_use_raised = @all_logged() > before.all_logged() and @left() == before.left()
+  @left() >= 0 and @weighed_use() >= 0 and not (is_weighed_use_raised and @all_logged() > 100)
+}
+
+fn Books.balance(self) -> Text {
+  used = @weighed_use() + @logged(is_weighed: false)
+  left = if @is_discarded { 0 } else { @left() }
+  "100.00 = {used}.00 used + {100 - used - left}.00 wasted + {left}.00 left"
+}
+
+fn amend(school: School, line: Line, grams: Int) -> Reply {
+  school.trainee.post("/entries/{line.entry}/corrections", "\{\"grams\":{grams}}")
+}
+
+fn Books.try_step(edit self, school: School, jar: Int, classes: [Int], step: Step) {
+  var next = copy self
+  reply = match step {
+    :use(days_late, grams) => {
+      next.lines.push(Line { days_late, grams, is_weighed: days_late > 0 and @gone is not none })
+      school.use(jar, classes[days_late], "{grams}")
+    }
+    :spill(grams) => {
+      next.lines.push(Line { days_late: none, grams })
+      school.trainee.post("/containers/{jar}/spills", "\{\"grams\":{grams}}")
+    }
+    :correct(which, grams) => {
+      if @lines.is_empty() { return }
+      edit line = next.lines[which % @lines.size]
+      line.grams = grams
+      amend(school, line, grams)
+    }
+    :weigh(left) => {
+      next.gone = 100 - left
+      for edit line in next.lines { line.is_weighed = true }
+      school.weigh(jar, "{left}", tare_g: "0")
+    }
+  }
+
+  is_allowed = next.can_follow(self) and (not @is_discarded or step is :correct(_, _))
+  expect reply.status() == if is_allowed { 201 } else { 409 }
+  if is_allowed {
+    if next.lines.size > @lines.size { next.lines[@lines.size].entry = reply.int_at("entry_id") }
+    self = next
+  }
+
+  @try_limits(school)
+  expect balance(jar) == @balance()
+}
+
+// Drawn amounts seldom land on a limit, so this raises each entry to a gram past its own.
+fn Books.try_limits(self, school: School) {
+  for at, line in @lines {
+    var next = copy self
+    while next.can_follow(self) { next.lines[at].grams += 1 }
+    expect is_refused(amend(school, line, next.lines[at].grams), "does_not_fit")
+  }
+}
+
+test "the totals follow from the entries, however wrong" (in_use: [Step; 12], in_bin: [Step; 4]) {
+  set_time_limit(5m)
+  with_server(() => {
+    school = set_up()
+    jar = school.add_open_jar("2027-02-26")
+    days = ["2027-03-01", "2027-02-28", "2027-02-27", "2027-02-26"]
+    classes = days.map(day => school.add_class(day, "1"))
+    var books = Books {}
+    for step in in_use { books.try_step(school, jar, classes, step) }
+    expect school.instructor.post("/containers/{jar}/discard", "").status() == 201
+    books.is_discarded = true
+    for step in in_bin { books.try_step(school, jar, classes, step) }
   })
 }
