@@ -1,9 +1,6 @@
 # Notes
 
 ## Open questions about the spec
-- **May a spill be corrected to more than a later weighing found to be gone?** It may, up to all
-  that has gone by now. The excess is taken out of the use that's shown, even use that was logged
-  after the weighing. Lowering that use can then get `does_not_fit` until the spill is put right.
 - **May a pot's use be logged for a class from before the pot was filled?** It may, since a pot has
   its source's day of opening, and the day that it was filled isn't looked at.
 
@@ -41,7 +38,8 @@
 - A discard bins what the books have left. A later correction that would have changed that amount
   corrects the discard too, by a second entry.
 - A reading is refused if it's less than the tare, or leaves more than the contents less what was
-  spilled. A correction is refused if it would take any of a container's totals below zero.
+  spilled. A correction is refused if it would take any of a container's totals below zero, or
+  raise the spills before the latest weighing to more than it found to be gone.
 - An expired container keeps its remainder until an instructor discards it.
 - A plan takes from any station: soonest to expire first, then the class's own station, then the
   emptiest. It covers what the class hasn't logged yet, and a past day's class has none.

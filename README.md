@@ -93,6 +93,7 @@ a reply stop just before it's written as JSON.
   undoes a wrong one, and raising a use is the same as logging the extra grams.
 - A correction can be taken back if nothing has happened since, unless that would raise the logged
   use past the contents. It comes to the same whether it's made before or after a discard.
+  Correcting a spill never takes away what was used since the latest weighing.
 - Logging or correcting a use from a day before the latest weighing never changes what's left. Any
   route that records a change to the remainder for a class has first found that the class is today's,
   or that no weighing is from a later day. Logging such a use turns missing product into use, as far

@@ -217,7 +217,11 @@ pub data Weighing { entry_id: Int, day: Day }
 pub data Mistake { entry_id: Int, class_day: Day? }
 
 // What a correction needs to know from a container's entries.
-pub data History { latest: Weighing?, discarded_g: Weight = 0 }
+pub data History {
+  latest: Weighing?,
+  unweighed_g: Total = 0,  // logged use that the weighing hasn't seen
+  discarded_g: Weight = 0,
+}
 
 // Raises or lowers what was logged. If the latest weighing came after the entry, or after the use's
 // day, the remainder is already right, and stays as it is.
@@ -233,13 +237,17 @@ pub fn Container.correct(edit self, mistake: Mistake, by: Adjustment, history: H
   spec is_use = mistake.class_day is not none
   spec thrown_away = if old @is_discarded { history.discarded_g } else { Grams(0) }
 
-  // No total may fall below zero. Only what has gone can be put back, or turn out to be a spill.
+  // No total may fall below zero. Only what has gone can be put back, and only what a weighing
+  // found to be gone can turn out to have been spilled before it.
   claim succeeds
     == ((if is_use { old @logged_g + by >= 0 } else { old @binned_g + by >= thrown_away })
       and (if not is_settled { by <= old @remaining_g + thrown_away })
       and (if is_use and not is_settled { -by <= old @used_g + old @missing_g })
       and (if is_settled and is_use and by > 0 { old @logged_g + by <= old @contents_g })
-      and (if is_settled and not is_use { by <= old @used_g + old @missing_g }))
+      and (if is_settled and not is_use and by > 0 {
+        by <= old @used_g + old @missing_g - history.unweighed_g
+      }))
+
   claim if fails { self == old self }
   claim if succeeds {
     result == if @is_discarded and not is_settled { -by } else { Grams(0) }
@@ -253,6 +261,9 @@ pub fn Container.correct(edit self, mistake: Mistake, by: Adjustment, history: H
     @logged_g == old @logged_g and @binned_g == old @binned_g + by + result
   }
 
+  // No correction of a spill takes away what was used since the weighing.
+  claim if not is_use { @used_g >= min(old @used_g, history.unweighed_g) }
+
   claim if succeeds and not is_settled { @remaining_g + result == old @remaining_g - by }
   claim if is_settled or @is_discarded { @remaining_g == old @remaining_g }
   claim @life == old @life and @contents_g == old @contents_g
@@ -260,8 +271,14 @@ pub fn Container.correct(edit self, mistake: Mistake, by: Adjustment, history: H
   discarded: Grams = if @is_discarded { history.discarded_g } else { 0 }
   var logged: Grams = @logged_g, spilled = @binned_g - discarded, left = @remaining_g + discarded
   if mistake.class_day is none { spilled += by } else { logged += by }
-  if has_scale_seen(mistake, history.latest) {
-    if logged > @logged_g and logged > @contents_g { fail Refusal.does_not_fit }
+  if has_scale_seen(mistake.entry_id, mistake.class_day, history.latest) {
+    room = if mistake.class_day is none {
+      @used_g + @missing_g - history.unweighed_g
+    } else {
+      @contents_g - @logged_g
+    }
+
+    if by > 0 and by > room { fail Refusal.does_not_fit }
   } else {
     left -= by
   }
@@ -275,10 +292,10 @@ pub fn Container.correct(edit self, mistake: Mistake, by: Adjustment, history: H
   still_discarded - discarded
 }
 
-fn has_scale_seen(mistake: Mistake, latest: Weighing?) -> Bool {
+pub fn has_scale_seen(entry_id: Int, class_day: Day?, latest: Weighing?) -> Bool {
   weighing = latest else return false
-  if mistake.entry_id < weighing.entry_id { return true }
-  mistake.class_day is some(day) and is_already_weighed(day, weighing.day)
+  if entry_id < weighing.entry_id { return true }
+  class_day is some(day) and is_already_weighed(day, weighing.day)
 }
 
 // What's neither left nor binned is use, as far as the log goes, and the rest is missing.
@@ -325,7 +342,8 @@ pub fn correction_can_be_undone(
   by: Adjustment,
   history: History,
 ) -> Bool {
-  require history.discarded_g <= jar.binned_g
+  // The history has to be this jar's.
+  require history.discarded_g <= jar.binned_g, history.unweighed_g <= jar.used_g
 
   claim result
 

@@ -8,6 +8,7 @@ import ./access
 import ./amounts { Grams, Weight }
 import ./container { Container, Weighing }
 import ./days
+import ./usage { Use }
 
 pub type Kind =
   | received
@@ -129,6 +130,16 @@ pub fn amount_of(edit tx: Tx, entry: Entry) -> Grams {
     select coalesce(sum(logged_g + binned_g), 0) from {access.entries()}
     where id = {entry.id} or corrects = {entry.id}
     """))
+}
+
+// All of a container's uses, in the order that they were logged.
+pub fn uses_of(edit tx: Tx, container_id: Int) -> List<Use> {
+  tx.all<Use>("""
+    select coalesce(entry.corrects, entry.id) as entry_id, class.day, sum(entry.logged_g) as grams
+    from {access.entries()} join {access.classes()} on class.id = entry.class_id
+    where entry.container_id = {container_id}
+    group by entry_id, class.day order by entry_id
+    """)
 }
 
 data Stamp is Row { id: Int, at: Moment }

@@ -12,6 +12,7 @@ import /src/container { History, Mistake }
 import /src/days
 import /src/ledger { Entry, Reason }
 import /src/shelf { ContainerView, Labels, Logged, Shelved }
+import /src/usage
 import ./stations
 import ./timetable
 
@@ -145,8 +146,10 @@ fn correct(caller: SignedIn<Text>, edit tx: Tx, id: Int, right: Correction) -> C
 
 fn history_of(edit tx: Tx, shelved: Shelved) -> History {
   id = shelved.id.value
+  latest = ledger.latest_weighing(edit tx, id)
   History {
-    latest: ledger.latest_weighing(edit tx, id),
+    latest,
+    unweighed_g: usage.unweighed_g(ledger.uses_of(edit tx, id), latest),
     discarded_g: if shelved.container.is_discarded {
       ledger.discarded_from(edit tx, id)
     } else {
