@@ -50,6 +50,35 @@ test "spills, missing product, corrected use and use that the scale disproved ar
   })
 }
 
+test "use that the scale reduced is replayed exactly, so that no extra jar is bought" {
+  with_server(() => {
+    school = set_up()
+    small = add_package(school.cream, "50", "110")
+    jar = school.add_open_jar("2027-02-20")
+    for day in ["2027-02-20", "2027-02-21", "2027-02-22"] {
+      _ = school.use(jar, school.add_class(day, "20"), "20")
+    }
+
+    _ = school.weigh(jar, "80")  // Only 50 g have gone.
+    advice = school.purchaser.get(term)
+    expect (advice.json_at("used_g"), advice.int_at("cheapest_package_id")) == ("50.00", small)
+  })
+}
+
+test "a weighing reduces only the use that it has seen" {
+  with_server(() => {
+    school = set_up()
+    jar = school.add_open_jar("2027-02-20")
+    _ = school.use(jar, school.add_class("2027-02-28", "10"), "90")
+    _ = school.weigh(jar, "120")  // Only 10 g have gone.
+    _ = school.use(jar, school.add_class("2027-03-01", "50"), "50")
+    for (day, grams) in [("2027-02-28", "10.00"), ("2027-03-01", "50.00")] {
+      expect school.purchaser.get("/products/1/sizes?from={day}&to={day}").json_at("used_g")
+        == grams
+    }
+  })
+}
+
 test "a replay goes by the product's limit, and by the last day of its period" {
   with_server(() => {
     school = set_up()
