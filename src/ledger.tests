@@ -1,6 +1,8 @@
 // The books against what really happened to a container, however late it was written down.
+import json
 import keys
 import server/scenarios { Reply, wait }
+import ./amounts { Grams }
 import ./center { School, balance, created, is_refused, set_up, test_keys, with_server }
 
 with scenarios
@@ -179,6 +181,24 @@ fn Books.try_limits(self, school: School) {
   }
 }
 
+// The purchaser's days add up to the jar's use. Each has its share of what the scale found to be
+// used, within a hundredth of a gram for each entry, and all that the scale hasn't seen.
+fn Books.check_replay(self, school: School, days: [Str]) {
+  var total = 0
+  whole = max(@logged(is_weighed: true), 1)
+  for days_late, day in days {
+    advice = school.purchaser.get("/products/{school.cream}/sizes?from={day}&to={day}")
+    shown = json.decode<Grams>(advice.json_at("used_g")).units
+    own = Books { lines: @lines.filter(line => line.days_late == days_late) }
+    share = shown - 100 * own.logged(is_weighed: false)
+    error = share * whole - 100 * @weighed_use() * own.logged(is_weighed: true)
+    expect error.abs() <= own.lines.count(line => line.is_weighed) * whole
+    total += shown
+  }
+
+  expect total == 100 * (@weighed_use() + @logged(is_weighed: false))
+}
+
 test "the totals follow from the entries, however wrong" (in_use: [Step; 12], in_bin: [Step; 4]) {
   set_time_limit(5m)
   with_server(() => {
@@ -191,5 +211,6 @@ test "the totals follow from the entries, however wrong" (in_use: [Step; 12], in
     expect school.instructor.post("/containers/{jar}/discard", "").status() == 201
     books.is_discarded = true
     for step in in_bin { books.try_step(school, jar, classes, step) }
+    books.check_replay(school, days)
   })
 }
