@@ -49,7 +49,8 @@
   won't be good on the day after the break, valued at the price of its package.
 - A replay buys one size only, starts with an empty shelf, shares one open jar among the stations,
   and assumes that printed dates are far off. Spills and missing product aren't replayed. If a
-  weighing reduced a container's use, each of its classes is scaled down alike.
+  weighing reduced a container's use, the uses that its latest weighing has seen are scaled down
+  alike.
 - What's left after a replay earns no credit. Sizes are ranked by the money spent, and what's left
   is shown beside that.
 - Sizes that cost the same are ranked by less spoilage, and then by the smaller size. If nothing was

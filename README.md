@@ -118,6 +118,8 @@ it are emptied. NOTES.md gives that order.
 - It lists each product that runs short, and none does unless a class took all that was good.
 
 **Package sizes**
+- If a weighing reduced a container's use, its entries' shares add up to that use exactly. Which
+  entry gets how much is only tested.
 - A replay spoils each jar when its limit after opening ends, and its jars add up to what was used,
   spoiled and left.
 - For every run of classes, the jars that are open and good during it hold what it needs. No way of

@@ -43,10 +43,9 @@ fn compare_sizes(_: Employee, request: http.Request, id: Int, period: Period) ->
 
   (timetable, offers) = db.snapshot(tx => {
     product = error.found(tx.find<Product>(access.products(), id))
-    classes = access.classes().where("day between {period.from} and {period.to}")
     by_day = match period.basis {
-      :used => demand.used(edit tx, classes, id)
-      :planned => demand.planned(edit tx, classes, id)
+      :used => demand.used(edit tx, id, period.from, period.to)
+      :planned => demand.planned(edit tx, id, period.from, period.to)
     }
 
     on_sale = tx.all<Offer>(
