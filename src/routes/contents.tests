@@ -260,6 +260,25 @@ test "corrections of one entry that are sent at once don't add up" {
   })
 }
 
+test "corrections count even if they're sent while the jar is being thrown away" {
+  with_server(() => {
+    school = set_up()
+    (jar, class) = (school.add_open_jar(), school.add_class("2027-03-01", "30"))
+    uses = List.filled_by(3, _ => school.use(jar, class, "2").int_at("entry_id"))
+    discarder = each(0..3)
+    replies = tasks.map_index(3, i => {
+      if i == discarder {
+        school.instructor.post("/containers/{jar}/discard", "")
+      } else {
+        amend(school.trainee, uses[i], "20")
+      }
+    })
+
+    expect replies.all(reply => reply.status() == 201)
+    expect balance(jar) == "100.00 = 42.00 used + 58.00 wasted + 0.00 left"
+  })
+}
+
 test "a use, a spill and a pouring at once can't take the same grams" {
   with_server(() => {
     school = set_up()
