@@ -1,8 +1,19 @@
 # Notes
 
 ## Open questions about the spec
-- **May a pot's use be logged for a class from before the pot was filled?** It may, since a pot has
-  its source's day of opening, and the day that it was filled isn't looked at.
+- **May a pot's use be logged for a class from before the pot was filled?** It may, since a pouring
+  can't be backdated, and may have been entered late. If the class really used the source, and that
+  has been weighed since, the grams count as both the pot's use and the source's waste. The
+  alternative is to refuse it, and let a pouring give its day.
+- **Should an instructor be able to move an opening's day?** Nobody can. Any trainee can open a jar
+  as of 2000, which expires it for good. A day that's sent in the body, or under another name than
+  `?on=`, is ignored, so the jar is opened today and expires late.
+- **Should a spill say when it happened?** It doesn't, so one that's logged after a weighing has seen
+  it comes off the remainder twice, until the next weighing.
+- **Should earlier weighings decide which class over-logged?** Only the latest counts, since any
+  reading may be wrong. So a later weighing spreads an earlier class's excess over the classes since.
+- **May a longer limit bring back a jar that has expired?** It does. The alternative is to apply it
+  only to jars that are still sealed.
 
 ## Rules that must always hold
 1. A container expires at the earlier of its printed date and its limit after opening.
@@ -28,7 +39,7 @@
   contents and becomes the pot's.
 - Use is dated by its class. It's refused if the class is on a later day than today, or if the
   container wasn't open and good on that day. A class with logged use can't change its day or be
-  canceled.
+  canceled, even if that use has been corrected to 0.
 - A weighing sets the remainder. If more is left than the log implies, missing product is found
   first, and then use is reduced. The log itself is kept, so a right reading undoes a wrong one.
 - Missing product, which a weighing can't find and nobody has logged, is waste.
@@ -55,3 +66,4 @@
   is shown beside that.
 - Sizes that cost the same are ranked by less spoilage, and then by the smaller size. If nothing was
   used, no size is named.
+- Revoking or replacing the first account's token doesn't end `ADMIN_TOKEN`. Change that setting.

@@ -92,8 +92,9 @@ a reply stop just before it's written as JSON.
 - Each kind of change is accepted exactly when its rules allow. A right reading that gives its tare
   undoes a wrong one, and raising a use is the same as logging the extra grams.
 - A correction can be taken back if nothing has happened since, unless that would raise the logged
-  use past the contents. It comes to the same whether it's made before or after a discard.
-  Correcting a spill never takes away what was used since the latest weighing.
+  use past the contents, or a spill past what the scale found to be gone.
+- A correction comes to the same whether it's made before or after a discard, and correcting a spill
+  never takes away what was used since the latest weighing.
 - Logging or correcting a use from a day before the latest weighing never changes what's left. Any
   route that records a change to the remainder for a class has first found that the class is today's,
   or that no weighing is from a later day. Logging such a use turns missing product into use, as far
@@ -137,6 +138,9 @@ that a replay's days are in order, and that none is past its end.
   adding up what was used, what's still needed and what an entry comes to, and saving a change.
 - Finding a container's latest weighing and a class's day, against drawn weeks of late logs and
   corrections. The server's clock and the database's have to agree on the day.
+- Finding what a discard binned and what was used since a weighing, against a model that draws wrong
+  logs and readings.
+- That a spill, a weighing, a discard and both halves of a pouring are saved.
 - That the routes hand the proved functions the rest of what they need, such as a forecast's and a
   replay's rows, a reading, or which entry is being corrected, and that they let a valid request in.
 - Roles, retries, and many people logging, correcting, pouring or weighing at once.
