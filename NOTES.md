@@ -8,10 +8,10 @@
 - **Should an instructor be able to move an opening's day?** Nobody can. Any trainee can open a jar
   as of 2000, which expires it for good. A day that's sent in the body, or under another name than
   `?on=`, is ignored, so the jar is opened today and expires late.
-- **Should a spill say when it happened?** It doesn't, so one that's logged after a weighing has seen
-  it comes off the remainder twice, until the next weighing.
+- **Should a spill say when it happened?** It doesn't, so one that's logged after a weighing has
+  seen it comes off the remainder twice, until the next weighing.
 - **Should earlier weighings decide which class over-logged?** Only the latest counts, since any
-  reading may be wrong. So a later weighing spreads an earlier class's excess over the classes since.
+  reading may be wrong. So a later weighing spreads one class's excess over the classes since.
 - **May a longer limit bring back a jar that has expired?** It does. The alternative is to apply it
   only to jars that are still sealed.
 
