@@ -69,3 +69,27 @@ test "correcting a product's limit corrects its jars" {
     expect school.trainee.get("/containers/{jar}").text_at("use_by") == "2027-03-03"
   })
 }
+
+// ## The day of an opening
+
+test "a jar is opened on the day in the body, so no class is sent to it after it has gone off" {
+  with_server(() => {
+    school = set_up()
+    jar = school.add_jar()
+    opened = school.trainee.post("/containers/{jar}/open", `{"on":"2027-02-09"}`)
+    expect opened.text_at("opened_on") == "2027-02-09" and opened.text_at("use_by") == "2027-03-10"
+    plan = school.trainee.get("/classes/{school.add_class("2027-03-11", "60")}/plan")
+    expect plan.json_at("products.0.use_open") == "[]"
+  })
+}
+
+test "a pouring can't be backdated, so it doesn't open a jar that was sent another day" {
+  with_server(() => {
+    school = set_up()
+    (path, body) = ("/containers/{school.add_jar()}", `{"grams":10}`)
+    expect school.trainee.post("{path}/decant?on=2027-02-09", body).status() == 400
+    expect school.trainee.post("{path}/decant", `{"grams":10,"on":"2027-02-09"}`).status() == 400
+    expect school.trainee.get(path).text_at("status") == "sealed"
+    expect school.trainee.post("{path}/decant?on=2027-03-01", body).status() == 201
+  })
+}
