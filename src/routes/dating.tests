@@ -1,0 +1,78 @@
+// Every way of sending a day, right or wrong. It's used or it's refused, and is never ignored.
+import keys
+import server/scenarios
+import /src/center { set_up, test_keys, with_server }
+
+with scenarios
+with keys.Keys, keys.KeyChecks = test_keys()
+
+// What one part of a request says.
+type Says = nothing | day(Text) | nonsense
+
+const queries: List<(Text, Says)> = [
+  ("", :nothing),
+  ("?", :nothing),
+  ("?on=", :nothing),
+  ("?on=2027-02-26", :day("2027-02-26")),
+  ("?%6Fn=2027%2D02%2D27", :day("2027-02-27")),
+  ("?on=2027-03-01", :day("2027-03-01")),
+  ("?on=2027-03-02", :day("2027-03-02")),
+  ("?on=2570-02-26", :nonsense),
+  ("?on=2027-02-26&on=2027-02-27", :nonsense),
+  ("?opened_on=2027-02-26", :nonsense),
+  ("?On=2027-02-26", :nonsense),
+  ("?2027-02-26", :nonsense),
+  ("?=2027-02-26", :nonsense),
+  ("?on=2027-02-26&grams=1", :nonsense),
+]
+
+const bodies: List<(Text, Says)> = [
+  ("", :nothing),
+  (`{}`, :nothing),
+  (`{"on":null}`, :nothing),
+  (`{"on":"2027-02-26"}`, :day("2027-02-26")),
+  (`{"on":"2027-02-27"}`, :day("2027-02-27")),
+  (`{"on":"2027-03-01"}`, :day("2027-03-01")),
+  (`{"on":"2027-03-02"}`, :day("2027-03-02")),
+  (`{"on":"2570-02-26"}`, :nonsense),
+  (`{"on":20876}`, :nonsense),
+  (`{"on":"2027-02-26","on":"2027-02-27"}`, :nonsense),
+  (`{"opened_on":"2027-02-26"}`, :nonsense),
+  (`{"on":"2027-02-26","note":null}`, :nonsense),
+  (`{`, :nonsense),
+  (" ", :nonsense),
+  ("null", :nonsense),
+  (`["2027-02-26"]`, :nonsense),
+  (`"2027-02-26"`, :nonsense),
+  ("on=2027-02-26", :nonsense),
+]
+
+// It's none if the request has to be refused.
+fn day_meant(query: Says, body: Says) -> Text? {
+  day = match (query, body) {
+    (:nothing, :nothing) => "2027-03-01"
+    (:day(day), :nothing) | (:nothing, :day(day)) => day
+    (:day(day), :day(again)) if day == again => day
+    else => return none
+  }
+
+  if day <= "2027-03-01" { day } else { none }
+}
+
+test "a jar is opened on the day that's meant, or else stays sealed" {
+  with_server(() => {
+    school = set_up()
+    var path = "/containers/{school.add_jar()}"
+    for (query, in_query) in queries {
+      for (body, in_body) in bodies {
+        reply = school.trainee.post("{path}/open{query}", body)
+        if day_meant(in_query, in_body) is some(day) {
+          expect reply.status() == 200 and reply.text_at("opened_on") == day
+          path = "/containers/{school.add_jar()}"
+        } else {
+          expect reply.status() == 400 and school.trainee.get(path).text_at("status") == "sealed"
+        }
+      }
+    }
+  })
+}
