@@ -6,8 +6,7 @@
   has been weighed since, the grams count as both the pot's use and the source's waste. The
   alternative is to refuse it, and let a pouring give its day.
 - **Should an instructor be able to move an opening's day?** Nobody can. Any trainee can open a jar
-  as of 2000, which expires it for good. A day that's sent in the body, or under another name than
-  `?on=`, is ignored, so the jar is opened today and expires late.
+  as of 2000, which expires it for good.
 - **Should a spill say when it happened?** It doesn't, so one that's logged after a weighing has
   seen it comes off the remainder twice, until the next weighing.
 - **Should earlier weighings decide which class over-logged?** Only the latest counts, since any
@@ -37,6 +36,9 @@
   opens a sealed jar.
 - Decanting always fills a new pot, and can't be corrected. What's poured leaves the source's
   contents and becomes the pot's.
+- A pouring can't be backdated, so an `?on=` that isn't today gets 400. To date a sealed jar's
+  opening, open it before pouring.
+- An `on` that's null, or empty in a query, is no day. One that's sent twice in one place gets 400.
 - Use is dated by its class. It's refused if the class is on a later day than today, or if the
   container wasn't open and good on that day. A class with logged use can't change its day or be
   canceled, even if that use has been corrected to 0.

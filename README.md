@@ -46,7 +46,7 @@ but a trainee. Amounts are grams and baht, to two places. Days are YYYY-MM-DD, i
 | `POST /containers` | staff | `package_id`, `station_id`, `printed_expiry` |
 | `DELETE /containers/:id` | staff | Takes a sealed jar off the record |
 | `PATCH /containers/:id` | all | `station_id` |
-| `POST /containers/:id/open` | all | Query: `on?`, if it was opened before today |
+| `POST /containers/:id/open` | all | `on?`, if it was opened before today |
 | `POST /containers/:id/uses` | all | `class_id`, `grams` |
 | `POST /containers/:id/spills` | all | `grams` |
 | `POST /containers/:id/decant` | all | `grams`, and the new pot's `station_id?` and `tare_g?` |
@@ -65,6 +65,10 @@ but a trainee. Amounts are grams and baht, to two places. Days are YYYY-MM-DD, i
 A list has up to 200 `items`, or `limit`. If it has a `next`, pass that as `after`. A write that's
 sent again with the same `Idempotency-Key` header is done once. A refusal has an `error`, and often
 a `code` such as `expired`, or the `field` at fault. `/healthz` needs no token.
+
+An opening takes `on` in its JSON body or its query, and is today's if there's none. A future day,
+two different days, any other name in either place, or a body that's neither empty nor a JSON object
+gets 400.
 
 ## Use that's logged after a weighing
 A use is *already weighed* if its class's day is earlier than the day of the container's latest

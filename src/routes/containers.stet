@@ -11,6 +11,7 @@ import /src/days { Day }
 import /src/ledger { Reason }
 import /src/shelf { ContainerView, Labels, Shelved }
 import ./catalog { Package, Product }
+import ./dating
 import ./stations
 
 pub fn add_routes(edit router: http.Router<Text>) {
@@ -79,15 +80,20 @@ fn move(caller: SignedIn<Text>, edit tx: Tx, id: Int, to: Move) -> ContainerView
 }
 
 // `on` is for a jar that was opened on an earlier day.
-data Opening is http.Query { on: Day? }
+data Opening is Json { on: Day? }
 
-fn open(caller: SignedIn<Text>, edit tx: Tx, id: Int, opening: Opening) -> ContainerView {
+fn open(
+  caller: SignedIn<Text>,
+  edit tx: Tx,
+  request: http.Request,
+  id: Int,
+  query: dating.Query,
+  body: http.Body,
+  opening: http.Later<Opening>,
+) -> ContainerView {
   today = days.today()
-  day = opening.on else today
-  if day > today {
-    fail error.with_field(error.bad_request("can't be in the future"), "on")
-  }
-
+  in_body = if body.bytes.is_empty() { none } else { opening.read().on }
+  day = dating.day_sent(request, query, in_body, today) else today
   before = shelf.lock(edit tx, caller, id)
   var container = copy before.container
   container.open(day) catch refusal { fail shelf.refused(refusal) }

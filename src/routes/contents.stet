@@ -13,6 +13,7 @@ import /src/days
 import /src/ledger { Entry, Reason }
 import /src/shelf { ContainerView, Labels, Logged, Shelved }
 import /src/usage
+import ./dating
 import ./stations
 import ./timetable
 
@@ -81,12 +82,18 @@ fn decant(
   caller: SignedIn<Text>,
   edit tx: Tx,
   id: Int,
+  query: dating.Query,
   pouring: Pouring,
 ) -> Created<ContainerView> {
+  // Pouring opens a sealed jar, which would expire late if an earlier day were ignored.
+  today = days.today()
+  if query.on is some(day) and day != today {
+    fail error.with_field(error.bad_request("can only be today, for a pouring"), "on")
+  }
+
   before = shelf.lock(edit tx, caller, id)
   station_id = pouring.station_id else before.labels.station_id
   stations.check_exists(edit tx, station_id)
-  today = days.today()
   var source = copy before.container
   pot = source.decant(pouring.grams, today, pouring.tare_g) catch refusal {
     fail shelf.refused(refusal)
