@@ -473,3 +473,21 @@ test "a source's weighing hasn't seen yesterday's use of its pot" {
     expect balance(pot) == "40.00 = 30.00 used + 0.00 wasted + 10.00 left"
   })
 }
+
+// ## A spill that's logged late
+
+test "yesterday's spill counts once after today's weighing, so no new jar is opened" {
+  with_server(() => {
+    school = set_up()
+    (jar, _) = weighed_today(school, "90")
+    spills = "/containers/{jar}/spills"
+    expect school.trainee.post("{spills}?on=2027-02-28", `{"grams":30}`).status() == 201
+    expect balance(jar) == "100.00 = 0.00 used + 30.00 wasted + 70.00 left"
+
+    _ = school.add_jar()
+    plan = school.trainee.get("/classes/{school.add_class("2027-03-01", "60")}/plan")
+    expect plan.int_at("products.0.use_open.0.container_id") == jar
+    expect plan.json_at("products.0.use_open.0.grams") == "60.00"
+    expect plan.json_at("products.0.open_new") == "[]"
+  })
+}
