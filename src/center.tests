@@ -105,6 +105,10 @@ pub fn School.use(self, container: Int, class: Int, grams: Str) -> Reply {
   @trainee.post("/containers/{container}/uses", "\{\"class_id\":{class},\"grams\":{grams}}")
 }
 
+pub fn School.spill(self, container: Int, grams: Str, on: Str) -> Reply {
+  @trainee.post("/containers/{container}/spills?on={on}", "\{\"grams\":{grams}}")
+}
+
 pub fn balance(container: Int) -> Text {
   shown = admin().get("/containers/{container}")
   (contents, used) = (shown.json_at("contents_g"), shown.json_at("used_g"))

@@ -21,15 +21,17 @@ fn add_container(school: School, origin: Origin) -> (Int, Int) {
 type Amount = Int where 1 <= it <= 40
 type Few = Int where 0 <= it <= 3
 
-// A class's first report is its use, and later ones correct that. Any may leave out some grams.
+// A day's first report is its use or its spill, and later ones correct that. Any may leave out some
+// grams.
 data Report { days_late: Few, left_out: Few }
 
 // The weighing comes before the class. README.md has the limit on a day when it doesn't.
-data SchoolDay { is_weighed: Bool, taken: Amount, reports: [Report; 3] }
+data SchoolDay { is_weighed: Bool, taken: Amount, is_spilled: Bool, reports: [Report; 3] }
 type Week = [SchoolDay; 5]
 
 data Taking {
-  class: Int,
+  day: Text,
+  class: Int?,  // none for a spill
   grams: Int,
   is_weighed: Bool = false,
   logged: Int = 0,
@@ -41,7 +43,11 @@ fn Taking.report(edit self, school: School, container: Int, grams: Int) {
     path = "/entries/{entry}/corrections"
     expect school.trainee.post(path, "\{\"grams\":{grams}}").status() == 201
   } else if grams > 0 {
-    reply = school.use(container, @class, "{grams}")
+    reply = match @class {
+      some(class) => school.use(container, class, "{grams}")
+      none => school.spill(container, "{grams}", @day)
+    }
+
     expect reply.status() == 201
     @entry = reply.int_at("entry_id")
   }
@@ -49,12 +55,12 @@ fn Taking.report(edit self, school: School, container: Int, grams: Int) {
   @logged = grams
 }
 
-// A gram that was taken is use once it's logged. Until then it's waste if the scale has missed it,
-// and otherwise nobody knows that it has gone.
+// A gram that was taken is use once it's logged for a class, or waste if it's logged as a spill.
+// Until then it's waste if the scale has missed it, and otherwise nobody knows that it has gone.
 fn true_balance(contents: Int, takings: [Taking]) -> Text {
-  used = takings.sum(taking => taking.logged)
-  wasted = takings.filter(taking => taking.is_weighed).sum(taking => taking.grams - taking.logged)
-  "{contents}.00 = {used}.00 used + {wasted}.00 wasted + {contents - used - wasted}.00 left"
+  used = takings.filter(taking => taking.class is not none).sum(taking => taking.logged)
+  gone = takings.sum(taking => if taking.is_weighed { taking.grams } else { taking.logged })
+  "{contents}.00 = {used}.00 used + {gone - used}.00 wasted + {contents - gone}.00 left"
 }
 
 test "each gram counts once, however late it's logged or corrected" (origin: Origin, week: Week) {
@@ -73,8 +79,9 @@ test "each gram counts once, however late it's logged or corrected" (origin: Ori
         expect school.weigh(other_jar, "130").status() == 201
       }
 
-      class = school.add_class("2027-03-0{today + 1}", "1")
-      takings.push(Taking { class, grams: min(day.taken, left) })
+      date = "2027-03-0{today + 1}"
+      class = if day.is_spilled { none } else { school.add_class(date, "1") }
+      takings.push(Taking { day: date, class, grams: min(day.taken, left) })
       for report in day.reports {
         edit taking = takings[max(today - report.days_late, 0)]
         taking.report(school, container, max(taking.grams - report.left_out, 0))
@@ -94,19 +101,25 @@ type Some = Int where 0 <= it <= 100
 
 type Step =
   | use(days_late: Few, grams: Amount)
-  | spill(Amount)
+  | spill(days_late: Few, grams: Amount)
   | correct(which: Few, grams: Some)
   | weigh(left: Some)
 
-// A spill has no day.
-data Line { entry: Int = 0, days_late: Few?, grams: Int, is_weighed: Bool = false }
+// Each day, by how late it is.
+const dates: List<Text> = ["2027-03-01", "2027-02-28", "2027-02-27", "2027-02-26"]
+
+data Line { entry: Int = 0, is_use: Bool, days_late: Few, grams: Int, is_weighed: Bool = false }
 
 // The books of a 100 g jar. `gone` is what its latest weighing found.
 data Books { lines: List<Line> = [], gone: Int? = none, is_discarded: Bool = false }
 
+fn Books.add(edit self, is_use: Bool, days_late: Few, grams: Int) {
+  @lines.push(Line { is_use, days_late, grams, is_weighed: days_late > 0 and @gone is not none })
+}
+
 fn Books.total(self, is_use: Bool, is_weighed: Bool) -> Int {
   @lines
-    .filter(line => (line.days_late is not none) == is_use and line.is_weighed == is_weighed)
+    .filter(line => line.is_use == is_use and line.is_weighed == is_weighed)
     .sum(line => line.grams)
 }
 
@@ -141,12 +154,12 @@ fn Books.try_step(edit self, school: School, jar: Int, classes: [Int], step: Ste
   var next = copy self
   reply = match step {
     :use(days_late, grams) => {
-      next.lines.push(Line { days_late, grams, is_weighed: days_late > 0 and @gone is not none })
+      next.add(is_use: true, days_late, grams)
       school.use(jar, classes[days_late], "{grams}")
     }
-    :spill(grams) => {
-      next.lines.push(Line { days_late: none, grams })
-      school.trainee.post("/containers/{jar}/spills", "\{\"grams\":{grams}}")
+    :spill(days_late, grams) => {
+      next.add(is_use: false, days_late, grams)
+      school.spill(jar, "{grams}", dates[days_late])
     }
     :correct(which, grams) => {
       if @lines.is_empty() { return }
@@ -168,28 +181,36 @@ fn Books.try_step(edit self, school: School, jar: Int, classes: [Int], step: Ste
     self = next
   }
 
-  @try_limits(school)
+  @try_limits(school, jar)
   expect balance(jar) == @balance()
 }
 
-// Drawn amounts seldom land on a limit, so this raises each entry to a gram past its own.
-fn Books.try_limits(self, school: School) {
+// Drawn amounts seldom land on a limit, so this raises each entry to a gram past its own, and does
+// the same for a new spill from yesterday.
+fn Books.try_limits(self, school: School, jar: Int) {
   for at, line in @lines {
     var next = copy self
     while next.can_follow(self) { next.lines[at].grams += 1 }
     expect is_refused(amend(school, line, next.lines[at].grams), "does_not_fit")
   }
+
+  if @is_discarded { return }
+  var spilled = copy self
+  spilled.add(is_use: false, days_late: 1, grams: 0)
+  while spilled.can_follow(self) { spilled.lines[@lines.size].grams += 1 }
+  too_much = spilled.lines[@lines.size].grams
+  expect is_refused(school.spill(jar, "{too_much}", dates[1]), "not_enough")
 }
 
 // The purchaser's days add up to the jar's use. Each has its share of what the scale found to be
 // used, within a hundredth of a gram for each entry, and all that the scale hasn't seen.
-fn Books.check_replay(self, school: School, days: [Str]) {
+fn Books.check_replay(self, school: School) {
   var total = 0
   whole = max(@logged(is_weighed: true), 1)
-  for days_late, day in days {
+  for days_late, day in dates {
     advice = school.purchaser.get("/products/{school.cream}/sizes?from={day}&to={day}")
     shown = json.decode<Grams>(advice.json_at("used_g")).units
-    own = Books { lines: @lines.filter(line => line.days_late == days_late) }
+    own = Books { lines: @lines.filter(line => line.is_use and line.days_late == days_late) }
     share = shown - 100 * own.logged(is_weighed: false)
     error = share * whole - 100 * @weighed_use() * own.logged(is_weighed: true)
     expect error.abs() <= own.lines.count(line => line.is_weighed) * whole
@@ -204,13 +225,12 @@ test "the totals follow from the entries, however wrong" (in_use: [Step; 12], in
   with_server(() => {
     school = set_up()
     jar = school.add_open_jar("2027-02-26")
-    days = ["2027-03-01", "2027-02-28", "2027-02-27", "2027-02-26"]
-    classes = days.map(day => school.add_class(day, "1"))
+    classes = dates.map(day => school.add_class(day, "1"))
     var books = Books {}
     for step in in_use { books.try_step(school, jar, classes, step) }
     expect school.instructor.post("/containers/{jar}/discard", "").status() == 201
     books.is_discarded = true
     for step in in_bin { books.try_step(school, jar, classes, step) }
-    books.check_replay(school, days)
+    books.check_replay(school)
   })
 }
