@@ -7,8 +7,6 @@
   alternative is to refuse it, and let a pouring give its day.
 - **Should an instructor be able to move an opening's day?** Nobody can. Any trainee can open a jar
   as of 2000, which expires it for good.
-- **Should a spill say when it happened?** It doesn't, so one that's logged after a weighing has
-  seen it comes off the remainder twice, until the next weighing.
 - **Should earlier weighings decide which class over-logged?** Only the latest counts, since any
   reading may be wrong. So a later weighing spreads one class's excess over the classes since.
 - **May a longer limit bring back a jar that has expired?** It does. The alternative is to apply it
@@ -22,7 +20,7 @@
 5. No class is sent to an expired container, or for more than a container holds.
 6. The size that the purchaser is told to buy costs least for the product used, spoilage included.
 7. No logged amount is lost or counted twice, even when a whole class logs at once.
-8. Logging or correcting a use from a day before a weighing never changes what's left.
+8. Logging or correcting a use or a spill from a day before a weighing never changes what's left.
 
 ## Other rules
 - Years run from 2000 to 2199, so a Buddhist year such as 2570 is refused.
@@ -47,7 +45,8 @@
 - Missing product, which a weighing can't find and nobody has logged, is waste.
 - A pot goes by its own weighings, and not by its source's.
 - A correction changes the remainder only if the container hasn't been weighed or thrown away since
-  the entry that it corrects, and that entry isn't a use that was already weighed.
+  the entry that it corrects, and that entry wasn't already weighed.
+- Nothing more can be logged for a container that has been thrown away, even for an earlier day.
 - A discard bins what the books have left. A later correction that would have changed that amount
   corrects the discard too, by a second entry.
 - A reading is refused if it's less than the tare, or leaves more than the contents less what was

@@ -48,7 +48,7 @@ but a trainee. Amounts are grams and baht, to two places. Days are YYYY-MM-DD, i
 | `PATCH /containers/:id` | all | `station_id` |
 | `POST /containers/:id/open` | all | `on?`, if it was opened before today |
 | `POST /containers/:id/uses` | all | `class_id`, `grams` |
-| `POST /containers/:id/spills` | all | `grams` |
+| `POST /containers/:id/spills` | all | `grams`, and `on?` if it was spilled before today |
 | `POST /containers/:id/decant` | all | `grams`, and the new pot's `station_id?` and `tare_g?` |
 | `POST /containers/:id/weighings` | instructor | `gross_g`, `tare_g?`. Weighing a sealed jar finds its tare |
 | `POST /containers/:id/discard` | instructor | What's left becomes waste |
@@ -66,11 +66,12 @@ A list has up to 200 `items`, or `limit`. If it has a `next`, pass that as `afte
 sent again with the same `Idempotency-Key` header is done once. A refusal has an `error`, and often
 a `code` such as `expired`, or the `field` at fault. `/healthz` needs no token.
 
-An opening takes `on` in its JSON body or its query, and is today's if there's none. A future day,
-two different days, any other name in either place, or a body that's neither empty nor a JSON object
-gets 400.
+An opening and a spill take `on` in the JSON body or the query, and are today's if there's none. A
+future day, two different days, an unknown name in either place, or a body that's neither empty nor
+a JSON object gets 400. A spill from before the opening gets `not_yet_open`. A spill's entry shows
+its day as `spilled_on`. One without that is older, and goes by the day that it was logged.
 
-## Use that's logged after a weighing
+## Use and spills that are logged after a weighing
 A use is *already weighed* if its class's day is earlier than the day of the container's latest
 weighing. A sealed jar's weighing only finds its tare, and doesn't count. Logging or correcting such
 a use leaves the remainder alone. It turns missing product into use, as far as any is missing, and
@@ -78,10 +79,16 @@ beyond that the scale is believed and the log is kept. Logging it gets `not_enou
 container's logged use would then exceed its contents. Raising any use that a weighing has seen has
 the same limit, and gets `does_not_fit`.
 
-**When the class and the latest weighing share a day,** nobody can tell which came first. A use
-that's logged after that weighing comes off the remainder. If the class really came first, its grams
-count as both use and waste until the next weighing, or get `not_enough` if less than that is left.
-So on the day of a class, log first and then weigh.
+A spill is already weighed if its own day is earlier than that weighing's. It leaves the remainder
+alone, and counts, and is corrected, as if it had been logged just before the weighing. It gets
+`not_enough` only if the spills before that weighing would then come to more than it found to be
+gone.
+
+**When a class or a spill shares its day with the latest weighing,** nobody can tell which came
+first. A use or a spill that's logged after that weighing comes off the remainder. If it really came
+first, its grams count twice until the next weighing, once as logged and once as missing, or get
+`not_enough` if less than that is left. So on the day of a class or a spill, log first and then
+weigh.
 
 ## What's proved
 These hold for every input, whenever the code returns. No proof sees what a SQL statement does, so

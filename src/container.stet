@@ -66,10 +66,10 @@ pub fn Container.open(edit self, day: Day) {
   @life = @life.opened(day)
 }
 
-// Whether a container's latest weighing has seen what a class used. If the two share a day, nobody
-// can tell which came first, and the use is taken to have happened when it's logged.
-fn is_already_weighed(class_day: Day, weighed_on: Day?) -> Bool {
-  weighed_on is some(weighed) and class_day < weighed
+// Whether a container's latest weighing has seen what was used or spilled on `day`. If the two
+// share a day, nobody can tell which came first, and it's taken to have happened when it's logged.
+fn is_already_weighed(day: Day, weighed_on: Day?) -> Bool {
+  weighed_on is some(weighed) and day < weighed
 }
 
 // Logs what a trainee used in a class that met on `day`. That comes off the remainder, unless the
@@ -111,18 +111,51 @@ pub fn Container.use(edit self, grams: Portion, day: Day, weighed_on: Day?) {
   @used_g += grams
 }
 
-pub fn Container.spill(edit self, grams: Portion) {
-  claim succeeds == (old @life.is_open() and grams <= old @remaining_g)
+// Logs what was spilled on `day`. Like a use, that comes off the remainder unless the latest
+// weighing has already taken it off.
+pub fn Container.spill(edit self, grams: Portion, day: Day, history: History) {
+  spec is_before_weighing = history.latest is some(weighing) and day < weighing.day
+  claim succeeds
+    == (old @life.opened_on is some(opened)
+      and opened <= day
+      and not old @is_discarded
+      and grams
+        <= if is_before_weighing {
+          old @used_g + old @missing_g - history.unweighed_g
+        } else {
+          old @remaining_g
+        })
+
   claim if fails { self == old self }
-  claim if succeeds { @remaining_g == old @remaining_g - grams }
-  claim @logged_g == old @logged_g and @missing_g == old @missing_g
-  claim @life == old @life and @contents_g == old @contents_g and @used_g == old @used_g
+  claim if succeeds { @binned_g == old @binned_g + grams }
+  claim if succeeds and not is_before_weighing {
+    @remaining_g == old @remaining_g - grams
+      and @used_g == old @used_g
+      and @missing_g == old @missing_g
+  }
+
+  // Nothing is taken out a second time, and what was used since the weighing stays.
+  claim if is_before_weighing { @remaining_g == old @remaining_g }
+  claim @used_g >= min(old @used_g, history.unweighed_g)
+  claim @life == old @life and @contents_g == old @contents_g and @logged_g == old @logged_g
 
   if @is_discarded { fail Refusal.discarded }
-  if not @life.is_open() { fail Refusal.sealed }
+  opened = @life.opened_on else fail Refusal.sealed
+  if day < opened { fail Refusal.not_yet_open }
+  if is_already_weighed(day, history.latest?.day) {
+    if grams > @room_for_weighed_spills(history) { fail Refusal.not_enough }
+    self = @rebalanced(@logged_g, @binned_g + grams, @remaining_g)
+    return
+  }
+
   if grams > @remaining_g { fail Refusal.not_enough }
   @remaining_g -= grams
   @binned_g += grams
+}
+
+// What the latest weighing found to be gone, less the spills before it.
+fn Container.room_for_weighed_spills(self, history: History) -> Grams {
+  @used_g + @missing_g - history.unweighed_g
 }
 
 // Whatever is left becomes waste.
@@ -213,18 +246,18 @@ pub fn Container.weigh(edit self, gross: Weight, new_tare: Weight?) {
 // Entries are numbered in the order that they're made.
 pub data Weighing { entry_id: Int, day: Day }
 
-// A use or a spill that was logged wrongly. A use is dated by its class, and a spill has no day.
-pub data Mistake { entry_id: Int, class_day: Day? }
+// A use or a spill that was logged wrongly. A use is dated by its class.
+pub data Mistake { entry_id: Int, day: Day, is_use: Bool }
 
-// What a correction needs to know from a container's entries.
+// What a spill or a correction needs to know from a container's entries.
 pub data History {
   latest: Weighing?,
   unweighed_g: Total = 0,  // logged use that the weighing hasn't seen
   discarded_g: Weight = 0,
 }
 
-// Raises or lowers what was logged. If the latest weighing came after the entry, or after the use's
-// day, the remainder is already right, and stays as it is.
+// Raises or lowers what was logged. If the latest weighing came after the entry, or after its day,
+// the remainder is already right, and stays as it is.
 //
 // A discard bins whatever the books have left, so what it binned stands in for the remainder.
 // Returns how much that changes by.
@@ -232,9 +265,8 @@ pub fn Container.correct(edit self, mistake: Mistake, by: Adjustment, history: H
   require history.discarded_g <= @binned_g
 
   spec is_settled = history.latest is some(weighing)
-    and (mistake.entry_id < weighing.entry_id
-      or (mistake.class_day is some(day) and day < weighing.day))
-  spec is_use = mistake.class_day is not none
+    and (mistake.entry_id < weighing.entry_id or mistake.day < weighing.day)
+  spec is_use = mistake.is_use
   spec thrown_away = if old @is_discarded { history.discarded_g } else { Grams(0) }
 
   // No total may fall below zero. Only what has gone can be put back, and only what a weighing
@@ -270,14 +302,9 @@ pub fn Container.correct(edit self, mistake: Mistake, by: Adjustment, history: H
 
   discarded: Grams = if @is_discarded { history.discarded_g } else { 0 }
   var logged: Grams = @logged_g, spilled = @binned_g - discarded, left = @remaining_g + discarded
-  if mistake.class_day is none { spilled += by } else { logged += by }
-  if has_scale_seen(mistake.entry_id, mistake.class_day, history.latest) {
-    room = if mistake.class_day is none {
-      @used_g + @missing_g - history.unweighed_g
-    } else {
-      @contents_g - @logged_g
-    }
-
+  if mistake.is_use { logged += by } else { spilled += by }
+  if has_scale_seen(mistake.entry_id, mistake.day, history.latest) {
+    room = if mistake.is_use { @contents_g - @logged_g } else { @room_for_weighed_spills(history) }
     if by > 0 and by > room { fail Refusal.does_not_fit }
   } else {
     left -= by
@@ -292,10 +319,9 @@ pub fn Container.correct(edit self, mistake: Mistake, by: Adjustment, history: H
   still_discarded - discarded
 }
 
-pub fn has_scale_seen(entry_id: Int, class_day: Day?, latest: Weighing?) -> Bool {
+pub fn has_scale_seen(entry_id: Int, day: Day, latest: Weighing?) -> Bool {
   weighing = latest else return false
-  if entry_id < weighing.entry_id { return true }
-  class_day is some(day) and is_already_weighed(day, weighing.day)
+  entry_id < weighing.entry_id or is_already_weighed(day, weighing.day)
 }
 
 // What's neither left nor binned is use, as far as the log goes, and the rest is missing.
@@ -372,8 +398,46 @@ pub fn raising_a_use_is_like_logging_more(
   }
 
   latest = weighed_on.map(weighed => Weighing { entry_id: 1, day: weighed })
-  _ = raised.correct(Mistake { entry_id: 2, class_day: day }, grams, History { latest }) catch _ {}
+  _ = raised.correct(Mistake { entry_id: 2, day, is_use: true }, grams, History {
+    latest,
+  }) catch _ {}
+
   raised == logged
+}
+
+// A spill that's logged after a later day's weighing comes to the same as one that was logged just
+// before it, whatever was used in between. It's refused just when that reading would have been.
+pub fn late_spill_is_like_one_in_time(
+  jar: Container,
+  grams: Portion,
+  day: Day,
+  weighing: Weighing,
+  gross: Weight,
+  used_since: Portion?,
+) -> Bool {
+  require day < weighing.day
+
+  claim result
+
+  var in_time = copy jar, late = copy jar
+  in_time.spill(grams, day, History { latest: none }) catch _ { return true }
+  late.weigh(gross, none) catch _ { return true }
+  if used_since is some(used) {
+    late.use(used, weighing.day, weighing.day) catch _ { return true }
+  }
+
+  history = History { latest: weighing, unweighed_g: used_since else 0 }
+  late.spill(grams, day, history) catch _ {
+    in_time.weigh(gross, none) catch _ { return true }
+    return false
+  }
+
+  in_time.weigh(gross, none) catch _ { return false }
+  if used_since is some(used) {
+    in_time.use(used, weighing.day, weighing.day) catch _ { return false }
+  }
+
+  late == in_time
 }
 
 // Throwing a container away measures nothing, so it doesn't matter whether a correction came first.

@@ -11,7 +11,7 @@ fn open_jar() -> Container {
 test "use, a spill and throwing away account for all of a jar" {
   var jar = open_jar()
   jar.use(60.25, on("2027-03-02"), weighed_on: none)
-  jar.spill(0.1)
+  jar.spill(0.1, on("2027-03-02"), History { latest: none })
   expect jar.remaining_g == 39.65
   jar.discard()
   expect jar.used_g == 60.25 and jar.wasted_g() == 39.75 and jar.remaining_g == 0
@@ -50,7 +50,7 @@ test "a weighing turns what nobody logged into waste, and what was over-logged b
   jar.weigh(130, none)
   jar.open(on("2027-03-01"))
   jar.use(20, on("2027-03-01"), weighed_on: none)
-  jar.spill(5)
+  jar.spill(5, on("2027-03-01"), History { latest: none })
   jar.weigh(98, none)
   expect (jar.used_g, jar.wasted_g(), jar.remaining_g) == (20, 12, 68)
   jar.weigh(120, none)
@@ -70,7 +70,7 @@ test "a reading that can't be true is refused" {
   expect jar.weigh(99.99, none) fails :too_light
   expect jar.weigh(130, 30) fails :sealed
   jar.open(on("2027-03-01"))
-  jar.spill(5)
+  jar.spill(5, on("2027-03-01"), History { latest: none })
   expect jar.weigh(100, none) fails :tare_unknown
   expect jar.weigh(29.99, 30) fails :too_light
   expect jar.weigh(125.01, 30) fails :too_heavy

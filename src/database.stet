@@ -157,5 +157,6 @@ pub Migrations is db.Schema {
           last_day date not null check (last_day >= first_day))
         """,
     ),
+    db.step("add_spilled_on", "alter table entry add spilled_on date"),
   ]
 }

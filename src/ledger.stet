@@ -7,7 +7,7 @@ import server/row
 import ./access
 import ./amounts { Grams, Weight }
 import ./container { Container, Weighing }
-import ./days
+import ./days { Day }
 import ./usage { Use }
 
 pub type Kind =
@@ -49,10 +49,11 @@ fn Change.plus_binned(self, grams: Grams) -> Change {
   Change { ..self, wasted_g: @wasted_g + grams, binned_g: @binned_g + grams }
 }
 
-// Why a container changed. A change to its logged use names the class.
+// Why a container changed. A change to its logged use names the class, and to a spill, the day.
 pub data Reason {
   kind: Kind,
   class_id: Int? = none,
+  spilled_on: Day? = none,
   corrects: Int? = none,
   corrects_discard_by: Grams = 0,
 }
@@ -64,11 +65,15 @@ pub data Entry is Row {
   account_id: Int,
   at: Moment,
   class_id: Int?,
+  spilled_on: Day?,
   corrects: Int?,
   change: Change,
 }
 
 pub Entry is Json
+
+// A spill that an older build recorded has no day of its own, and goes by when it was logged.
+pub fn Entry.day_of_spill(self) -> Day { @spilled_on else days.day_at(@at) }
 
 // Returns the entry's id. If a correction also changes what was thrown away, that part is a second
 // entry, which corrects the discard.
@@ -98,12 +103,12 @@ fn insert(
 ) -> Int {
   row.required(tx.execute_one<Int>("""
     insert into {access.entries_for(caller)}
-      (container_id, kind, account_id, class_id, corrects,
+      (container_id, kind, account_id, class_id, spilled_on, corrects,
       contents_g, used_g, wasted_g, logged_g, binned_g)
     values (
       {container_id}, {reason.kind}, {access.account_id(caller)}, {reason.class_id},
-      {reason.corrects}, {change.contents_g}, {change.used_g}, {change.wasted_g}, {change.logged_g},
-      {change.binned_g})
+      {reason.spilled_on}, {reason.corrects}, {change.contents_g}, {change.used_g},
+      {change.wasted_g}, {change.logged_g}, {change.binned_g})
     returning id
     """))
 }

@@ -25,7 +25,7 @@ import ./routes/stations
 import ./routes/timetable
 import ./shelf
 
-// These two cover every route that calls shelf.record, including any that's added later. A change
+// These cover every route that calls shelf.record, including any that's added later. A change
 // to a container starts from what its own transaction read under a lock.
 claim before shelf.record(_, _, was, _, _) inside db.change {
   last shelf.lock returned locked and locked == was
@@ -37,6 +37,19 @@ claim before shelf.record(_, _, was, _, _) inside db.change {
 claim before shelf.record(_, _, was, now, reason) inside db.change {
   if reason.class_id is some(class_id) and now.remaining_g != was.container.remaining_g {
     last timetable.day_of(_, class_id) returned some(day)
+      and ((last days.today returned today and day == today)
+        or (last ledger.latest_weighing(_, asked) returned latest
+          and asked == was.id.value
+          and if latest is some(weighing) { weighing.day <= day }))
+  }
+}
+
+// The same goes for a spill, by its own day.
+claim before shelf.record(_, _, was, now, reason) inside db.change {
+  if reason.kind is :spilled | :corrected
+      and reason.class_id is none
+      and now.remaining_g != was.container.remaining_g {
+    reason.spilled_on is some(day)
       and ((last days.today returned today and day == today)
         or (last ledger.latest_weighing(_, asked) returned latest
           and asked == was.id.value

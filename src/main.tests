@@ -28,7 +28,7 @@ fn busy_school(name: Str) -> Customer {
   expect school.instructor.put("/classes/{class}", two_needs).status() == 200
   entry = school.use(jar, class, "5").int_at("entry_id")
   _ = school.trainee.post("/entries/{entry}/corrections", `{"grams":6}`)
-  _ = school.trainee.post("/containers/{jar}/spills", `{"grams":1}`)
+  _ = school.trainee.post("/containers/{jar}/spills", `{"grams":1,"on":"2027-03-01"}`)
   _ = (school.decant(jar, "10"), school.weigh(jar, "110"))
   _ = school.instructor.post("/breaks", `{"first_day":"2027-03-20","last_day":"2027-05-16"}`)
   _ = school.purchaser.get("/products/{cream}/sizes?from=2027-03-01&to=2027-05-16")

@@ -9,7 +9,7 @@ import server/verbs { Verbs }
 import /src/access { Instructor }
 import /src/amounts { Grams, Portion, Weight }
 import /src/container { History, Mistake }
-import /src/days
+import /src/days { Day }
 import /src/ledger { Entry, Reason }
 import /src/shelf { ContainerView, Labels, Logged, Shelved }
 import /src/usage
@@ -58,13 +58,33 @@ fn log_use(caller: SignedIn<Text>, edit tx: Tx, id: Int, use: Use) -> Created<Lo
   Created(shelf.record(edit tx, caller, before, container, reason))
 }
 
-data Spill is Json { grams: Portion }
+data Spill is Json { grams: Portion, on: Day? }
 
-fn log_spill(caller: SignedIn<Text>, edit tx: Tx, id: Int, spill: Spill) -> Created<Logged> {
+fn log_spill(
+  caller: SignedIn<Text>,
+  edit tx: Tx,
+  request: http.Request,
+  id: Int,
+  query: dating.Query,
+  spill: Spill,
+) -> Created<Logged> {
+  // What's sent is saved once, for its day.
+  claim shelf.record.calls.size <= 1
+  claim if succeeds { shelf.record returned _ }
+  claim before shelf.record(_, _, was, now, why) {
+    now.binned_g == was.container.binned_g + spill.grams
+      and (query.on is none or why.spilled_on == query.on)
+      and (spill.on is none or why.spilled_on == spill.on)
+  }
+
+  today = days.today()
+  day = dating.day_sent(request, query, spill.on, today) else today
   before = shelf.lock(edit tx, caller, id)
+  history = if day < today { history_of(edit tx, before) } else { History { latest: none } }
   var container = copy before.container
-  container.spill(spill.grams) catch refusal { fail shelf.refused(refusal) }
-  Created(shelf.record(edit tx, caller, before, container, Reason { kind: :spilled }))
+  container.spill(spill.grams, day, history) catch refusal { fail shelf.refused(refusal) }
+  reason = Reason { kind: :spilled, spilled_on: day }
+  Created(shelf.record(edit tx, caller, before, container, reason))
 }
 
 fn discard(instructor: Instructor, edit tx: Tx, id: Int) -> Created<Logged> {
@@ -138,8 +158,12 @@ fn correct(caller: SignedIn<Text>, edit tx: Tx, id: Int, right: Correction) -> C
   }
 
   before = shelf.lock(edit tx, caller, entry.container_id)
-  class_day = entry.class_id.map(class_id => row.required(timetable.day_of(edit tx, class_id)))
-  mistake = Mistake { entry_id: id, class_day }
+  day = match entry.class_id {
+    some(class_id) => row.required(timetable.day_of(edit tx, class_id))
+    none => entry.day_of_spill()
+  }
+
+  mistake = Mistake { entry_id: id, day, is_use: entry.class_id is not none }
   history = history_of(edit tx, before)
   by = right.grams - ledger.amount_of(edit tx, entry)
   var container = copy before.container
@@ -147,7 +171,14 @@ fn correct(caller: SignedIn<Text>, edit tx: Tx, id: Int, right: Correction) -> C
     fail shelf.refused(refusal)
   }
 
-  reason = Reason { kind: :corrected, class_id: entry.class_id, corrects: id, corrects_discard_by }
+  reason = Reason {
+    kind: :corrected,
+    class_id: entry.class_id,
+    spilled_on: if mistake.is_use { none } else { day },
+    corrects: id,
+    corrects_discard_by,
+  }
+
   Created(shelf.record(edit tx, caller, before, container, reason))
 }
 

@@ -480,14 +480,69 @@ test "yesterday's spill counts once after today's weighing, so no new jar is ope
   with_server(() => {
     school = set_up()
     (jar, _) = weighed_today(school, "90")
-    spills = "/containers/{jar}/spills"
-    expect school.trainee.post("{spills}?on=2027-02-28", `{"grams":30}`).status() == 201
+    expect is_refused(school.spill(jar, "1", "2027-02-25"), "not_yet_open")
+    expect school.spill(jar, "30", "2027-02-28").status() == 201
     expect balance(jar) == "100.00 = 0.00 used + 30.00 wasted + 70.00 left"
+    expect is_refused(school.spill(jar, "0.01", "2027-02-28"), "not_enough")
 
     _ = school.add_jar()
     plan = school.trainee.get("/classes/{school.add_class("2027-03-01", "60")}/plan")
     expect plan.int_at("products.0.use_open.0.container_id") == jar
     expect plan.json_at("products.0.use_open.0.grams") == "60.00"
     expect plan.json_at("products.0.open_new") == "[]"
+  })
+}
+
+test "yesterday's spill counts, and is corrected, as if it had been logged before the weighing" {
+  with_server(() => {
+    school = set_up()
+    jar = school.add_open_jar("2027-02-26")
+    _ = school.use(jar, school.add_class("2027-02-28", "20"), "20")
+    _ = school.weigh(jar, "90", tare_g: "20")
+    _ = school.use(jar, school.add_class("2027-03-01", "10"), "10")
+    spill = school.spill(jar, "10", "2027-02-28").int_at("entry_id")
+    expect balance(jar) == "100.00 = 30.00 used + 10.00 wasted + 60.00 left"
+    expect amend(school.trainee, spill, "25").status() == 201
+    expect balance(jar) == "100.00 = 15.00 used + 25.00 wasted + 60.00 left"
+    expect is_refused(amend(school.trainee, spill, "30.01"), "does_not_fit")
+    expect amend(school.trainee, spill, "0").status() == 201
+    expect balance(jar) == "100.00 = 30.00 used + 10.00 wasted + 60.00 left"
+    expect school.trainee.post("/containers/{jar}/spills", `{"grams":5}`).status() == 201
+    expect balance(jar) == "100.00 = 30.00 used + 15.00 wasted + 55.00 left"
+  })
+}
+
+test "yesterday's spill comes off the remainder if the jar was only weighed while it was sealed" {
+  with_server(() => {
+    school = set_up()
+    jar = school.add_jar()
+    expect school.instructor.post("/containers/{jar}/weighings", `{"gross_g":120}`).status() == 201
+    expect is_refused(school.spill(jar, "30", "2027-02-28"), "sealed")
+    expect school.trainee.post("/containers/{jar}/open?on=2027-02-26", "").status() == 200
+    expect school.spill(jar, "30", "2027-02-28").status() == 201
+    expect balance(jar) == "100.00 = 0.00 used + 30.00 wasted + 70.00 left"
+  })
+}
+
+test "yesterday's spills that are logged at once share what the weighing found to be gone" {
+  with_server(() => {
+    school = set_up()
+    (jar, _) = weighed_today(school, "90")
+    statuses = tasks.map_index(5, _ => school.spill(jar, "10", "2027-02-28").status())
+    expect statuses.sorted() == [201, 201, 201, 409, 409]
+    expect balance(jar) == "100.00 = 0.00 used + 30.00 wasted + 70.00 left"
+  })
+}
+
+test "yesterday's spill counts once if it's logged while the jar is being weighed" {
+  with_server(() => {
+    school = set_up()
+    (jar, weigher) = (school.add_open_jar("2027-02-26"), each(0..4))
+    replies = tasks.map_index(4, i => {
+      if i == weigher { school.weigh(jar, "100") } else { school.spill(jar, "10", "2027-02-28") }
+    })
+
+    expect replies.all(reply => reply.status() == 201)
+    expect balance(jar) == "100.00 = 0.00 used + 30.00 wasted + 70.00 left"
   })
 }

@@ -76,3 +76,25 @@ test "a jar is opened on the day that's meant, or else stays sealed" {
     }
   })
 }
+
+test "a spill is logged for the day that's meant, or else isn't logged" {
+  with_server(() => {
+    school = set_up()
+    for (query, in_query) in queries {
+      path = "/containers/{school.add_open_jar("2027-02-26")}"
+      var meant = List<Text>()
+      for (fields, in_body) in bodies {
+        if not fields.starts_with("\{") { continue }
+        body = fields.replace("\{", `{"grams":1,`).replace(",}", "}")
+        day = day_meant(in_query, in_body)
+        reply = school.trainee.post("{path}/spills{query}", body)
+        expect reply.status() == if day is none { 400 } else { 201 }
+        if day is some(text) { meant.push(text) }
+      }
+
+      history = school.trainee.get("{path}/entries")
+      spills = history.int_at("items.size") - 2
+      expect List.filled_by(spills, i => history.text_at("items.{i + 2}.spilled_on")) == meant
+    }
+  })
+}
