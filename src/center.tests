@@ -124,3 +124,7 @@ pub fn School.weigh(self, container: Int, gross_g: Str, tare_g: Str = "30") -> R
   body = "\{\"gross_g\":{gross_g},\"tare_g\":{tare_g}}"
   @instructor.post("/containers/{container}/weighings", body)
 }
+
+pub fn redate(person: TestClient, container: Int, on: Str) -> Reply {
+  person.put("/containers/{container}/opening", "\{\"on\":\"{on}\"}")
+}

@@ -1,6 +1,6 @@
 import keys
 import server/scenarios { day, kill, start, wait }
-import /src/center { admin, is_refused, set_up, test_keys, with_server }
+import /src/center { admin, balance, created, is_refused, redate, set_up, test_keys, with_server }
 
 with scenarios
 with keys.Keys, keys.KeyChecks = test_keys()
@@ -91,5 +91,102 @@ test "a pouring can't be backdated, so it doesn't open a jar that was sent anoth
     expect school.trainee.post("{path}/decant", `{"grams":10,"on":"2027-02-09"}`).status() == 400
     expect school.trainee.get(path).text_at("status") == "sealed"
     expect school.trainee.post("{path}/decant?on=2027-03-01", body).status() == 201
+  })
+}
+
+// ## Correcting that day
+
+fn shown(container: Int) -> Text {
+  reply = admin().get("/containers/{container}")
+  "{reply.text_at("status")}, use by {reply.text_at("use_by")}"
+}
+
+test "an instructor brings back a jar that was opened as of last year" {
+  with_server(() => {
+    school = set_up()
+    jar = school.add_open_jar("2026-03-01")
+    expect shown(jar) == "expired, use by 2026-03-30"
+    for person in [school.trainee, school.purchaser] {
+      expect redate(person, jar, "2027-03-01").status() == 403
+    }
+
+    for _ in 0..2 {
+      reply = redate(school.instructor, jar, "2027-03-01")
+      expect reply.status() == 200 and reply.body == admin().get("/containers/{jar}").body
+    }
+
+    expect shown(jar) == "open, use by 2027-03-30"
+    expect balance(jar) == "100.00 = 0.00 used + 0.00 wasted + 100.00 left"
+    plan = school.trainee.get("/classes/{school.add_class("2027-03-01", "60")}/plan")
+    expect plan.int_at("products.0.use_open.0.container_id") == jar
+
+    history = school.trainee.get("/containers/{jar}/entries")
+    expect history.int_at("items.size") == 3 and history.text_at("items.2.kind") == "redated"
+    expect history.int_at("items.2.account_id") == 3
+    expect history.text_at("items.2.old_opened_on") == "2026-03-01"
+    expect history.text_at("items.2.new_opened_on") == "2027-03-01"
+  })
+}
+
+test "pots take their jar's corrected day, even after it has been thrown away" {
+  with_server(() => {
+    school = set_up()
+    jar = school.add_open_jar()
+    pot = created(school.decant(jar, "40"))
+    small_pot = created(school.decant(pot, "10"))
+    expect school.use(small_pot, school.add_class("2027-03-01", "5"), "5").status() == 201
+    expect is_refused(redate(school.instructor, pot, "2027-02-09"), "is_a_pot")
+    expect redate(school.instructor, jar, "2027-02-09").status() == 200
+    expect [jar, pot, small_pot].all(id => shown(id) == "open, use by 2027-03-10")
+
+    expect school.instructor.post("/containers/{jar}/discard", "").status() == 201
+    expect redate(school.instructor, jar, "2027-01-30").status() == 200
+    expect [pot, small_pot].all(id => shown(id) == "expired, use by 2027-02-28")
+    expect balance(small_pot) == "10.00 = 5.00 used + 0.00 wasted + 5.00 left"
+    sizes = school.purchaser.get("/products/{school.cream}/sizes?from=2027-03-01&to=2027-03-01")
+    expect sizes.json_at("used_g") == "5.00"
+
+    expect redate(school.instructor, jar, "2027-03-01").status() == 200
+    expect [pot, small_pot].all(id => shown(id) == "open, use by 2027-03-30")
+  })
+}
+
+test "an opening can't move past a use, even one that was corrected to 0" {
+  with_server(() => {
+    school = set_up()
+    jar = school.add_open_jar("2027-02-24")
+    use = school.use(jar, school.add_class("2027-02-27", "10"), "10").int_at("entry_id")
+    expect is_refused(redate(school.instructor, jar, "2027-02-28"), "not_yet_open")
+    expect school.trainee.post("/entries/{use}/corrections", `{"grams":0}`).status() == 201
+    expect is_refused(redate(school.instructor, jar, "2027-02-28"), "not_yet_open")
+    expect redate(school.instructor, jar, "2027-02-27").text_at("use_by") == "2027-03-28"
+  })
+}
+
+test "an opening can't move past a spill's own day" {
+  with_server(() => {
+    school = set_up()
+    jar = school.add_open_jar("2027-02-26")
+    expect school.spill(jar, "30", "2027-02-28").status() == 201
+    expect balance(jar) == "100.00 = 0.00 used + 30.00 wasted + 70.00 left"
+    expect is_refused(redate(school.instructor, jar, "2027-03-01"), "not_yet_open")
+    expect redate(school.instructor, jar, "2027-02-28").status() == 200
+  })
+}
+
+test "a correction needs an opened jar, and a day on which it could have been opened" {
+  with_server(() => {
+    school = set_up()
+    jar = school.add_jar(printed_expiry: "2027-02-26")
+    expect is_refused(redate(school.instructor, jar, "2027-02-24"), "sealed")
+    expect school.trainee.post("/containers/{jar}/open?on=2027-02-24", "").status() == 200
+    expect is_refused(redate(school.instructor, jar, "2027-02-27"), "expired")
+    expect redate(school.instructor, jar, "2027-03-02").status() == 400
+    for (query, body) in [("", ""), ("", `{}`), ("?on=2027-02-25", `{"on":"2027-02-26"}`)] {
+      expect school.instructor.put("/containers/{jar}/opening{query}", body).status() == 400
+    }
+
+    expect redate(school.instructor, 99, "2027-02-26").status() == 404
+    expect redate(school.instructor, jar, "2027-02-26").status() == 200
   })
 }
