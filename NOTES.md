@@ -5,8 +5,6 @@
   can't be backdated, and may have been entered late. If the class really used the source, and that
   has been weighed since, the grams count as both the pot's use and the source's waste. The
   alternative is to refuse it, and let a pouring give its day.
-- **Should an instructor be able to move an opening's day?** Nobody can. Any trainee can open a jar
-  as of 2000, which expires it for good.
 - **Should earlier weighings decide which class over-logged?** Only the latest counts, since any
   reading may be wrong. So a later weighing spreads one class's excess over the classes since.
 - **May a longer limit bring back a jar that has expired?** It does. The alternative is to apply it
@@ -21,6 +19,8 @@
 6. The size that the purchaser is told to buy costs least for the product used, spoilage included.
 7. No logged amount is lost or counted twice, even when a whole class logs at once.
 8. Logging or correcting a use or a spill from a day before a weighing never changes what's left.
+9. A jar and all of its pots have the same dates, even if someone pours during a correction.
+10. Nothing but an instructor's correction of the jar moves an opening's day.
 
 ## Other rules
 - Years run from 2000 to 2199, so a Buddhist year such as 2570 is refused.
@@ -30,8 +30,9 @@
 - A container is good through its printed date, and its day of opening is day one of its limit.
 - A package's size and price never change. For a new price, add a package and take the old one off
   sale. Only packages on sale are replayed.
-- A jar has to be opened before use is logged, and an opening can't be undone or redated. Decanting
-  opens a sealed jar.
+- A jar has to be opened before use is logged, and an opening can't be undone. Decanting opens a
+  sealed jar.
+- A correction of an opening reads `on` as an opening does, but gets 400 if there's no day.
 - Decanting always fills a new pot, and can't be corrected. What's poured leaves the source's
   contents and becomes the pot's.
 - A pouring can't be backdated, so an `?on=` that isn't today gets 400. To date a sealed jar's

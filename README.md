@@ -47,6 +47,7 @@ but a trainee. Amounts are grams and baht, to two places. Days are YYYY-MM-DD, i
 | `DELETE /containers/:id` | staff | Takes a sealed jar off the record |
 | `PATCH /containers/:id` | all | `station_id` |
 | `POST /containers/:id/open` | all | `on?`, if it was opened before today |
+| `PUT /containers/:id/opening` | instructor | The day `on` which the jar was really opened |
 | `POST /containers/:id/uses` | all | `class_id`, `grams` |
 | `POST /containers/:id/spills` | all | `grams`, and `on?` if it was spilled before today |
 | `POST /containers/:id/decant` | all | `grams`, and the new pot's `station_id?` and `tare_g?` |
@@ -70,6 +71,17 @@ An opening and a spill take `on` in the JSON body or the query, and are today's 
 future day, two different days, an unknown name in either place, or a body that's neither empty nor
 a JSON object gets 400. A spill from before the opening gets `not_yet_open`. A spill's entry shows
 its day as `spilled_on`. One without that is older, and goes by the day that it was logged.
+
+## Correcting the day of an opening
+The jar and every pot that came from it take the new day together, even those that are empty or
+thrown away. Amounts and printed dates stay. The jar gets a `redated` entry, with the instructor's
+`account_id`, `old_opened_on` and `new_opened_on`. Sending the day that it has changes nothing.
+
+A pot gets `is_a_pot`, and a jar that was never opened gets `sealed`. A future day gets 400, and one
+after the printed date gets `expired`. The day may always move earlier, and use that then falls
+after the last good day stays on the books. Moving it later gets `not_yet_open` if it would fall
+after any use, spill, pouring, weighing or discard of the jar or its pots. A use goes by its class's
+day and a spill by its own, even if corrected to 0. A sealed jar's weighing doesn't count.
 
 ## Use and spills that are logged after a weighing
 A use is *already weighed* if its class's day is earlier than the day of the container's latest

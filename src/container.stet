@@ -21,13 +21,15 @@ pub type Container {
   claim @contents_g == @used_g + @binned_g + @missing_g + @remaining_g
   claim @used_g == min(@logged_g, @used_g + @missing_g)
   claim if @is_discarded { @remaining_g == 0 }
-  // No change resets a date, adds to the contents or brings back what was thrown away.
+  // No change moves the printed date, adds to the contents or brings back what was thrown away.
   claim every method {
     @life.printed_expiry == old @life.printed_expiry
       and @life.keeps_days == old @life.keeps_days
-      and (old @life.opened_on is none or @life.opened_on == old @life.opened_on)
       and @contents_g <= old @contents_g
       and (@is_discarded or not old @is_discarded)
+  }
+  claim every method except [redate] {
+    old @life.opened_on is none or @life.opened_on == old @life.opened_on
   }
 
 pub Container is Row
@@ -36,6 +38,7 @@ pub type Refusal =
   | sealed
   | already_open
   | not_yet_open
+  | handled_earlier
   | expired
   | not_enough
   | discarded
@@ -64,6 +67,33 @@ pub fn Container.open(edit self, day: Day) {
   if @life.is_open() { fail Refusal.already_open }
   if not @life.is_good_on(day) { fail Refusal.expired }
   @life = @life.opened(day)
+}
+
+// Corrects the day on which a jar was opened. `first_handled` is the earliest day on which it or
+// one of its pots was used, spilled, poured from, weighed or thrown away.
+pub fn Container.redate(edit self, day: Day, first_handled: Day?) {
+  claim succeeds
+    == (old @life.opened_on is some(opened)
+      and (day <= opened or (day <= old @life.printed_expiry and day <= (first_handled else day))))
+  claim self
+    == if fails {
+      old self
+    } else {
+      Container { ..old self, life: Life { ..old @life, opened_on: day } }
+    }
+
+  // Whatever was done to an open jar was still done to an open jar.
+  claim if first_handled is some(handled) and old @life.opened_on is some(was) and was <= handled {
+    @life.opened_on is some(now) and now <= handled
+  }
+
+  opened = @life.opened_on else fail Refusal.sealed
+  if day > opened {
+    if day > @life.printed_expiry { fail Refusal.expired }
+    if first_handled is some(handled) and handled < day { fail Refusal.handled_earlier }
+  }
+
+  @life.opened_on = day
 }
 
 // Whether a container's latest weighing has seen what was used or spilled on `day`. If the two

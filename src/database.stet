@@ -158,5 +158,30 @@ pub Migrations is db.Schema {
         """,
     ),
     db.step("add_spilled_on", "alter table entry add spilled_on date"),
+    db.step("add_redating", "alter table entry add old_opened_on date, add new_opened_on date"),
+
+    // Changing a jar's day changes all of its pots, however many pourings away, in one statement.
+    db.step(
+      "pots_follow_their_source_dates",
+      """
+        alter table container add unique (id, printed_expiry, opened_on);
+        alter table container add constraint pots_share_their_source_dates
+          foreign key (poured_from, printed_expiry, opened_on)
+          references container (id, printed_expiry, opened_on) on update cascade
+        """,
+    ),
+    db_rules.on_update(
+      "only_a_correction_moves_a_date",
+      "container",
+      """
+        new.printed_expiry = old.printed_expiry
+        and (old.opened_on is null or new.opened_on = old.opened_on
+          or (new.poured_from = old.poured_from and new.opened_on is not null)
+          or (old.opened_on, new.opened_on) = (
+            select old_opened_on, new_opened_on from entry
+            where container_id = new.id and kind = 'redated' order by id desc limit 1))
+        """,
+    ),
+    db_rules.drop("dates_are_never_reset"),
   ]
 }

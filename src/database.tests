@@ -2,7 +2,7 @@ import keys
 import sql
 import server/scenarios
 import server/test_db
-import ./center { set_up, test_keys, with_server }
+import ./center { redate, set_up, test_keys, with_server }
 
 with scenarios
 with keys.Keys, keys.KeyChecks = test_keys()
@@ -30,6 +30,29 @@ test "the database refuses to unbalance a container, rewrite its history or rese
     expect is_rejected("update container set printed_expiry = '2030-01-01' where id = 2")
     expect not is_rejected(empty_pot("2027-02-20"))
     expect is_rejected(empty_pot("2027-03-01"))
+  })
+}
+
+test "the database only moves an opening's day for the correction that names both days" {
+  with_server(() => {
+    school = set_up()
+    jar = school.add_open_jar("2027-02-20")
+    _ = school.decant(jar, "10")
+    expect is_rejected("update container set opened_on = '2027-02-21' where id = 1")
+    for day in ["2027-02-21", "2027-02-20"] {
+      expect redate(school.instructor, jar, day).status() == 200
+    }
+
+    for id in [1, 2] {
+      expect is_rejected("update container set opened_on = '2027-02-21' where id = {id}")
+      expect is_rejected("update container set opened_on = null where id = {id}")
+      expect is_rejected("update container set printed_expiry = '2030-01-01' where id = {id}")
+    }
+
+    expect is_rejected("update container set opened_on = '2027-02-21'")
+    expect is_rejected(
+      "update container set opened_on = '2027-02-21', poured_from = null where id = 2"
+    )
   })
 }
 

@@ -1,10 +1,10 @@
 // Each container's history. The database holds a container's totals to the sums of its entries.
 import json { Json }
-import sql { Row }
+import sql { Row, Rows }
 import server/db { Tx }
 import server/http { SignedIn }
 import server/row
-import ./access
+import ./access { Entries }
 import ./amounts { Grams, Weight }
 import ./container { Container, Weighing }
 import ./days { Day }
@@ -20,6 +20,7 @@ pub type Kind =
   | poured_in
   | weighed
   | corrected
+  | redated
 
 pub Kind is Json, Row
 
@@ -56,6 +57,8 @@ pub data Reason {
   spilled_on: Day? = none,
   corrects: Int? = none,
   corrects_discard_by: Grams = 0,
+  old_opened_on: Day? = none,
+  new_opened_on: Day? = none,
 }
 
 pub data Entry is Row {
@@ -67,6 +70,8 @@ pub data Entry is Row {
   class_id: Int?,
   spilled_on: Day?,
   corrects: Int?,
+  old_opened_on: Day?,
+  new_opened_on: Day?,
   change: Change,
 }
 
@@ -103,12 +108,12 @@ fn insert(
 ) -> Int {
   row.required(tx.execute_one<Int>("""
     insert into {access.entries_for(caller)}
-      (container_id, kind, account_id, class_id, spilled_on, corrects,
+      (container_id, kind, account_id, class_id, spilled_on, corrects, old_opened_on, new_opened_on,
       contents_g, used_g, wasted_g, logged_g, binned_g)
     values (
       {container_id}, {reason.kind}, {access.account_id(caller)}, {reason.class_id},
-      {reason.spilled_on}, {reason.corrects}, {change.contents_g}, {change.used_g},
-      {change.wasted_g}, {change.logged_g}, {change.binned_g})
+      {reason.spilled_on}, {reason.corrects}, {reason.old_opened_on}, {reason.new_opened_on},
+      {change.contents_g}, {change.used_g}, {change.wasted_g}, {change.logged_g}, {change.binned_g})
     returning id
     """))
 }
@@ -149,17 +154,43 @@ pub fn uses_of(edit tx: Tx, container_id: Int) -> List<Use> {
 
 data Stamp is Row { id: Int, at: Moment }
 
-// A container's latest weighing since it was opened, or as a pot, filled. Pouring opens a jar too.
+// A container's entries since it was opened, or as a pot, filled. Pouring opens a jar too.
+fn since_opening(container_id: Int) -> Rows<Entries> {
+  history = access.entries().where("container_id = {container_id}")
+  history.where("""
+    id >= (
+      select min(id) from {history}
+      where kind in ({Kind.opened}, {Kind.poured_out}, {Kind.poured_in}))
+    """)
+}
+
 // A sealed jar's weighing only finds its tare, so it doesn't count. An entry's time is when its
 // transaction began, so the last of two that raced may have the earlier time.
 pub fn latest_weighing(edit tx: Tx, container_id: Int) -> Weighing? {
-  history = access.entries().where("container_id = {container_id}")
   latest = try tx.one<Stamp>("""
-    select id, max(at) over () as at from {history}
-    where kind = {Kind.weighed} and id > (
-      select min(id) from {history}
-      where kind in ({Kind.opened}, {Kind.poured_out}, {Kind.poured_in}))
-    order by id desc limit 1
+    select id, max(at) over () as at from {since_opening(container_id)}
+    where kind = {Kind.weighed} order by id desc limit 1
     """)
   Weighing { entry_id: latest.id, day: days.day_at(latest.at) }
+}
+
+// The earliest of the entries that have a day of their own, and of those that go by their time.
+data Earliest is Row { day: Day?, at: Moment? }
+
+// The first day on which a jar or any of its pots was used, spilled, poured from, weighed or thrown
+// away, since the jar was opened. A use or a spill counts even if it has been corrected to nothing.
+pub fn first_handled(edit tx: Tx, jar_id: Int) -> Day? {
+  earliest = row.required(tx.one<Earliest>("""
+    with recursive family (id) as (
+      select {jar_id}::bigint
+      union all
+      select container.id from {access.containers()} join family on poured_from = family.id)
+    select min(coalesce(class.day, spilled_on)) as day,
+      min(at) filter (where class.day is null and spilled_on is null) as at
+    from family join {access.entries()} on container_id = family.id
+    left join {access.classes()} on class.id = class_id
+    where entry.id >= (select min(id) from {since_opening(jar_id)})
+      and kind in ({Kind.used}, {Kind.spilled}, {Kind.poured_out}, {Kind.weighed}, {Kind.discarded})
+    """))
+  [earliest.day, earliest.at.map(at => days.day_at(at))].filter_map(day => day).min()
 }

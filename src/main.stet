@@ -57,6 +57,16 @@ claim before shelf.record(_, _, was, now, reason) inside db.change {
   }
 }
 
+// Nothing moves an opening's day but a correction of the jar, whose entry says from what to what.
+claim before shelf.record(_, _, was, now, reason) inside db.change {
+  if was.container.life.is_open() and now.life.opened_on != was.container.life.opened_on {
+    reason.kind is :redated
+      and was.labels.poured_from is none
+      and reason.old_opened_on == was.container.life.opened_on
+      and reason.new_opened_on == now.life.opened_on
+  }
+}
+
 fn add_routes(edit router: http.Router<Text>) {
   accounts.add_routes(edit router)
   stations.add_routes(edit router)

@@ -78,6 +78,7 @@ pub fn refused(refusal: Refusal) -> error.Error {
     :sealed => error.conflict("the container has to be opened first", code: "sealed")
     :already_open => error.conflict("the container has been opened", code: "already_open")
     :not_yet_open => error.conflict("the container was opened after that day", code: "not_yet_open")
+    :handled_earlier => error.conflict("the jar was in use before that day", code: "not_yet_open")
     :expired => error.conflict("the container had expired by that day", code: "expired")
     :not_enough => error.conflict("the container doesn't hold that much", code: "not_enough")
     :discarded => error.conflict("the container has been thrown away", code: "discarded")

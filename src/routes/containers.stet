@@ -5,7 +5,7 @@ import server/db { Page, Tx }
 import server/http { Created, SignedIn }
 import server/owned
 import server/verbs { Verbs }
-import /src/access { Employee }
+import /src/access { Employee, Instructor }
 import /src/container { Container }
 import /src/days { Day }
 import /src/ledger { Reason }
@@ -21,6 +21,7 @@ pub fn add_routes(edit router: http.Router<Text>) {
   router.change("DELETE /containers/:id", remove_sealed)
   router.change("PATCH /containers/:id", move)
   router.change("POST /containers/:id/open", open)
+  router.change("PUT /containers/:id/opening", correct_opening)
 }
 
 data Filter is http.Query { product_id: Int?, station_id: Int?, in_stock: Bool? }
@@ -98,4 +99,36 @@ fn open(
   var container = copy before.container
   container.open(day) catch refusal { fail shelf.refused(refusal) }
   shelf.record(edit tx, caller, before, container, Reason { kind: :opened }).container
+}
+
+// The database gives the new day to the jar's pots.
+fn correct_opening(
+  instructor: Instructor,
+  edit tx: Tx,
+  request: http.Request,
+  id: Int,
+  query: dating.Query,
+  opening: Opening,
+) -> ContainerView {
+  // The reply has the day that was sent, and no amount or printed date is saved with it.
+  claim if succeeds and opening.on is not none { result.opened_on == opening.on }
+  claim before shelf.record(_, _, was, now, _) {
+    ledger.change_between(was.container, now) == ledger.Change {}
+      and now.life.printed_expiry == was.container.life.printed_expiry
+  }
+
+  today = days.today()
+  day = error.check_field("on", dating.day_sent(request, query, opening.on, today), "is needed")
+  before = shelf.lock(edit tx, instructor.caller, id)
+  if before.labels.poured_from is not none {
+    fail error.conflict("a pot has its jar's day, so correct the jar", code: "is_a_pot")
+  }
+
+  old_opened_on = before.container.life.opened_on
+  if old_opened_on == day { return before.view(today) }
+  first_handled = ledger.first_handled(edit tx, id)
+  var jar = copy before.container
+  jar.redate(day, first_handled) catch refusal { fail shelf.refused(refusal) }
+  reason = Reason { kind: :redated, old_opened_on, new_opened_on: day }
+  shelf.record(edit tx, instructor.caller, before, jar, reason).container
 }
