@@ -2,7 +2,8 @@ import keys
 import sql
 import server/scenarios
 import server/test_db
-import ./center { redate, set_up, test_keys, with_server }
+import ./main
+import ./center { admin, balance, is_refused, redate, set_up, test_keys, with_server }
 
 with scenarios
 with keys.Keys, keys.KeyChecks = test_keys()
@@ -66,4 +67,36 @@ fn empty_pot(opened_on: Str) -> sql.Statement {
     insert into entry (container_id, kind, account_id, contents_g, used_g, wasted_g, logged_g, binned_g)
     select id, 'poured_in', 1, 0, 0, 0, 0, 0 from pot
     """
+}
+
+// A jar that was opened on 20 February. Its spill was logged at 00:30 on the 25th in Thailand, and
+// a pot was poured on the 27th.
+const older_rows: Sql = """
+  insert into station (name) values ('Facials');
+  insert into product (name, keeps_days) values ('Cream', 30);
+  insert into package (product_id, size_g, price_baht) values (1, 100, 200);
+  with containers as (
+    insert into container (
+      product_id, package_id, station_id, poured_from, printed_expiry, keeps_days, opened_on,
+      contents_g, logged_g, used_g, binned_g, missing_g, remaining_g, is_discarded)
+    values
+      (1, 1, 1, null, '2028-01-31', 30, '2027-02-20', 60, 0, 0, 5, 0, 55, false),
+      (1, 1, 1, 1, '2028-01-31', 30, '2027-02-20', 40, 0, 0, 0, 0, 40, false))
+  insert into entry (container_id, kind, account_id, at, contents_g, used_g, wasted_g, logged_g, binned_g)
+  values
+    (1, 'received', 1, '2027-02-20T03:00Z', 100, 0, 0, 0, 0),
+    (1, 'opened', 1, '2027-02-20T04:00Z', 0, 0, 0, 0, 0),
+    (1, 'spilled', 1, '2027-02-24T17:30Z', 0, 0, 5, 0, 5),
+    (1, 'poured_out', 1, '2027-02-27T03:00Z', -40, 0, 0, 0, 0),
+    (2, 'poured_in', 1, '2027-02-27T03:00Z', 40, 0, 0, 0, 0)
+  """
+
+test "a spill from before spills had days goes by when it was logged, and older pots follow" {
+  test_db.run(main.main, Migrations.steps[..15], inserts: [older_rows], scene: () => {
+    expect is_refused(redate(admin(), 1, "2027-02-26"), "not_yet_open")
+    expect redate(admin(), 1, "2027-02-25").status() == 200
+    expect admin().get("/containers/2").text_at("opened_on") == "2027-02-25"
+    expect admin().post("/entries/3/corrections", `{"grams":8}`).status() == 201
+    expect balance(1) == "60.00 = 0.00 used + 8.00 wasted + 52.00 left"
+  })
 }

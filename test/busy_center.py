@@ -1,5 +1,5 @@
 #!/usr/bin/env python3
-"""Runs two copies of the built server on one database: a rush on one jar, and then a large year."""
+"""Runs two copies of the built server on one database: rushes on one jar, and then large inputs."""
 import datetime
 import json
 import os
@@ -21,11 +21,12 @@ def day(offset):
     return str(TODAY + datetime.timedelta(days=offset))
 
 
-def call(path, body=None, copy=0, token=TOKEN):
+def call(path, body=None, copy=0, token=TOKEN, method=None):
     request = urllib.request.Request(
         f"http://127.0.0.1:{PORTS[copy]}{path}",
         data=None if body is None else json.dumps(body).encode(),
         headers={"authorization": f"Bearer {token}", "content-type": "application/json"},
+        method=method,
     )
     try:
         with direct.open(request, timeout=60) as reply:
@@ -93,6 +94,62 @@ def rush(trainees):
     assert (shown["used_g"], shown["remaining_g"]) == (100, 0), shown
 
 
+def pour(source, grams, copy=0):
+    status, pot = call(f"/containers/{source}/decant", {"grams": grams}, copy)
+    assert status == 201, (status, pot)
+    return pot["id"]
+
+
+def redate(jar, offset, copy=0):
+    return call(f"/containers/{jar}/opening", {"on": day(offset)}, copy, method="PUT")
+
+
+def opening_days(product):
+    page = ok(f"/containers?product_id={product}")
+    items = page["items"]
+    while page.get("next"):
+        page = ok(f"/containers?product_id={product}&after={page['next']}")
+        items += page["items"]
+    return [item["opened_on"] for item in items]
+
+
+def rush_on_an_opening(trainees):
+    """Everyone pours pot from pot, while an instructor corrects the jar's day."""
+    product, package = add_product("Gel")
+    jar = add_jar(package)
+    pots = [pour(jar, 1) for _ in range(trainees)]
+
+    def act(n):
+        if n == trainees:
+            for offset in range(-1, -6, -1):
+                status, reply = redate(jar, offset, offset % 2)
+                assert status == 200, (status, reply)
+        else:
+            for _ in range(10):
+                pots[n] = pour(pots[n], 1, n % 2)
+
+    started = time.monotonic()
+    with ThreadPoolExecutor(trainees + 1) as pool:
+        list(pool.map(act, range(trainees + 1)))
+    print(f"{time.monotonic() - started:.2f} s for the rush on an opening")
+    assert opening_days(product) == [day(-5)] * (1 + 11 * trainees)
+
+
+def long_line_of_pots(pots):
+    """Each pot is poured from the one before, and only the last has anything from before today."""
+    product, package = add_product("Mask")
+    jar = last = add_jar(package)
+    for _ in range(pots):
+        last = pour(last, 100)
+    started = time.monotonic()
+    assert redate(jar, -9)[0] == 200
+    print(f"{time.monotonic() - started:.2f} s to correct {pots} pots")
+    ok(f"/containers/{last}/spills", {"grams": 1, "on": day(-4)})
+    assert redate(jar, -3)[1]["code"] == "not_yet_open"
+    assert redate(jar, -4)[0] == 200
+    assert opening_days(product) == [day(-4)] * (1 + pots)
+
+
 def large_year(classes, jars_each):
     """Every class needs the most products that one may."""
     catalog = [add_product(f"Tint {n}") for n in range(100)]
@@ -126,6 +183,8 @@ try:
     ok("/stations", {"name": "Facials"})
     rush(trainees=60)
     large_year(classes=1000, jars_each=20)
+    rush_on_an_opening(trainees=30)
+    long_line_of_pots(pots=2000)
 finally:
     for server in servers:
         server.terminate()

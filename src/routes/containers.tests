@@ -1,4 +1,5 @@
 import keys
+import tasks
 import server/scenarios { day, kill, start, wait }
 import /src/center { admin, balance, created, is_refused, redate, set_up, test_keys, with_server }
 
@@ -188,5 +189,45 @@ test "a correction needs an opened jar, and a day on which it could have been op
 
     expect redate(school.instructor, 99, "2027-02-26").status() == 404
     expect redate(school.instructor, jar, "2027-02-26").status() == 200
+  })
+}
+
+test "pots that are poured while the day is being corrected get the new day" {
+  with_server(() => {
+    school = set_up()
+    jar = school.add_open_jar()
+    (sources, corrector) = ([jar, created(school.decant(jar, "40"))], each(0..4))
+    replies = tasks.map_index(4, i => {
+      if i == corrector {
+        redate(school.instructor, jar, "2027-02-09")
+      } else {
+        school.decant(sources[i % 2], "5")
+      }
+    })
+
+    for i, reply in replies {
+      expect reply.status() == if i == corrector { 200 } else { 201 }
+    }
+
+    for id in sources + replies.map(reply => reply.int_at("id")) {
+      expect shown(id) == "open, use by 2027-03-10"
+    }
+  })
+}
+
+test "an opening isn't moved past a use or a spill that's being logged for its pot" {
+  with_server(() => {
+    school = set_up()
+    (jar, class) = (school.add_open_jar("2027-02-24"), school.add_class("2027-02-27", "5"))
+    pot = created(school.decant(jar, "40"))
+    (corrector, is_spill) = (each(0..2), each(false, true))
+    replies = tasks.map_index(2, i => {
+      if i == corrector { return redate(school.instructor, jar, "2027-02-28") }
+      if is_spill { school.spill(pot, "5", "2027-02-27") } else { school.use(pot, class, "5") }
+    })
+
+    (moved, logged) = (replies[corrector], replies[1 - corrector])
+    expect (logged.status() == 201 and is_refused(moved, "not_yet_open"))
+      or (moved.status() == 200 and is_refused(logged, "not_yet_open"))
   })
 }
