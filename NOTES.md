@@ -1,14 +1,11 @@
 # Notes
 
 ## Open questions about the spec
-- **May a pot's use be logged for a class from before the pot was filled?** It may, since a pouring
-  can't be backdated, and may have been entered late. If the class really used the source, and that
-  has been weighed since, the grams count as both the pot's use and the source's waste. The
-  alternative is to refuse it, and let a pouring give its day.
-- **Should earlier weighings decide which class over-logged?** Only the latest counts, since any
-  reading may be wrong. So a later weighing spreads one class's excess over the classes since.
-- **May a longer limit bring back a jar that has expired?** It does. The alternative is to apply it
-  only to jars that are still sealed.
+- **Should a use or a spill with a mistyped day hold back an opening for good?** It does, even once
+  it's corrected to 0, since its day can't be changed. So a jar whose opening and spill were both
+  typed as last year's stays expired.
+- **Should a weighing, a discard or a use refuse an `?on=`?** They take no day, and ignore their
+  query, so a weighing that's sent with one is still today's.
 
 ## Rules that must always hold
 1. A container expires at the earlier of its printed date and its limit after opening.
@@ -26,7 +23,7 @@
 - Years run from 2000 to 2199, so a Buddhist year such as 2570 is refused.
 - Everything is weighed, including liquids. A container or a class's need is at most 100 kg.
 - A limit after opening is in days, up to 3,650. Correcting a product's limit corrects all of its
-  containers, even open ones.
+  containers, even open or expired ones, so a longer limit can bring a jar back.
 - A container is good through its printed date, and its day of opening is day one of its limit.
 - A package's size and price never change. For a new price, add a package and take the old one off
   sale. Only packages on sale are replayed.
@@ -38,11 +35,15 @@
 - A pouring can't be backdated, so an `?on=` that isn't today gets 400. To date a sealed jar's
   opening, open it before pouring.
 - An `on` that's null, or empty in a query, is no day. One that's sent twice in one place gets 400.
+- A pot takes use and spills from before its pouring was entered, back to its jar's opening.
 - Use is dated by its class. It's refused if the class is on a later day than today, or if the
   container wasn't open and good on that day. A class with logged use can't change its day or be
   canceled, even if that use has been corrected to 0.
+- A use that a corrected opening leaves after the last good day can still be raised or lowered.
 - A weighing sets the remainder. If more is left than the log implies, missing product is found
   first, and then use is reduced. The log itself is kept, so a right reading undoes a wrong one.
+- Only the latest weighing decides which classes over-logged, since any reading may be wrong. So a
+  later one spreads one class's excess over the classes since.
 - Missing product, which a weighing can't find and nobody has logged, is waste.
 - A pot goes by its own weighings, and not by its source's.
 - A correction changes the remainder only if the container hasn't been weighed or thrown away since

@@ -102,6 +102,10 @@ first, its grams count twice until the next weighing, once as logged and once as
 `not_enough` if less than that is left. So on the day of a class or a spill, log first and then
 weigh.
 
+**Log use on the container that it really came from.** A pot takes use from before its pouring was
+entered, since that may have been entered late. If the class really used the source, and that has
+been weighed since, the grams count as both the pot's use and the source's waste.
+
 ## What's proved
 These hold for every input, whenever the code returns. No proof sees what a SQL statement does, so
 each starts from the rows that were read, and takes it that no container is read twice. Those about
@@ -113,17 +117,28 @@ a reply stop just before it's written as JSON.
 - A pot has its source's dates, decanting moves neither date later, and it makes and loses nothing.
 - Contents equal use, waste and remainder exactly, after every kind of change.
 - Each kind of change is accepted exactly when its rules allow. A right reading that gives its tare
-  undoes a wrong one, and raising a use is the same as logging the extra grams.
-- A correction can be taken back if nothing has happened since, unless that would raise the logged
-  use past the contents, or a spill past what the scale found to be gone.
+  undoes a wrong one. While a container would take use for a day, raising that day's use is the same
+  as logging the extra grams.
+- A correction of an amount can be taken back if nothing has happened since, unless that would raise
+  the logged use past the contents, or a spill past what the scale found to be gone.
 - A correction comes to the same whether it's made before or after a discard, and correcting a spill
   never takes away what was used since the latest weighing.
 - Logging or correcting a use from a day before the latest weighing never changes what's left. Any
   route that records a change to the remainder for a class has first found that the class is today's,
   or that no weighing is from a later day. Logging such a use turns missing product into use, as far
   as any is missing.
-- A use or a correction that succeeds is recorded once, for the amount that was sent, on a container
-  that the same transaction read under a lock.
+- Nor does logging or correcting a spill from such a day change what's left, on any route that
+  records it. A late spill comes to the same as one logged just before the weighing, even with a use
+  in between, and is refused just when that reading would then have been.
+- A use, a spill or a correction of either that succeeds is recorded once, for the amount that was
+  sent, on a container that the same transaction read under a lock. A spill is recorded for any day
+  that was read from its request.
+
+**The day of an opening**
+- Of the changes that routes record, only a jar's correction moves that day, and it's recorded with
+  the old day and the new. It changes no amount or printed date.
+- The day may always move earlier. It moves later exactly when it passes neither the printed date
+  nor the first day on which the jar or its pots were handled. Finding that day is only tested.
 
 **The plan that's sent**
 - It has no new jar when the usable open ones hold enough, and is short only by what the shelf can't
@@ -153,17 +168,20 @@ it are emptied. NOTES.md gives that order.
 
 ## What's checked as it runs
 Postgres checks at each commit that contents add up, that a container's totals match its history,
-and that its printed date and day of opening aren't reset, in it or in a new pot. The server checks
-that a replay's days are in order, and that none is past its end.
+and that a pot has its source's printed date and day of opening. It lets no printed date change, and
+a jar's day of opening only as its latest `redated` entry says. The server checks that a replay's
+days are in order, and that none is past its end.
 
 ## What's only tested
 - The SQL: loading the right containers, classes and packages, putting classes in order of time,
   adding up what was used, what's still needed and what an entry comes to, and saving a change.
-- Finding a container's latest weighing and a class's day, against drawn weeks of late logs and
-  corrections. The server's clock and the database's have to agree on the day.
+- Finding a container's latest weighing and a class's or a spill's day, against drawn weeks of late
+  logs and corrections. The server's clock and the database's have to agree on the day.
+- Finding the first day on which a jar or its pots were handled, against drawn histories.
+- Reading `on` from a request, by trying each kind of query with each kind of body.
 - Finding what a discard binned and what was used since a weighing, against a model that draws wrong
   logs and readings.
-- That a spill, a weighing, a discard and both halves of a pouring are saved.
+- That an opening, its correction, a weighing, a discard and both halves of a pouring are saved.
 - That the routes hand the proved functions the rest of what they need, such as a forecast's and a
   replay's rows, a reading, or which entry is being corrected, and that they let a valid request in.
 - Roles, retries, and many people logging, correcting, pouring or weighing at once.
