@@ -80,7 +80,9 @@ fn log_spill(
   today = days.today()
   day = dating.day_sent(request, query, spill.on, today) else today
   before = shelf.lock(edit tx, caller, id)
-  history = if day < today { history_of(edit tx, before) } else { History { latest: none } }
+
+  // No weighing is from a later day than today. Midnight may have passed before the lock was taken.
+  history = if day == days.today() { History { latest: none } } else { history_of(edit tx, before) }
   var container = copy before.container
   container.spill(spill.grams, day, history) catch refusal { fail shelf.refused(refusal) }
   reason = Reason { kind: :spilled, spilled_on: day }
@@ -105,15 +107,16 @@ fn decant(
   query: dating.Query,
   pouring: Pouring,
 ) -> Created<ContainerView> {
+  before = shelf.lock(edit tx, caller, id)
+  station_id = pouring.station_id else before.labels.station_id
+  stations.check_exists(edit tx, station_id)
+
   // Pouring opens a sealed jar, which would expire late if an earlier day were ignored.
   today = days.today()
   if query.on is some(day) and day != today {
     fail error.with_field(error.bad_request("can only be today, for a pouring"), "on")
   }
 
-  before = shelf.lock(edit tx, caller, id)
-  station_id = pouring.station_id else before.labels.station_id
-  stations.check_exists(edit tx, station_id)
   var source = copy before.container
   pot = source.decant(pouring.grams, today, pouring.tare_g) catch refusal {
     fail shelf.refused(refusal)
