@@ -128,8 +128,8 @@ a reply stop just before it's written as JSON.
   or that no weighing is from a later day. Logging such a use turns missing product into use, as far
   as any is missing.
 - Nor does logging or correcting a spill from such a day change what's left, on any route that
-  records it. A late spill comes to the same as one logged just before the weighing, even with a use
-  in between, and is refused just when that reading would then have been.
+  records it. If it could have been logged just before the weighing, it comes to the same as that,
+  even with a use in between, and is refused just when the reading would then have been.
 - A use, a spill or a correction of either that succeeds is recorded once, for the amount that was
   sent, on a container that the same transaction read under a lock. A spill is recorded for any day
   that was read from its request.

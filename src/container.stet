@@ -82,7 +82,7 @@ pub fn Container.redate(edit self, day: Day, first_handled: Day?) {
       Container { ..old self, life: Life { ..old @life, opened_on: day } }
     }
 
-  // Whatever was done to an open jar was still done to an open jar.
+  // No correction leaves the books saying that a jar was handled before it was opened.
   claim if first_handled is some(handled) and old @life.opened_on is some(was) and was <= handled {
     @life.opened_on is some(now) and now <= handled
   }
@@ -428,10 +428,8 @@ pub fn raising_a_use_is_like_logging_more(
   }
 
   latest = weighed_on.map(weighed => Weighing { entry_id: 1, day: weighed })
-  _ = raised.correct(Mistake { entry_id: 2, day, is_use: true }, grams, History {
-    latest,
-  }) catch _ {}
-
+  mistake = Mistake { entry_id: 2, day, is_use: true }
+  _ = raised.correct(mistake, grams, History { latest }) catch _ {}
   raised == logged
 }
 
