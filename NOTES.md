@@ -1,11 +1,7 @@
 # Notes
 
 ## Open questions about the spec
-- **Should a use or a spill with a mistyped day hold back an opening for good?** It does, even once
-  it's corrected to 0, since its day can't be changed. So a jar whose opening and spill were both
-  typed as last year's stays expired.
-- **Should a weighing, a discard or a use refuse an `?on=`?** They take no day, and ignore their
-  query, so a weighing that's sent with one is still today's.
+None.
 
 ## Rules that must always hold
 1. A container expires at the earlier of its printed date and its limit after opening.
@@ -18,6 +14,10 @@
 8. Logging or correcting a use or a spill from a day before a weighing never changes what's left.
 9. A jar and all of its pots have the same dates, even if someone pours during a correction.
 10. Nothing but an instructor's correction of the jar moves an opening's day.
+11. If an order's lines are delivered as listed, good through its last day, and classes follow their
+    plans, no class through that day is short of a product that was ordered.
+12. No cheaper delivery of packages on sale does that.
+13. A delivery is made whole or not at all.
 
 ## Other rules
 - Years run from 2000 to 2199, so a Buddhist year such as 2570 is refused.
@@ -30,6 +30,11 @@
 - A jar has to be opened before use is logged, and an opening can't be undone. Decanting opens a
   sealed jar.
 - A correction of an opening reads `on` as an opening does, but gets 400 if there's no day.
+- A use or a spill with a mistyped day holds back an opening for good, even once it's corrected to 0.
+  So a jar whose opening and spill were both typed as last year's stays expired.
+- A weighing or a discard with any `on` but today, in its query or its body, gets 400. So does a
+  discard whose body is neither empty nor a JSON object, since that could hide a day.
+- A use goes by its class, and ignores an `?on=`.
 - Decanting always fills a new pot, and can't be corrected. What's poured leaves the source's
   contents and becomes the pot's.
 - A pouring can't be backdated, so an `?on=` that isn't today gets 400. To date a sealed jar's
@@ -56,7 +61,8 @@
   raise the spills before the latest weighing to more than it found to be gone.
 - An expired container keeps its remainder until an instructor discards it.
 - A plan takes from any station: soonest to expire first, then the class's own station, then the
-  emptiest. It covers what the class hasn't logged yet, and a past day's class has none.
+  emptiest. But sealed jars from a delivery come after all others, lowest number first. It covers
+  what the class hasn't logged yet, and a past day's class has none.
 - A plan sets nothing aside for other classes. Two classes can be pointed at the same jar, and
   should ask again as they start.
 - A forecast runs the classes from today to the end of the break, and buys nothing. It lists what
@@ -69,4 +75,7 @@
   is shown beside that.
 - Sizes that cost the same are ranked by less spoilage, and then by the smaller size. If nothing was
   used, no size is named.
+- An order may have more jars than a delivery takes. It's then entered as several, in its order.
+- A delivery, like a single jar, may have a package that's off sale or a printed date that's past.
+- A pot isn't `is_delivered`, even if its jar is.
 - Revoking or replacing the first account's token doesn't end `ADMIN_TOKEN`. Change that setting.
