@@ -71,6 +71,7 @@ An opening and a spill take `on` in the JSON body or the query, and are today's 
 future day, two different days, an unknown name in either place, or a body that's neither empty nor
 a JSON object gets 400. A spill from before the opening gets `not_yet_open`. A spill's entry shows
 its day as `spilled_on`. One without that is older, and goes by the day that it was logged.
+A weighing and a discard are always today's, and any other `on` gets 400.
 
 ## Correcting the day of an opening
 The jar and every pot that came from it take the new day together, even those that are empty or

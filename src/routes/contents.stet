@@ -89,8 +89,15 @@ fn log_spill(
   Created(shelf.record(edit tx, caller, before, container, reason))
 }
 
-fn discard(instructor: Instructor, edit tx: Tx, id: Int) -> Created<Logged> {
+fn discard(
+  instructor: Instructor,
+  edit tx: Tx,
+  id: Int,
+  query: dating.Query,
+  body: http.Body,
+) -> Created<Logged> {
   before = shelf.lock(edit tx, instructor.caller, id)
+  dating.check_is_today(query, dating.day_in(body), days.today())
   var container = copy before.container
   container.discard() catch refusal { fail shelf.refused(refusal) }
   Created(shelf.record(edit tx, instructor.caller, before, container, Reason { kind: :discarded }))
@@ -127,10 +134,17 @@ fn decant(
   Created(shelf.add(edit tx, caller, labels, pot).view(today))
 }
 
-data Reading is Json { gross_g: Weight, tare_g: Weight? }
+data Reading is Json { gross_g: Weight, tare_g: Weight?, on: Day? }
 
-fn weigh(instructor: Instructor, edit tx: Tx, id: Int, reading: Reading) -> Created<Logged> {
+fn weigh(
+  instructor: Instructor,
+  edit tx: Tx,
+  id: Int,
+  query: dating.Query,
+  reading: Reading,
+) -> Created<Logged> {
   before = shelf.lock(edit tx, instructor.caller, id)
+  dating.check_is_today(query, reading.on, days.today())
   var container = copy before.container
   container.weigh(reading.gross_g, reading.tare_g) catch refusal { fail shelf.refused(refusal) }
   Created(shelf.record(edit tx, instructor.caller, before, container, Reason { kind: :weighed }))

@@ -1,5 +1,6 @@
 // The day on which a request says that something happened. That's `on`, in its query or its body.
 import error
+import json { Json }
 import url
 import server/http
 import /src/days { Day }
@@ -31,4 +32,23 @@ pub fn day_sent(request: http.Request, query: Query, in_body: Day?, today: Day) 
   }
 
   day
+}
+
+// For what can't be backdated. Any other day is refused, so that it isn't taken for today.
+pub fn check_is_today(query: Query, in_body: Day?, today: Day) {
+  if (query.on else today) != today or (in_body else today) != today {
+    fail error.with_field(error.bad_request("can only be today"), "on")
+  }
+}
+
+data Dated is Json { on: Day? }
+
+// For a route that reads nothing else from its body, and so ignores other names.
+pub fn day_in(body: http.Body) -> Day? {
+  if body.bytes.is_empty() { return none }
+  dated = json.decode<Dated>(body.bytes) catch _ {
+    fail error.bad_request("the body has to be a JSON object, and any `on` has to be a date")
+  }
+
+  dated.on
 }

@@ -98,3 +98,60 @@ test "a spill is logged for the day that's meant, or else isn't logged" {
     }
   })
 }
+
+// A weighing and a discard go on ignoring a query's other names.
+const queries_for_today: List<(Text, Bool)> = [
+  ("", true),
+  ("?on=", true),
+  ("?on=2027-03-01", true),
+  ("?note=1", true),
+  ("?on=2027-02-28", false),
+  ("?on=2027-03-02", false),
+  ("?on=2570-03-01", false),
+  ("?on=2027-02-28&on=2027-03-01", false),
+]
+
+const bodies_for_today: List<(Text, Bool)> = [
+  (`{}`, true),
+  (`{"on":null}`, true),
+  (`{"on":"2027-03-01"}`, true),
+  (`{"on":"2027-02-28"}`, false),
+  (`{"on":"2027-03-02"}`, false),
+  (`{"on":20878}`, false),
+  (`{"on":"2027-02-28","on":"2027-03-01"}`, false),
+  ("on=2027-02-28", false),
+]
+
+test "a weighing or a discard is refused for any day but today, and then changes nothing" {
+  (route, reading) = each(("weighings", `{"gross_g":90,"tare_g":30,`), ("discard", "\{"))
+  with_server(() => {
+    school = set_up()
+    var jar = school.add_open_jar("2027-02-26")
+    for (query, is_query_today) in queries_for_today {
+      for (fields, is_body_today) in bodies_for_today {
+        body = fields.replace("\{", reading).replace(",}", "}")
+        reply = school.instructor.post("/containers/{jar}/{route}{query}", body)
+        if is_query_today and is_body_today {
+          expect reply.status() == 201
+          jar = school.add_open_jar("2027-02-26")
+        } else {
+          expect reply.status() == 400
+          expect center.balance(jar) == "100.00 = 0.00 used + 0.00 wasted + 100.00 left"
+        }
+      }
+    }
+  })
+}
+
+test "a discard needs no body and ignores its other names, and a use ignores a day" {
+  with_server(() => {
+    school = set_up()
+    (jar, class) = (school.add_open_jar("2027-02-26"), school.add_class("2027-03-01", "5"))
+    use = "\{\"class_id\":{class},\"grams\":5}"
+    expect school.trainee.post("/containers/{jar}/uses?on=2027-02-01", use).status() == 201
+    expect school.instructor.post("/containers/{jar}/discard?on=2027-02-28", "").status() == 400
+    expect school.instructor.post("/containers/{jar}/discard?on=2027-03-01", "").status() == 201
+    path = "/containers/{school.add_jar()}/discard"
+    expect school.instructor.post(path, `{"note":"cracked"}`).status() == 201
+  })
+}
