@@ -44,6 +44,7 @@ but a trainee. Amounts are grams and baht, to two places. Days are YYYY-MM-DD, i
 | `POST /products/:id/packages` | purchaser | `size_g`, `price_baht` |
 | `PATCH /packages/:id` | purchaser | `is_on_sale` |
 | `POST /containers` | staff | `package_id`, `station_id`, `printed_expiry` |
+| `POST /deliveries` | staff | `station_id`, and `lines` of `package_id`, `jars` and `printed_expiry` |
 | `DELETE /containers/:id` | staff | Takes a sealed jar off the record |
 | `PATCH /containers/:id` | all | `station_id` |
 | `POST /containers/:id/open` | all | `on?`, if it was opened before today |

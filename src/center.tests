@@ -89,6 +89,19 @@ pub fn School.add_open_jar(self, opened_on: Str = "2027-03-01") -> Int {
   jar
 }
 
+// Each line is a package and a number of jars.
+pub fn School.delivery_body(self, lines: [(Int, Int)], printed_expiry: Str = "2028-04-04") -> Text {
+  shown = lines.map(((package, jars)) => {
+    "\{\"package_id\":{package},\"jars\":{jars},\"printed_expiry\":\"{printed_expiry}\"}"
+  })
+
+  "\{\"station_id\":{@station},\"lines\":[{shown.join(",")}]}"
+}
+
+pub fn School.deliver(self, lines: [(Int, Int)], printed_expiry: Str = "2028-04-04") -> Reply {
+  @purchaser.post("/deliveries", @delivery_body(lines, printed_expiry))
+}
+
 // A class that needs this much of the cream.
 pub fn School.class_body(self, day: Str, grams: Str) -> Text {
   """

@@ -183,5 +183,12 @@ pub Migrations is db.Schema {
         """,
     ),
     db_rules.drop("dates_are_never_reset"),
+    db.step(
+      "add_is_delivered",
+      """
+        alter table container add is_delivered boolean not null default false,
+          add constraint pots_are_not_delivered check (not is_delivered or poured_from is null)
+        """,
+    ),
   ]
 }

@@ -29,6 +29,7 @@ test "the database refuses to unbalance a container, rewrite its history or rese
     expect is_rejected("update container set opened_on = '2027-03-01' where id = 2")
     expect is_rejected("update container set opened_on = null where id = 2")
     expect is_rejected("update container set printed_expiry = '2030-01-01' where id = 2")
+    expect is_rejected("update container set is_delivered = true where id = 2")
     expect not is_rejected(empty_pot("2027-02-20"))
     expect is_rejected(empty_pot("2027-03-01"))
   })
@@ -96,6 +97,7 @@ test "a spill from before spills had days goes by when it was logged, and older 
     expect is_refused(redate(admin(), 1, "2027-02-26"), "not_yet_open")
     expect redate(admin(), 1, "2027-02-25").status() == 200
     expect admin().get("/containers/2").text_at("opened_on") == "2027-02-25"
+    expect admin().get("/containers/1").json_at("is_delivered") == "false"
     expect admin().post("/entries/3/corrections", `{"grams":8}`).status() == 201
     expect balance(1) == "60.00 = 0.00 used + 8.00 wasted + 52.00 left"
   })

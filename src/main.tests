@@ -23,6 +23,7 @@ fn busy_school(name: Str) -> Customer {
 
   (jar, class) = (school.add_open_jar(), school.add_class("2027-03-01", "30"))
   _ = (school.add_jar(), school.add_class("2027-03-08", "30"))
+  expect school.deliver([(school.package, 2)]).status() == 201
   needs = "\{\"product_id\":{add_product("{name} gel", keeps_days: 7)},\"grams\":2},"
   two_needs = school.class_body("2027-03-01", "30").replace("[", "[{needs}")
   expect school.instructor.put("/classes/{class}", two_needs).status() == 200
@@ -43,6 +44,7 @@ fn busy_school(name: Str) -> Customer {
     refused: [
       (trainee, "POST /containers/:id/weighings"),
       (trainee, "POST /containers/:id/discard"),
+      (trainee, "POST /deliveries"),
       (trainee, "PUT /containers/:id/opening"),
       (purchaser, "PUT /containers/:id/opening"),
       (purchaser, "POST /containers/:id/weighings"),

@@ -20,6 +20,7 @@ pub data Labels is Row {
   package_id: Int,
   poured_from: Int? = none,
   station_id: Int,
+  is_delivered: Bool = false,
 }
 
 pub data Shelved is Row { id: Id<Containers>, labels: Labels, container: Container }
@@ -42,12 +43,13 @@ pub fn add(edit tx: Tx, caller: SignedIn<Text>, labels: Labels, container: Conta
   added = row.required(tx.execute_one<Shelved>("""
     insert into {access.containers_for(caller)} (
       product_id, package_id, poured_from, station_id, printed_expiry, keeps_days, opened_on,
-      contents_g, logged_g, used_g, binned_g, missing_g, remaining_g, tare_g, is_discarded)
+      contents_g, logged_g, used_g, binned_g, missing_g, remaining_g, tare_g, is_discarded,
+      is_delivered)
     values (
       {labels.product_id}, {labels.package_id}, {labels.poured_from}, {labels.station_id},
       {life.printed_expiry}, {life.keeps_days}, {life.opened_on}, {container.contents_g},
       {container.logged_g}, {container.used_g}, {container.binned_g}, {container.missing_g},
-      {container.remaining_g}, {container.tare_g}, {container.is_discarded})
+      {container.remaining_g}, {container.tare_g}, {container.is_discarded}, {labels.is_delivered})
     returning *
     """))
   change = Change { contents_g: container.contents_g }
@@ -104,6 +106,7 @@ pub data ContainerView {
   package_id: Int,
   poured_from: Int?,
   station_id: Int,
+  is_delivered: Bool,
   status: Status,
   printed_expiry: Day,
   opened_on: Day?,
@@ -131,6 +134,7 @@ pub fn Shelved.view(self, today: Day) -> ContainerView {
     package_id: @labels.package_id,
     poured_from: @labels.poured_from,
     station_id: @labels.station_id,
+    is_delivered: @labels.is_delivered,
     status: status_of(@container, today),
     printed_expiry: @container.life.printed_expiry,
     opened_on: @container.life.opened_on,

@@ -22,6 +22,11 @@ pub fn add_routes(edit router: http.Router<Text>) {
   router.change("PATCH /containers/:id", move)
   router.change("POST /containers/:id/open", open)
   router.change("PUT /containers/:id/opening", correct_opening)
+
+  // A delivery may have a line for each of its jars.
+  router.with(http.Options { max_body: 1 << 20 }, group => {
+    group.change("POST /deliveries", take_delivery)
+  })
 }
 
 data Filter is http.Query { product_id: Int?, station_id: Int?, in_stock: Bool? }
@@ -44,21 +49,56 @@ fn show_container(_: SignedIn<Text>, id: Int) -> ContainerView {
   error.found(db.find<Shelved>(access.containers(), id)).view(days.today())
 }
 
-data Delivery is Json { package_id: Int, station_id: Int, printed_expiry: Day }
+data NewJar is Json { package_id: Int, station_id: Int, printed_expiry: Day }
 
-fn receive(employee: Employee, edit tx: Tx, new: Delivery) -> Created<ContainerView> {
-  stations.check_exists(edit tx, new.station_id)
-  found = tx.find<Package>(access.packages(), new.package_id)
+// Checks a jar that has arrived, singly or in a delivery.
+fn NewJar.checked(self, edit tx: Tx) -> (Labels, Container) {
+  stations.check_exists(edit tx, @station_id)
+  found = tx.find<Package>(access.packages(), @package_id)
   package = error.check_field("package_id", found, "isn't a package")
   product = error.found(tx.find<Product>(access.products(), package.product_id))
-  labels = Labels {
-    product_id: package.product_id,
-    package_id: package.id,
-    station_id: new.station_id,
+  (
+    Labels { product_id: package.product_id, package_id: package.id, station_id: @station_id },
+    Container.sealed(package.size_g, @printed_expiry, product.keeps_days),
+  )
+}
+
+fn receive(employee: Employee, edit tx: Tx, new: NewJar) -> Created<ContainerView> {
+  (labels, jar) = new.checked(edit tx)
+  Created(shelf.add(edit tx, employee.caller, labels, jar).view(days.today()))
+}
+
+const most_jars = 1000
+
+type Jars = Int where 1 <= it <= most_jars
+
+data DeliveryLine is Json { package_id: Int, jars: Jars, printed_expiry: Day }
+data Delivery is Json { station_id: Int, lines: List<DeliveryLine> }
+data Delivered is Json { containers: List<ContainerView> }
+
+// The jars are numbered in the order of the lines, which is the order that plans open them in.
+fn take_delivery(employee: Employee, edit tx: Tx, delivery: Delivery) -> Created<Delivered> {
+  if not (1 <= delivery.lines.sum(line => Int(line.jars)) <= most_jars) {
+    fail error.with_field(error.bad_request("must come to 1 to 1,000 jars"), "lines")
   }
 
-  jar = Container.sealed(package.size_g, new.printed_expiry, product.keeps_days)
-  Created(shelf.add(edit tx, employee.caller, labels, jar).view(days.today()))
+  today = days.today()
+  var containers = List<ContainerView>()
+  for line in delivery.lines {
+    new = NewJar {
+      package_id: line.package_id,
+      station_id: delivery.station_id,
+      printed_expiry: line.printed_expiry,
+    }
+
+    (labels, jar) = new.checked(edit tx)
+    for _ in 0..line.jars {
+      added = shelf.add(edit tx, employee.caller, Labels { ..labels, is_delivered: true }, jar)
+      containers.push(added.view(today))
+    }
+  }
+
+  Created(Delivered { containers })
 }
 
 // This is for a jar that was entered by mistake, or sent back. One that's been opened or thrown

@@ -130,7 +130,7 @@ fn decant(
   }
 
   _ = shelf.record(edit tx, caller, before, source, Reason { kind: :poured_out })
-  labels = Labels { ..before.labels, poured_from: id, station_id }
+  labels = Labels { ..before.labels, poured_from: id, station_id, is_delivered: false }
   Created(shelf.add(edit tx, caller, labels, pot).view(today))
 }
 
