@@ -20,7 +20,7 @@ test "a jar that expires before a class leaves it short" {
 
 type Few = Int where 1 <= it <= 9
 
-data SmallJar { grams: Few, printed_in: Few, is_open: Bool }
+data SmallJar { grams: Few, printed_in: Few, is_open: Bool, is_delivered: Bool }
 data SmallClass { grams: Few, days_later: u8 }
 
 // The model takes a gram at a time from the best container, and counts days from the first class.
@@ -35,7 +35,9 @@ test "matches taking one gram at a time" (jars: [SmallJar], classes: [SmallClass
     for _ in 0..class.grams {
       usable =
         List.filled_by(jars.size, at => at).filter(at => grams[at] > 0 and day <= last_day[at])
-      best = usable.min_by(at => (not is_open[at], last_day[at], grams[at], at)) else {
+      ahead = usable.filter(at => is_open[at] or not jars[at].is_delivered)
+      soonest = ahead.min_by(at => (not is_open[at], last_day[at], grams[at], at))
+      best = (soonest else usable.first()) else {
         short += 1
         continue
       }
@@ -55,6 +57,7 @@ test "matches taking one gram at a time" (jars: [SmallJar], classes: [SmallClass
       opened_on: if jars[at].is_open { Day(start) } else { none },
     },
     remaining_g: Grams(jars[at].grams),
+    is_delivered: jars[at].is_delivered,
   })
 
   outlook = after_classes(shelf, timetable)

@@ -31,7 +31,8 @@ fn busy_school(name: Str) -> Customer {
   _ = school.trainee.post("/entries/{entry}/corrections", `{"grams":6}`)
   _ = school.trainee.post("/containers/{jar}/spills", `{"grams":1,"on":"2027-03-01"}`)
   _ = (school.decant(jar, "10"), school.weigh(jar, "110"))
-  expect school.instructor.post("/containers/{school.add_jar()}/discard", "").status() == 201
+  discard = "/containers/{school.add_jar()}/discard?on=2027-03-01"
+  expect school.instructor.post(discard, "").status() == 201
   expect center.redate(school.instructor, jar, "2027-02-28").status() == 200
   _ = school.instructor.post("/breaks", `{"first_day":"2027-03-20","last_day":"2027-05-16"}`)
   _ = school.purchaser.get("/products/{cream}/sizes?from=2027-03-01&to=2027-05-16")

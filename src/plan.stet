@@ -5,7 +5,13 @@ import ./days { Day }
 import ./expiry { Life, is_within_limits }
 
 // A container that has something in it.
-pub data Stock is Row { id: Int, station_id: Int, life: Life, remaining_g: Portion }
+pub data Stock is Row {
+  id: Int,
+  station_id: Int,
+  life: Life,
+  remaining_g: Portion,
+  is_delivered: Bool,
+}
 
 pub data Pick { stock: Stock, grams: Portion }
 
@@ -27,6 +33,11 @@ pub spec fn held(stocks: [Stock]) -> Int { stocks.sum(stock => stock.remaining_g
 pub spec fn picked(picks: [Pick]) -> Int { picks.sum(pick => pick.grams.units) }
 
 spec fn goes_before(first: Stock, second: Stock, station_id: Int) -> Bool {
+  if first.is_delivered and first.life.opened_on is none {
+    return second.is_delivered and second.life.opened_on is none and first.id < second.id
+  }
+
+  if second.is_delivered and second.life.opened_on is none { return true }
   if first.life.use_by() != second.life.use_by() {
     return first.life.use_by() < second.life.use_by()
   }
@@ -143,7 +154,12 @@ fn draw_in_turn(stocks: [Stock], need: Weight, station_id: Int) -> (List<Pick>, 
 }
 
 // Whatever expires first goes first. Then comes what's at hand, and then what's nearest to empty.
+// But a delivery's sealed jars wait until last, and keep the order that they were bought for.
 fn turn_of(stock: Stock, station_id: Int) -> (Int, Bool, Int, Int) {
+  if stock.is_delivered and not stock.life.is_open() {
+    return (Int.max_value(), false, 0, stock.id)
+  }
+
   (Int(stock.life.use_by()), stock.station_id != station_id, stock.remaining_g.units, stock.id)
 }
 

@@ -3,8 +3,10 @@ import ./days { on }
 // A container of a product that keeps 30 days, at station 1.
 pub fn jar(id: Int, grams: Portion, opened: Str? = none, printed: Str = "2028-01-31") -> Stock {
   life = Life { printed_expiry: on(printed), keeps_days: 30, opened_on: opened.map(day => on(day)) }
-  Stock { id, station_id: 1, life, remaining_g: grams }
+  Stock { id, station_id: 1, life, remaining_g: grams, is_delivered: false }
 }
+
+fn delivered(stock: Stock) -> Stock { Stock { ..stock, is_delivered: true } }
 
 fn shown(picks: [Pick]) -> Text {
   picks.map(pick => "#{pick.stock.id} {pick.grams}").join(", ")
@@ -34,6 +36,27 @@ test "an open jar at another station comes before a new one, and after one at ha
 test "the sealed jar with the earliest printed date is opened first" {
   shelf = [jar(1, 50), jar(2, 50, printed: "2027-06-30"), jar(3, 50)]
   expect shown(for_class(shelf, 60, today, 1).from_sealed) == "#2 50.00, #1 10.00"
+}
+
+test "delivered jars are opened last and by number, and an expired one is passed over" {
+  shelf = [
+    delivered(jar(4, 5, printed: "2027-03-01")),
+    delivered(jar(1, 50, printed: "2027-02-28")),
+    delivered(Stock { ..jar(2, 50), station_id: 2 }),
+    delivered(jar(3, 10)),
+    jar(5, 20, printed: "2199-12-31"),
+  ]
+  expect shown(for_class(shelf, 81, today, 1).from_sealed)
+    == "#5 20.00, #2 50.00, #3 10.00, #4 1.00"
+}
+
+test "once it's open, a delivered jar is like any other" {
+  shelf = [
+    jar(1, 5, "2027-02-20"),
+    delivered(jar(2, 5, "2027-02-25")),
+    delivered(jar(3, 5, "2027-02-10")),
+  ]
+  expect shown(for_class(shelf, 15, today, 1).from_open) == "#3 5.00, #1 5.00, #2 5.00"
 }
 
 test "an empty shelf is short of everything, and no need takes nothing" {

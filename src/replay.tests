@@ -65,7 +65,7 @@ test "matches classes that follow their plans" (classes: [SmallClass], size: Few
   timetable = timetable_of(classes, keeps)
   life = Life { printed_expiry: on("2199-12-31"), keeps_days: keeps, opened_on: none }
   shelf = List.filled_by(6 * classes.size, id => {
-    Stock { id, station_id: 1, life, remaining_g: Grams(size) }
+    Stock { id, station_id: 1, life, remaining_g: Grams(size), is_delivered: false }
   })
 
   needs = timetable.days.map(demand => {

@@ -85,3 +85,21 @@ test "each product is planned from its own jars, starting at the class's station
         + `{"container_id":3,"station_id":1,"use_by":"2027-03-07","grams":20.00}],"short_g":5.00}]}`
   })
 }
+
+test "a plan and a forecast open a single jar first, and then a delivery's in their order" {
+  with_server(() => {
+    school = set_up()
+    small = center.add_package(school.cream, "30", "90")
+    expect school.deliver([(school.package, 1), (small, 1)]).status() == 201
+    _ = school.add_jar("2029-01-31")
+    expect plan_of(school, school.add_class("2027-03-02", "120")).contains(
+      `"open_new":[{"container_id":3,"station_id":1,"use_by":"2027-03-31","grams":100.00},`
+        + `{"container_id":1,"station_id":1,"use_by":"2027-03-31","grams":20.00}]`
+    )
+
+    _ = school.instructor.post("/breaks", `{"first_day":"2027-03-20","last_day":"2027-05-16"}`)
+    expect school.trainee.get("/breaks/1/forecast").json_at("spoils_over_break")
+      == `{"value_baht":160.00,"containers":[{"container_id":1,"product_id":1,"station_id":1,`
+        + `"use_by":"2027-03-31","grams":80.00,"value_baht":160.00}]}`
+  })
+}
