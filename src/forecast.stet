@@ -6,6 +6,7 @@ import ./days { Day }
 import ./demand { Outstanding }
 import ./expiry { is_within_limits }
 import ./plan { Pick, Stock, held, picked }
+import ./replay { Demand }
 
 pub data Outlook { left: List<Stock>, short_g: Grams }
 
@@ -74,6 +75,18 @@ pub fn after_classes(shelf: [Stock], classes: [Outstanding]) -> Outlook {
   }
 
   Outlook { left, short_g }
+}
+
+// What each class is short of. The classes are in order of time.
+pub fn shortages(shelf: [Stock], classes: [Outstanding]) -> List<Demand> {
+  var left = copy shelf, short = List<Demand>()
+  for class in classes {
+    outlook = after_class(left, class)
+    short.push(Demand { day: class.day, grams: outlook.short_g })
+    left = take outlook.left
+  }
+
+  short
 }
 
 spec fn taken_from(stock: Stock, picks: [Pick]) -> Int {
