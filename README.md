@@ -60,6 +60,7 @@ but a trainee. Amounts are grams and baht, to two places. Days are YYYY-MM-DD, i
 | `GET /classes/:id/plan` | all | Which containers to use, and what's short |
 | `GET /breaks/:id/forecast` | all | What spoils before and over the break, and what runs short |
 | `GET /products/:id/sizes` | staff | Query: `from`, `to`, `basis?`: used (the default) or planned |
+| `GET /order` | staff | Query: `to`, `product_id?` |
 | `GET /containers` | all | Query: `product_id?`, `station_id?`, `in_stock?` |
 | `GET /classes` | all | Query: `from?`, `to?` |
 | `GET /stations`, `/products`, `/products/:id/packages`, `/containers/:id`, `/containers/:id/entries`, `/breaks` | all | |

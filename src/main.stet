@@ -19,6 +19,7 @@ import ./routes/breaks
 import ./routes/catalog
 import ./routes/containers
 import ./routes/contents
+import ./routes/orders
 import ./routes/plans
 import ./routes/sizes
 import ./routes/stations
@@ -77,6 +78,7 @@ fn add_routes(edit router: http.Router<Text>) {
   plans.add_routes(edit router)
   breaks.add_routes(edit router)
   sizes.add_routes(edit router)
+  orders.add_routes(edit router)
   router.health("/healthz", () => true)
 }
 

@@ -36,6 +36,9 @@ fn busy_school(name: Str) -> Customer {
   expect center.redate(school.instructor, jar, "2027-02-28").status() == 200
   _ = school.instructor.post("/breaks", `{"first_day":"2027-03-20","last_day":"2027-05-16"}`)
   _ = school.purchaser.get("/products/{cream}/sizes?from=2027-03-01&to=2027-05-16")
+  _ = school.add_class("2027-03-09", "900")
+  expect school.purchaser.get("/order?to=2027-05-16&product_id={cream}").int_at("products.size")
+    == 1
 
   (trainee, instructor, purchaser) = (school.trainee, school.instructor, school.purchaser)
   Customer {
@@ -46,6 +49,7 @@ fn busy_school(name: Str) -> Customer {
       (trainee, "POST /containers/:id/weighings"),
       (trainee, "POST /containers/:id/discard"),
       (trainee, "POST /deliveries"),
+      (trainee, "GET /order"),
       (trainee, "PUT /containers/:id/opening"),
       (purchaser, "PUT /containers/:id/opening"),
       (purchaser, "POST /containers/:id/weighings"),

@@ -12,6 +12,7 @@ import /src/access { Products, Purchaser }
 import /src/amounts { Portion, Price }
 import /src/expiry { KeepsDays }
 import /src/names { Name }
+import /src/replay { Offer }
 
 pub fn add_routes(edit router: http.Router<Text>) {
   router.read("GET /products", list_products)
@@ -62,6 +63,12 @@ fn list_packages(
 ) -> Page<Package> {
   _ = error.found(tx.find<Product>(access.products(), id))
   tx.page<Package>(access.packages().where("product_id = {id}"), "id", paging.page())
+}
+
+pub fn on_sale(edit tx: Tx, product_id: Int) -> List<Offer> {
+  tx.all<Offer>(
+    "select * from {access.packages()} where product_id = {product_id} and is_on_sale order by id"
+  )
 }
 
 data NewPackage is Json { size_g: Portion, price_baht: Price }

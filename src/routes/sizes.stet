@@ -48,9 +48,7 @@ fn compare_sizes(_: Employee, request: http.Request, id: Int, period: Period) ->
       :planned => demand.planned(edit tx, id, period.from, period.to)
     }
 
-    on_sale = tx.all<Offer>(
-      "select * from {access.packages()} where product_id = {id} and is_on_sale order by id"
-    )
+    on_sale = catalog.on_sale(edit tx, id)
     (Timetable { days: by_day, last_day: period.to, keeps_days: product.keeps_days }, on_sale)
   })
 
