@@ -3,6 +3,7 @@
 import datetime
 import json
 import os
+import random
 import subprocess
 import time
 import urllib.error
@@ -67,8 +68,8 @@ def add_jar(package):
     return ok("/containers", {"package_id": package, "station_id": 1, "printed_expiry": day(900)})["id"]
 
 
-def add_class(offset, products):
-    needs = [{"product_id": product, "grams": 3} for product in products]
+def add_class(offset, products, grams=lambda: 3):
+    needs = [{"product_id": product, "grams": grams()} for product in products]
     body = {"title": "Facials", "station_id": 1, "day": day(offset), "starts_at": "09:00", "needs": needs}
     return ok("/classes", body)["id"]
 
@@ -171,6 +172,63 @@ def large_year(classes, jars_each):
     spoiled = sum(loss["grams"] for loss in losses)
     short = sum(each["grams"] for each in forecast["shortages"] if each["product_id"] in products)
     assert 100 * 100 * jars_each - spoiled == 100 * 3 * classes - short, (spoiled, short)
+    ordered = timed(f"/order?to={day(360)}")["products"]
+    assert sum(each["short_g"] for each in ordered if each["product_id"] in products) == short
+
+
+def add_sizes(name, keeps_days, packages):
+    product = ok("/products", {"name": name, "keeps_days": keeps_days})["id"]
+    for size, price in packages:
+        ok(f"/products/{product}/packages", {"size_g": size, "price_baht": price})
+    return product
+
+
+def busy_term():
+    """The ticket's term. Odd sizes at a baht a gram leave the search the most mixes to try."""
+    rng = random.Random(17)
+    packages = [(size, size) for size in (7.39, 29.57, 118.29, 473.18)]
+    products = [add_sizes(f"Toner {n}", rng.choice([7, 30, 365]), packages) for n in range(40)]
+    for n in range(300):
+        add_class(1 + n * 120 // 300, rng.sample(products, 5), lambda: rng.randint(9000, 11000) / 100)
+    started = time.monotonic()
+    order = timed(f"/order?to={day(120)}")
+    assert time.monotonic() - started < 5
+    assert [each["product_id"] for each in order["products"]] == products
+    return [line for each in order["products"] for line in each["lines"]]
+
+
+def deliver(lines, copy=0):
+    started = time.monotonic()
+    lines = [{"package_id": package, "jars": jars, "printed_expiry": day(900)} for package, jars in lines]
+    status, reply = call("/deliveries", {"station_id": 1, "lines": lines}, copy)
+    assert status == 201, (status, reply)
+    print(f"{time.monotonic() - started:.2f} s to deliver {len(reply['containers'])} jars")
+    return reply["containers"]
+
+
+def deliver_in_parts(lines):
+    """A line for each jar makes the largest body."""
+    jars = [(line["package_id"], 1) for line in lines for _ in range(line["jars"])]
+    for start in range(0, len(jars), 1000):
+        deliver(jars[start : start + 1000])
+    assert timed(f"/order?to={day(120)}")["products"] == []
+
+
+def rush_of_deliveries():
+    """Both copies take the largest delivery at once."""
+    packages = [add_product(f"Wax {n}")[1] for n in range(2)]
+    lines = [(packages[n % 2], 1) for n in range(1000)]
+    with ThreadPoolExecutor(2) as pool:
+        for jars in pool.map(lambda copy: deliver(lines, copy), range(2)):
+            assert [(jar["package_id"], 1) for jar in sorted(jars, key=lambda jar: jar["id"])] == lines
+
+
+def largest_search():
+    """100 kg, where a mix can end on every hundredth of a gram, and has ten million jars."""
+    product = add_sizes("Glitter", 3650, [(0.01, 1), (0.02, 3), (500, 60000), (100.03, 10004)])
+    add_class(2000, [product], lambda: 100000)
+    order = timed(f"/order?to={day(2000)}&product_id={product}")
+    assert [line["jars"] for line in order["products"][0]["lines"]] == [10_000_000], order
 
 
 servers = []
@@ -182,9 +240,13 @@ try:
         wait_until_up(copy)
     ok("/stations", {"name": "Facials"})
     rush(trainees=60)
+    term_order = busy_term()
     large_year(classes=1000, jars_each=20)
     rush_on_an_opening(trainees=30)
     long_line_of_pots(pots=2000)
+    deliver_in_parts(term_order)
+    rush_of_deliveries()
+    largest_search()
 finally:
     for server in servers:
         server.terminate()

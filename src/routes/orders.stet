@@ -10,7 +10,10 @@ import /src/order { Order, Supply }
 import /src/shelf
 import ./catalog { Product }
 
-pub fn add_routes(edit router: http.Router<Text>) { router.read("GET /order", show_order) }
+pub fn add_routes(edit router: http.Router<Text>) {
+  // At worst, the search keeps 40 bytes for each hundredth of a gram in 100 kg, in a growing list.
+  router.with(http.Options { memory: 1 << 30 }, group => group.read("GET /order", show_order))
+}
 
 data Wanted is http.Query { to: Day, product_id: Int? }
 
