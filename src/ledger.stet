@@ -118,6 +118,18 @@ fn insert(
     """))
 }
 
+data Receipt is Row { container_id: Int, kind: Kind, account_id: Int, change: Change }
+
+// Starts the history of new jars, given as their ids and contents.
+pub fn add_received(edit tx: Tx, caller: SignedIn<Text>, jars: [(Int, Weight)]) {
+  account_id = access.account_id(caller)
+  receipts = jars.map(((container_id, contents_g)) => {
+    Receipt { container_id, kind: :received, account_id, change: Change { contents_g } }
+  })
+
+  _ = tx.insert_all(access.entries_for(caller), receipts)
+}
+
 pub fn names_class(edit tx: Tx, class_id: Int) -> Bool {
   tx.one<Int>("select id from {access.entries()} where class_id = {class_id} limit 1") is not none
 }

@@ -58,6 +58,36 @@ pub fn add(edit tx: Tx, caller: SignedIn<Text>, labels: Labels, container: Conta
   added
 }
 
+// Adds sealed jars, numbered in this order, which is the one that plans open them in. They're saved
+// together, since a transaction that adds them one by one keeps conflicting with a class's logging.
+pub fn add_delivered(
+  edit tx: Tx,
+  caller: SignedIn<Text>,
+  jars: [(Labels, Container)],
+) -> List<Shelved> {
+  (labels, lives) = (jars.map(jar => jar.0), jars.map(jar => jar.1.life))
+  added = tx.execute_all<Shelved>("""
+    insert into {access.containers_for(caller)} (
+      product_id, package_id, station_id, printed_expiry, keeps_days, contents_g, remaining_g,
+      logged_g, used_g, binned_g, missing_g, is_discarded, is_delivered)
+    select product_id, package_id, station_id, printed_expiry, keeps_days, size_g, size_g,
+      0, 0, 0, 0, false, true
+    from unnest(
+      {labels.map(each => each.product_id)}::bigint[],
+      {labels.map(each => each.package_id)}::bigint[],
+      {labels.map(each => each.station_id)}::bigint[],
+      {lives.map(life => life.printed_expiry)}::date[],
+      {lives.map(life => life.keeps_days)}::bigint[],
+      {jars.map(jar => jar.1.contents_g)}::numeric[])
+      with ordinality as jar (
+        product_id, package_id, station_id, printed_expiry, keeps_days, size_g, position)
+    order by position
+    returning *
+    """)
+  ledger.add_received(edit tx, caller, added.map(jar => (jar.id.value, jar.container.contents_g)))
+  added.sorted_by(jar => jar.id.value)
+}
+
 pub data Logged is Json { entry_id: Int, container: ContainerView }
 
 // Saves a container that has changed, with the entry that says why.

@@ -76,29 +76,24 @@ data DeliveryLine is Json { package_id: Int, jars: Jars, printed_expiry: Day }
 data Delivery is Json { station_id: Int, lines: List<DeliveryLine> }
 data Delivered is Json { containers: List<ContainerView> }
 
-// The jars are numbered in the order of the lines, which is the order that plans open them in.
 fn take_delivery(employee: Employee, edit tx: Tx, delivery: Delivery) -> Created<Delivered> {
   if not (1 <= delivery.lines.sum(line => Int(line.jars)) <= most_jars) {
     fail error.with_field(error.bad_request("must come to 1 to 1,000 jars"), "lines")
   }
 
-  today = days.today()
-  var containers = List<ContainerView>()
-  for line in delivery.lines {
+  jars = delivery.lines.flat_map(line => {
     new = NewJar {
       package_id: line.package_id,
       station_id: delivery.station_id,
       printed_expiry: line.printed_expiry,
     }
 
-    (labels, jar) = new.checked(edit tx)
-    for _ in 0..line.jars {
-      added = shelf.add(edit tx, employee.caller, Labels { ..labels, is_delivered: true }, jar)
-      containers.push(added.view(today))
-    }
-  }
+    List.filled(line.jars, new.checked(edit tx))
+  })
 
-  Created(Delivered { containers })
+  added = shelf.add_delivered(edit tx, employee.caller, jars)
+  today = days.today()
+  Created(Delivered { containers: added.map(jar => jar.view(today)) })
 }
 
 // This is for a jar that was entered by mistake, or sent back. One that's been opened or thrown

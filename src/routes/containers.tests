@@ -258,6 +258,8 @@ test "a delivery makes sealed jars in the order of its lines, and only they are 
         + `"is_delivered":true,"status":"sealed","printed_expiry":"2028-04-04","opened_on":null,`
         + `"use_by":"2028-04-04","contents_g":30.00,"used_g":0.00,"wasted_g":0.00,`
         + `"remaining_g":30.00,"tare_g":null}`
+    history = admin().get("/containers/2/entries")
+    expect history.int_at("items.size") == 1 and history.text_at("items.0.kind") == "received"
     expect admin().get("/containers/{single}").json_at("is_delivered") == "false"
 
     // The last jar is opened out of turn, by pouring from it.
