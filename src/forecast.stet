@@ -79,8 +79,17 @@ pub fn after_classes(shelf: [Stock], classes: [Outstanding]) -> Outlook {
 
 // What each class is short of. The classes are in order of time.
 pub fn shortages(shelf: [Stock], classes: [Outstanding]) -> List<Demand> {
+  // Each class starts from what the one before it left, just as in a forecast.
+  claim result.size == classes.size
+  claim every at, class in classes {
+    result[at].day == class.day
+      and result[at].grams == after_class(left_after(shelf, classes[..at]), class).short_g
+  }
+
   var left = copy shelf, short = List<Demand>()
-  for class in classes {
+  for at, class in classes {
+    invariant left == left_after(shelf, classes[..at])
+
     outlook = after_class(left, class)
     short.push(Demand { day: class.day, grams: outlook.short_g })
     left = take outlook.left
