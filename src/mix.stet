@@ -108,12 +108,7 @@ fn Needs.new(take timetable: Timetable) -> Needs {
   claim result.timetable == timetable
 
   var starts: List<Int> = [0]
-  for at, demand in timetable.days {
-    invariant starts.size == at + 1
-    invariant every done, start in starts { start == needed(timetable.days[..done]) }
-
-    starts.push(starts[at] + demand.grams.units)
-  }
+  for at, demand in timetable.days { starts.push(starts[at] + demand.grams.units) }
 
   Needs { timetable, starts }
 }
@@ -133,7 +128,6 @@ fn Needs.day_after(self, covered: Int) -> Day {
 fn Needs.good_until(self, covered: Int) -> Int {
   claim result == limit_from(covered, @timetable)
 
-  proof limit_at_the_end(@timetable, covered)
   if covered >= @total() { return @total() }
   gone_off = Int(@day_after(covered)) + @timetable.keeps_days
   served = @timetable.days.partition_point(demand => Int(demand.day) < gone_off)

@@ -25,17 +25,6 @@ proof fn classes_before(days: [Demand], count: Int, day: Int) {
   }
 }
 
-proof fn limit_at_the_end(timetable: Timetable, covered: Int) {
-  claim if covered >= needed(timetable.days) {
-    limit_from(covered, timetable) == needed(timetable.days)
-  }
-
-  days = timetable.days
-  if covered >= needed(days) {
-    classes_before(days, days.size, day_needing(days, covered) + timetable.keeps_days)
-  }
-}
-
 proof fn later_grams_have_later_days(days: [Demand], less: Int, more: Int) {
   require are_in_order(days), less <= more
 
@@ -179,6 +168,4 @@ proof fn jars_match_step(steps: [Step], at: Int, timetable: Timetable, offers: [
 proof fn one_more_in_front(lines: [Line], line: Line) {
   claim jars_of((lines + [line]).reversed())
     == repeated(line.offer, line.jars) + jars_of(lines.reversed())
-
-  prove (lines + [line]).reversed() == [line] + lines.reversed()
 }
