@@ -2,7 +2,8 @@
 
 An HTTP service for a vocational center's beauty courses. It tracks opened creams, tints and gels
 across training stations, sends each class to jars that are already open, predicts what will spoil
-over a term break, and tells the purchaser which package size costs least once spoilage is counted.
+over a term break, and tells the purchaser which size or mix of packages costs least once spoilage
+is counted.
 
 ## Running it
 It needs Postgres 14 or later, and makes its own tables. Build it with `stet build`, and then:
@@ -30,6 +31,7 @@ It listens on `HOST` and `PORT`, which are 127.0.0.1 and 8080 unless you set the
     api /breaks --json '{"first_day": "'$(day 7)'", "last_day": "'$(day 60)'"}'
     api /breaks/1/forecast                  # 435 g will spoil, worth 522 baht
     api "/products/1/sizes?from=$(day 0)&to=$(day 60)"                   # buy the 100 g jar
+    api "/order?to=$(day 60)"               # nothing, since jar 1 covers the class
 
 ## Routes
 Everyone sends a bearer token. The admin may do all that the other roles may, and "staff" is anyone
@@ -74,6 +76,34 @@ future day, two different days, an unknown name in either place, or a body that'
 a JSON object gets 400. A spill from before the opening gets `not_yet_open`. A spill's entry shows
 its day as `spilled_on`. One without that is older, and goes by the day that it was logged.
 A weighing and a discard are always today's, and any other `on` gets 400.
+
+## Ordering, and taking in a delivery
+An order says what to buy for the classes from today through `to`. Stock in hand goes first, as in a
+forecast, and the rest is covered by the cheapest mix of packages on sale. New jars are opened one at
+a time, and their printed dates are taken to be far off. A tie in cost goes to fewer grams, and then
+to fewer jars. The reply has the total `cost_baht`, and the `products` that run short, by id:
+
+| Field | What it is |
+|-|-|
+| `product_id`, `cost_baht` | The product, and what its jars cost |
+| `short_g` | What the stock in hand can't cover |
+| `lines` | `package_id`, `jars` and `open_on`, in the order of opening |
+| `buy` | For the supplier: `package_id`, `size_g`, `jars` and `cost_baht`, by package |
+| `spoiled_g`, `left_g` | What the new jars will hold on the day after `to`, that's no good or still good |
+| `problem` | Null, or why none is ordered: `none_on_sale`, or `too_large` if it's over 100 kg short |
+
+**Enter the delivery from `lines`, in their order, and not from `buy`.** Its jars are numbered in
+that order, and show `is_delivered`. Plans and forecasts open them after all other usable sealed
+jars, lowest number first, whatever their size, station or printed date. Once it's open, such a jar
+is like any other, and anyone may open one out of turn. A delivery has 1 to 1,000 jars, so enter a
+larger order in parts. If any jar is refused, none is made.
+
+**Enter a short-dated jar singly,** by `POST /containers`, so that it goes first. In a delivery it
+waits its turn, and may expire before that comes.
+
+A term's order takes a fraction of a second. The hardest product is 100 kg short, and has tiny
+sizes, or odd ones at the same price per gram. That takes 400 MB, and about a second for four sizes
+or 15 s for 200. A request gets 504 after 30 s, so ask for such products singly, by `product_id`.
 
 ## Correcting the day of an opening
 The jar and every pot that came from it take the new day together, even those that are empty or
@@ -169,11 +199,20 @@ it are emptied. NOTES.md gives that order.
 - Each size is shown with its own replay's jars, cost, spoilage and remainder, and the one that's
   named costs no more than any other that was replayed.
 
+**The mix in an order,** given what each class is short of
+- Opened one at a time, and each used until it's empty or past its limit, its jars cover every class.
+- No other run of packages on sale does that for less, or for the same with fewer grams, or with the
+  same grams in fewer jars.
+- Its jars hold exactly what's short, spoiled and left. How the last two divide is only tested.
+
+Each class's shortage is the one that a forecast would find. That plans use delivered jars in just
+the way that the mix assumes is only tested.
+
 ## What's checked as it runs
 Postgres checks at each commit that contents add up, that a container's totals match its history,
 and that a pot has its source's printed date and day of opening. It lets no printed date change, and
-a jar's day of opening only as its latest `redated` entry says. The server checks that a replay's
-days are in order, and that none is past its end.
+a jar's day of opening only as its latest `redated` entry says. It lets no pot be `is_delivered`.
+The server checks that a replay's or an order's days are in order, and that none is past its end.
 
 ## What's only tested
 - The SQL: loading the right containers, classes and packages, putting classes in order of time,
@@ -187,7 +226,11 @@ days are in order, and that none is past its end.
 - That an opening, its correction, a weighing, a discard and both halves of a pouring are saved.
 - That the routes hand the proved functions the rest of what they need, such as a forecast's and a
   replay's rows, a reading, or which entry is being corrected, and that they let a valid request in.
-- Roles, retries, and many people logging, correcting, pouring or weighing at once.
+- That a delivered order leaves no class short, that no other delivery does so for less, and that
+  its jars open and spoil as it says. Drawn shelves and classes are run through the real plans.
+- Turning a mix into the reply's lines, totals and `problem`, and that a delivery is saved whole and
+  in order.
+- Roles, retries, and many people logging, correcting, pouring, weighing or delivering at once.
 - The order in which a reply lists containers, and how sizes that cost the same are ranked.
 
 NOTES.md has the open questions, and the smaller rules.
