@@ -1,7 +1,17 @@
 # Notes
 
 ## Open questions about the spec
-None.
+**Should a pot ever be topped up from another jar?** The ticket for top-ups allows any container of
+the product, but that clashes with rules 2, 9 and 10. So for now the source has to be the pot's own
+jar or one of that jar's pots. Any other gets 409 `other_jar`, and has to fill a new pot.
+- Older product would take the pot's later dates (2). With any other dates, the pot would differ
+  from one of its two jars (9).
+- Two jars with the same dates part when either's opening is corrected, and the pot can't follow
+  both (9, 10).
+- An empty pot is no exception. Its day can't move (10), and a correction or a weighing can bring
+  back what it held.
+
+To allow it, rules 9 and 10 would have to let a mixed pot take the earliest dates of all its jars.
 
 ## Rules that must always hold
 1. A container expires at the earlier of its printed date and its limit after opening.
@@ -18,6 +28,7 @@ None.
     plans, no class through that day is short of a product that was ordered.
 12. No cheaper delivery of packages on sale does that.
 13. A delivery is made whole or not at all.
+14. A top-up makes and loses nothing, even when many people pour and log at once.
 
 ## Other rules
 - Years run from 2000 to 2199, so a Buddhist year such as 2570 is refused.
@@ -35,12 +46,15 @@ None.
 - A weighing or a discard with any `on` but today, in its query or its body, gets 400. So does a
   discard whose body is neither empty nor a JSON object, since that could hide a day.
 - A use goes by its class, and ignores an `?on=`.
-- Decanting always fills a new pot, and can't be corrected. What's poured leaves the source's
-  contents and becomes the pot's.
+- Decanting fills a new pot or tops one up, and can't be corrected. What's poured leaves the
+  source's contents and becomes the pot's.
+- A pot that's topped up keeps its `poured_from`. A null `station_id` or `tare_g` counts as not sent.
+- A top-up gets `other_jar` only if nothing else refuses it.
 - A pouring can't be backdated, so an `?on=` that isn't today gets 400. To date a sealed jar's
   opening, open it before pouring.
 - An `on` that's null, or empty in a query, is no day. One that's sent twice in one place gets 400.
-- A pot takes use and spills from before its pouring was entered, back to its jar's opening.
+- A pot takes use and spills from before its pouring was entered, back to its jar's opening. So the
+  contents that limit an already weighed use include any top-up since that weighing.
 - Use is dated by its class. It's refused if the class is on a later day than today, or if the
   container wasn't open and good on that day. A class with logged use can't change its day or be
   canceled, even if that use has been corrected to 0.
