@@ -21,13 +21,13 @@ pub type Container {
   claim @contents_g == @used_g + @binned_g + @missing_g + @remaining_g
   claim @used_g == min(@logged_g, @used_g + @missing_g)
   claim if @is_discarded { @remaining_g == 0 }
-  // No change moves the printed date, adds to the contents or brings back what was thrown away.
+  // No change moves the printed date or brings back what was thrown away.
   claim every method {
     @life.printed_expiry == old @life.printed_expiry
       and @life.keeps_days == old @life.keeps_days
-      and @contents_g <= old @contents_g
       and (@is_discarded or not old @is_discarded)
   }
+  claim every method except [top_up] { @contents_g <= old @contents_g }
   claim every method except [redate] {
     old @life.opened_on is none or @life.opened_on == old @life.opened_on
   }
@@ -46,6 +46,7 @@ pub type Refusal =
   | too_light
   | too_heavy
   | does_not_fit
+  | other_jar
 
 pub fn Container.sealed(size: Portion, printed_expiry: Day, keeps_days: KeepsDays) -> Container {
   claim result.contents_g == size and result.remaining_g == size
@@ -234,6 +235,50 @@ pub fn Container.decant(
   @contents_g -= grams
   @remaining_g -= grams
   Container { life: @life, contents_g: grams, remaining_g: grams, tare_g: pot_tare }
+}
+
+// Pours some of `source` into this pot. A pot has one set of dates, so it takes nothing with
+// others.
+pub fn Container.top_up(edit self, edit source: Container, grams: Portion, day: Day) {
+  claim succeeds
+    == (not old @is_discarded
+      and is_within_limits(old source.life, day)
+      and grams <= old source.remaining_g
+      and (old source.life).opened(day) == old @life)
+  claim if fails { self == old self and source == old source }
+
+  // The grams move, and nothing else changes but that a sealed source is opened.
+  claim if succeeds {
+    self == Container {
+      ..old self,
+      contents_g: old @contents_g + grams,
+      remaining_g: old @remaining_g + grams,
+    }
+  }
+
+  claim if succeeds {
+    source == Container {
+      ..old source,
+      life: (old source.life).opened(day),
+      contents_g: old source.contents_g - grams,
+      remaining_g: old source.remaining_g - grams,
+    }
+  }
+
+  // Nothing in the pot keeps for longer than it would have, and nothing good is mixed with bad.
+  claim if succeeds {
+    @life.use_by() <= min((old @life).use_by(), (old source.life).use_by())
+  }
+
+  claim if succeeds { is_within_limits(@life, day) }
+
+  if @is_discarded { fail Refusal.discarded }
+  var rest = copy source
+  poured = rest.decant(grams, day)
+  if poured.life != @life { fail Refusal.other_jar }
+  source = rest
+  @contents_g += poured.contents_g
+  @remaining_g += poured.remaining_g
 }
 
 // Takes a reading of the scale, which has the container on it. A sealed jar is full, so its reading

@@ -45,6 +45,32 @@ test "pouring from a sealed jar opens it" {
   expect jar.life.use_by() == on("2027-04-08") and pot.life.use_by() == on("2027-04-08")
 }
 
+test "a top-up moves its grams, and leaves the pot's use, waste, tare and dates alone" {
+  var jar = open_jar()
+  var pot = jar.decant(50, on("2027-03-02"), pot_tare: 20)
+  pot.use(30, on("2027-03-02"), weighed_on: none)
+  pot.weigh(35, none)
+  pot.top_up(edit jar, 40.5, on("2027-03-30"))
+  expect (pot.contents_g, pot.used_g, pot.wasted_g(), pot.remaining_g) == (90.5, 30, 5, 55.5)
+  expect pot.tare_g == 20 and pot.life.use_by() == on("2027-03-30")
+  expect (jar.contents_g, jar.remaining_g) == (9.5, 9.5)
+}
+
+test "a top-up needs a source that can pour, and a pot that's kept and has the same dates" {
+  var jar = open_jar(), fresh = sealed_jar()
+  var pot = jar.decant(50, on("2027-03-02"))
+  expect pot.top_up(edit jar, 50.01, on("2027-03-02")) fails :not_enough
+  expect pot.top_up(edit jar, 1, on("2027-03-31")) fails :expired
+  expect pot.top_up(edit fresh, 1, on("2027-03-02")) fails :other_jar
+  expect fresh == sealed_jar()
+
+  var fresh_pot = fresh.decant(10, on("2027-03-02"))
+  expect fresh_pot.top_up(edit jar, 1, on("2027-03-02")) fails :other_jar
+  pot.discard()
+  expect pot.top_up(edit jar, 1, on("2027-03-02")) fails :discarded
+  expect jar.remaining_g == 50
+}
+
 test "a weighing turns what nobody logged into waste, and what was over-logged back into product" {
   var jar = sealed_jar()
   jar.weigh(130, none)

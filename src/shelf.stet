@@ -118,6 +118,7 @@ pub fn refused(refusal: Refusal) -> error.Error {
     :too_light => error.conflict("the container can't weigh that little", code: "too_light")
     :too_heavy => error.conflict("the container can't weigh that much", code: "too_heavy")
     :does_not_fit => error.conflict("the container can't account for that", code: "does_not_fit")
+    :other_jar => error.conflict("that pot is another jar's, so fill a new one", code: "other_jar")
   }
 }
 
