@@ -133,6 +133,10 @@ pub fn School.decant(self, container: Int, grams: Str) -> Reply {
   @trainee.post("/containers/{container}/decant", "\{\"grams\":{grams}}")
 }
 
+pub fn School.top_up(self, source: Int, pot: Int, grams: Str) -> Reply {
+  @trainee.post("/containers/{source}/decant", "\{\"grams\":{grams},\"into\":{pot}}")
+}
+
 pub fn School.weigh(self, container: Int, gross_g: Str, tare_g: Str = "30") -> Reply {
   body = "\{\"gross_g\":{gross_g},\"tare_g\":{tare_g}}"
   @instructor.post("/containers/{container}/weighings", body)

@@ -29,7 +29,8 @@ import ./shelf
 // These cover every route that calls shelf.record, including any that's added later. A change
 // to a container starts from what its own transaction read under a lock.
 claim before shelf.record(_, _, was, _, _) inside db.change {
-  last shelf.lock returned locked and locked == was
+  (last shelf.lock returned locked and locked == was)
+    or (last shelf.lock_both returned both and (both.0 == was or both.1 == some(was)))
 }
 
 // Logging or correcting a use from a day before a weighing never changes what's left. So to change

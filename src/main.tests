@@ -30,7 +30,9 @@ fn busy_school(name: Str) -> Customer {
   entry = school.use(jar, class, "5").int_at("entry_id")
   _ = school.trainee.post("/entries/{entry}/corrections", `{"grams":6}`)
   _ = school.trainee.post("/containers/{jar}/spills", `{"grams":1,"on":"2027-03-01"}`)
-  _ = (school.decant(jar, "10"), school.weigh(jar, "110"))
+  pot = center.created(school.decant(jar, "10"))
+  expect school.top_up(jar, pot, "1").status() == 201
+  _ = school.weigh(jar, "110")
   discard = "/containers/{school.add_jar()}/discard?on=2027-03-01"
   expect school.instructor.post(discard, "").status() == 201
   expect center.redate(school.instructor, jar, "2027-02-28").status() == 200

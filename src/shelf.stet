@@ -30,6 +30,34 @@ pub fn lock(edit tx: Tx, caller: SignedIn<Text>, id: Int) -> Shelved {
   error.found(tx.find_for_update<Shelved>(access.containers_for(caller), id))
 }
 
+// Reads a top-up's source and its pot, if there is one. They're locked in the order of their
+// numbers, so that two people who pour opposite ways don't wait for each other.
+pub fn lock_both(
+  edit tx: Tx,
+  caller: SignedIn<Text>,
+  source_id: Int,
+  pot_id: Int,
+) -> (Shelved, Shelved?) {
+  locked = tx.all<Shelved>("""
+    select * from {access.containers_for(caller)} where id in ({source_id}, {pot_id})
+    order by id for no key update
+    """)
+  source = error.found(locked.first_where(each => each.id.value == source_id))
+  (source, locked.first_where(each => each.id.value == pot_id))
+}
+
+// The jar that a pot came from, however many pourings away. A jar is its own.
+pub fn jar_of(edit tx: Tx, id: Int) -> Int {
+  row.required(tx.one<Int>("""
+    with recursive line (id, source_id) as (
+      select id, poured_from from {access.containers()} where id = {id}
+      union all
+      select container.id, poured_from from {access.containers()}
+      join line on container.id = source_id)
+    select id from line where source_id is null
+    """))
+}
+
 // Every container that has some of the product left, even if it has expired.
 pub fn stock_of(edit tx: Tx, product_id: Int) -> List<Stock> {
   tx.all<Stock>("""

@@ -103,10 +103,11 @@ fn discard(
   Created(shelf.record(edit tx, instructor.caller, before, container, Reason { kind: :discarded }))
 }
 
-// The pot stays at its source's station, unless another is given. `tare_g` is the empty pot.
-data Pouring is Json { grams: Portion, station_id: Int?, tare_g: Weight? }
+// `into` is a pot to top up. Otherwise a new one is filled, which stays at its source's station
+// unless another is given. `tare_g` is the empty pot.
+data Pouring is Json { grams: Portion, into: Int?, station_id: Int?, tare_g: Weight? }
 
-// Returns the new pot. Pots aren't topped up, since a mixture would have two sets of dates.
+// Returns the pot.
 fn decant(
   caller: SignedIn<Text>,
   edit tx: Tx,
@@ -114,16 +115,18 @@ fn decant(
   query: dating.Query,
   pouring: Pouring,
 ) -> Created<ContainerView> {
+  if pouring.into is some(pot_id) {
+    if pouring.station_id is not none or pouring.tare_g is not none {
+      fail error.with_field(error.bad_request("can't go with `station_id` or `tare_g`"), "into")
+    }
+
+    return Created(top_up(caller, edit tx, id, pot_id, query, pouring.grams))
+  }
+
   before = shelf.lock(edit tx, caller, id)
   station_id = pouring.station_id else before.labels.station_id
   stations.check_exists(edit tx, station_id)
-
-  // Pouring opens a sealed jar, which would expire late if an earlier day were ignored.
-  today = days.today()
-  if query.on is some(day) and day != today {
-    fail error.with_field(error.bad_request("can only be today, for a pouring"), "on")
-  }
-
+  today = day_of_pouring(query)
   var source = copy before.container
   pot = source.decant(pouring.grams, today, pouring.tare_g) catch refusal {
     fail shelf.refused(refusal)
@@ -132,6 +135,51 @@ fn decant(
   _ = shelf.record(edit tx, caller, before, source, Reason { kind: :poured_out })
   labels = Labels { ..before.labels, poured_from: id, station_id, is_delivered: false }
   Created(shelf.add(edit tx, caller, labels, pot).view(today))
+}
+
+// Pouring opens a sealed jar, which would expire late if an earlier day were ignored.
+fn day_of_pouring(query: dating.Query) -> Day {
+  today = days.today()
+  if query.on is some(day) and day != today {
+    fail error.with_field(error.bad_request("can only be today, for a pouring"), "on")
+  }
+
+  today
+}
+
+fn top_up(
+  caller: SignedIn<Text>,
+  edit tx: Tx,
+  source_id: Int,
+  pot_id: Int,
+  query: dating.Query,
+  grams: Portion,
+) -> ContainerView {
+  if pot_id == source_id {
+    fail error.with_field(error.bad_request("can't be the source itself"), "into")
+  }
+
+  (from, found) = shelf.lock_both(edit tx, caller, source_id, pot_id)
+  into = error.check_field("into", found, "isn't a container")
+  today = day_of_pouring(query)
+  if into.labels.poured_from is none {
+    fail error.conflict("only a pot can be topped up", code: "not_a_pot")
+  }
+
+  if into.labels.product_id != from.labels.product_id {
+    fail error.conflict("that pot holds another product", code: "other_product")
+  }
+
+  var source = copy from.container, pot = copy into.container
+  pot.top_up(edit source, grams, today) catch refusal { fail shelf.refused(refusal) }
+
+  // Two jars with the same dates part when either's opening is corrected, and a pot follows one.
+  if shelf.jar_of(edit tx, source_id) != shelf.jar_of(edit tx, pot_id) {
+    fail shelf.refused(:other_jar)
+  }
+
+  _ = shelf.record(edit tx, caller, from, source, Reason { kind: :poured_out })
+  shelf.record(edit tx, caller, into, pot, Reason { kind: :poured_in }).container
 }
 
 data Reading is Json { gross_g: Weight, tare_g: Weight?, on: Day? }

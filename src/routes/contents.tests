@@ -1,7 +1,7 @@
 import keys
 import tasks
 import server/scenarios { Reply, TestClient, wait }
-import /src/center { School, balance, is_refused, set_up, test_keys, with_server }
+import /src/center { School, balance, created, is_refused, redate, set_up, test_keys, with_server }
 
 with scenarios
 with keys.Keys, keys.KeyChecks = test_keys()
@@ -544,5 +544,196 @@ test "yesterday's spill counts once if it's logged while the jar is being weighe
 
     expect replies.all(reply => reply.status() == 201)
     expect balance(jar) == "100.00 = 0.00 used + 30.00 wasted + 70.00 left"
+  })
+}
+
+// ## Topping up a pot
+
+// Returns a 500 g jar that was opened five days ago, and a 20 g pot with 50 g of it. The pot is at
+// a second station, where the school's classes now meet.
+fn with_working_pot() -> (School, Int, Int) {
+  first = set_up()
+  school = School { ..first, package: center.add_package(first.cream, "500", "600") }
+  jar = school.add_jar(printed_expiry: "2028-04-04")
+  expect school.trainee.post("/containers/{jar}/open?on=2027-02-24", "").status() == 200
+  station = center.add_station("Nails")
+  body = "\{\"grams\":50,\"station_id\":{station},\"tare_g\":20}"
+  pot = created(school.trainee.post("/containers/{jar}/decant", body))
+  (School { ..school, station }, jar, pot)
+}
+
+fn kinds_of_entries(container: Int) -> Text {
+  history = center.admin().get("/containers/{container}/entries")
+  List.filled_by(history.int_at("items.size"), i => history.text_at("items.{i}.kind")).join(" ")
+}
+
+fn status_of(container: Int) -> Text {
+  center.admin().get("/containers/{container}").text_at("status")
+}
+
+// Every container and all of their entries, to show that nothing has changed.
+fn whole_shelf() -> Text {
+  listed = center.admin().get("/containers")
+  histories = List.filled_by(listed.int_at("items.size"), i => {
+    center.admin().get("/containers/{listed.int_at("items.{i}.id")}/entries").body
+  })
+
+  listed.body + histories.join("")
+}
+
+test "a top-up adds to the same pot, and the plan sees the new amounts" {
+  with_server(() => {
+    (school, jar, pot) = with_working_pot()
+    class = school.add_class("2027-03-01", "120")
+    expect school.use(pot, class, "30").status() == 201
+    reply = school.top_up(jar, pot, "40")
+    expect created(reply) == pot and reply.body == school.trainee.get("/containers/{pot}").body
+    expect reply.int_at("station_id") == school.station and reply.json_at("tare_g") == "20.00"
+    expect reply.text_at("opened_on") == "2027-02-24" and reply.text_at("use_by") == "2027-03-25"
+    expect balance(pot) == "90.00 = 30.00 used + 0.00 wasted + 60.00 left"
+    expect balance(jar) == "410.00 = 0.00 used + 0.00 wasted + 410.00 left"
+    expect school.trainee.get("/containers").int_at("items.size") == 2
+
+    plan = school.trainee.get("/classes/{class}/plan")
+    expect plan.int_at("products.0.use_open.size") == 2
+    for at, (id, grams) in [(pot, "60.00"), (jar, "30.00")] {
+      expect plan.int_at("products.0.use_open.{at}.container_id") == id
+      expect plan.json_at("products.0.use_open.{at}.grams") == grams
+    }
+  })
+}
+
+test "an empty pot can be topped up, and neither entry of a top-up can be corrected" {
+  with_server(() => {
+    (school, jar, pot) = with_working_pot()
+    use = school.use(pot, school.add_class("2027-03-01", "50"), "50").int_at("entry_id")
+    expect status_of(pot) == "empty"
+    expect school.top_up(jar, pot, "25.5").text_at("status") == "open"
+    expect balance(pot) == "75.50 = 50.00 used + 0.00 wasted + 25.50 left"
+    expect kinds_of_entries(pot) == "poured_in used poured_in"
+    expect kinds_of_entries(jar) == "received opened poured_out poured_out"
+    for entry in [use + 1, use + 2] {
+      expect is_refused(amend(school.instructor, entry, "1"), "not_correctable")
+    }
+  })
+}
+
+test "a pot's tare and latest weighing still count after a top-up" {
+  with_server(() => {
+    (school, jar, pot) = with_working_pot()
+    path = "/containers/{pot}/weighings"
+    expect school.instructor.post(path, `{"gross_g":40}`).status() == 201
+    expect school.top_up(jar, pot, "40").status() == 201
+    expect balance(pot) == "90.00 = 0.00 used + 30.00 wasted + 60.00 left"
+    expect school.use(pot, school.add_class("2027-02-28", "30"), "30").status() == 201
+    expect balance(pot) == "90.00 = 30.00 used + 0.00 wasted + 60.00 left"
+    expect school.instructor.post(path, `{"gross_g":75}`).status() == 201
+    expect balance(pot) == "90.00 = 30.00 used + 5.00 wasted + 55.00 left"
+  })
+}
+
+test "a pot is topped up from any of its jar's pots, even one that was poured from it" {
+  with_server(() => {
+    (school, jar, pot) = with_working_pot()
+    second = created(school.trainee.post("/containers/{jar}/decant", `{"grams":30,"into":null}`))
+    expect created(school.top_up(second, pot, "30")) == pot
+    expect balance(pot) == "80.00 = 0.00 used + 0.00 wasted + 80.00 left"
+    expect balance(second) == "0.00 = 0.00 used + 0.00 wasted + 0.00 left"
+    expect status_of(second) == "empty"
+    expect balance(jar) == "420.00 = 0.00 used + 0.00 wasted + 420.00 left"
+
+    third = created(school.decant(pot, "10"))
+    expect school.instructor.post("/containers/{jar}/discard", "").status() == 201
+    expect is_refused(school.top_up(jar, pot, "1"), "discarded")
+    for into in [pot, second] { expect created(school.top_up(third, into, "5")) == into }
+    expect balance(pot) == "75.00 = 0.00 used + 0.00 wasted + 75.00 left"
+  })
+}
+
+test "a top-up that's refused changes nothing" {
+  with_server(() => {
+    (school, jar, pot) = with_working_pot()
+    tube = center.add_package(center.add_product("Gel", keeps_days: 30), "100", "90")
+    gel_pot = created(school.decant(School { ..school, package: tube }.add_jar(), "10"))
+    (path, before) = ("/containers/{jar}/decant", whole_shelf())
+    expect is_refused(school.top_up(jar, pot, "450.01"), "not_enough")
+    for reply in [
+      school.top_up(jar, 99, "1"),
+      school.top_up(pot, pot, "1"),
+      school.top_up(jar, jar, "1"),
+      school.top_up(jar, pot, "0"),
+      school.trainee.post(path, "\{\"grams\":1,\"into\":{pot},\"tare_g\":20}"),
+      school.trainee.post(path, "\{\"grams\":1,\"into\":{pot},\"station_id\":{school.station}}"),
+      school.trainee.post("{path}?on=2027-02-28", "\{\"grams\":1,\"into\":{pot}}"),
+    ] {
+      expect reply.status() == 400
+    }
+
+    expect school.top_up(99, pot, "1").status() == 404
+    expect is_refused(school.top_up(pot, jar, "1"), "not_a_pot")
+    expect is_refused(school.top_up(jar, gel_pot, "1"), "other_product")
+    expect whole_shelf() == before
+
+    expect school.instructor.post("/containers/{pot}/discard", "").status() == 201
+    expect is_refused(school.top_up(jar, pot, "1"), "discarded")
+    expect balance(jar) == "450.00 = 0.00 used + 0.00 wasted + 450.00 left"
+  })
+}
+
+test "a top-up that's sent twice with one key is poured once" {
+  with_server(() => {
+    (school, jar, pot) = with_working_pot()
+    retrying = School { ..school, trainee: school.trainee.with_header("idempotency-key", "k") }
+    first = retrying.top_up(jar, pot, "10")
+    expect first.status() == 201 and retrying.top_up(jar, pot, "10").body == first.body
+    expect balance(pot) == "60.00 = 0.00 used + 0.00 wasted + 60.00 left"
+    expect balance(jar) == "440.00 = 0.00 used + 0.00 wasted + 440.00 left"
+  })
+}
+
+test "no pot takes another jar's product, whether that's older, fresher or dated the same" {
+  with_server(() => {
+    (school, _, pot) = with_working_pot()
+    var sources: List<Int> = [school.add_jar()]
+    for (printed, opened) in [
+      ("2028-04-04", "2027-02-05"),
+      ("2027-03-02", "2027-02-24"),
+      ("2028-04-04", "2027-02-28"),
+      ("2028-04-04", "2027-02-24"),
+    ] {
+      other = school.add_jar(printed)
+      expect school.trainee.post("/containers/{other}/open?on={opened}", "").status() == 200
+      sources += [other, created(school.decant(other, "10"))]
+    }
+
+    class = school.add_class("2027-03-01", "50")
+    for _ in 0..2 {  // The pot is empty the second time.
+      expect school.use(pot, class, "25").status() == 201
+      before = whole_shelf()
+      for source in sources {
+        expect is_refused(school.top_up(source, pot, "1"), "other_jar")
+      }
+
+      expect whole_shelf() == before
+    }
+
+    expect is_refused(school.top_up(school.add_open_jar("2027-01-01"), pot, "1"), "expired")
+  })
+}
+
+test "a pot that was topped up follows its jar's corrected day, and spoils with it" {
+  with_server(() => {
+    (school, jar, pot) = with_working_pot()
+    expect school.top_up(jar, pot, "450").status() == 201
+    days_off = `{"first_day":"2027-03-20","last_day":"2027-05-16"}`
+    path = "/breaks/{created(school.instructor.post("/breaks", days_off))}/forecast"
+    forecast = school.trainee.get(path)
+    expect forecast.int_at("spoils_over_break.containers.0.container_id") == pot
+    expect forecast.json_at("spoils_over_break.value_baht") == "600.00"
+
+    second = created(school.decant(pot, "10"))
+    expect redate(school.instructor, jar, "2027-01-30").status() == 200
+    expect status_of(pot) == "expired"
+    expect is_refused(school.top_up(second, pot, "1"), "expired")
   })
 }
