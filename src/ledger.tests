@@ -110,8 +110,13 @@ const dates: List<Text> = ["2027-03-01", "2027-02-28", "2027-02-27", "2027-02-26
 
 data Line { entry: Int = 0, is_use: Bool, days_late: Few, grams: Int, is_weighed: Bool = false }
 
-// The books of a 100 g jar. `gone` is what its latest weighing found.
-data Books { lines: List<Line> = [], gone: Int? = none, is_discarded: Bool = false }
+// The books of a container. `gone` is what its latest weighing found.
+data Books {
+  contents: Int = 100,
+  lines: List<Line> = [],
+  gone: Int? = none,
+  is_discarded: Bool = false,
+}
 
 fn Books.add(edit self, is_use: Bool, days_late: Few, grams: Int) {
   @lines.push(Line { is_use, days_late, grams, is_weighed: days_late > 0 and @gone is not none })
@@ -132,18 +137,18 @@ fn Books.weighed_use(self) -> Int {
 }
 
 fn Books.left(self) -> Int {
-  100 - (@gone else 0) - @logged(is_weighed: false) - @spilled(is_weighed: false)
+  @contents - (@gone else 0) - @logged(is_weighed: false) - @spilled(is_weighed: false)
 }
 
 fn Books.can_follow(self, before: Books) -> Bool {
   is_weighed_use_raised = @all_logged() > before.all_logged() and @left() == before.left()
-  @left() >= 0 and @weighed_use() >= 0 and not (is_weighed_use_raised and @all_logged() > 100)
+  @left() >= 0 and @weighed_use() >= 0 and not (is_weighed_use_raised and @all_logged() > @contents)
 }
 
 fn Books.balance(self) -> Text {
   used = @weighed_use() + @logged(is_weighed: false)
   left = if @is_discarded { 0 } else { @left() }
-  "100.00 = {used}.00 used + {100 - used - left}.00 wasted + {left}.00 left"
+  "{@contents}.00 = {used}.00 used + {@contents - used - left}.00 wasted + {left}.00 left"
 }
 
 fn amend(school: School, line: Line, grams: Int) -> Reply {
@@ -168,7 +173,7 @@ fn Books.try_step(edit self, school: School, jar: Int, classes: [Int], step: Ste
       amend(school, line, grams)
     }
     :weigh(left) => {
-      next.gone = 100 - left
+      next.gone = @contents - left
       for edit line in next.lines { line.is_weighed = true }
       school.weigh(jar, "{left}", tare_g: "0")
     }
@@ -231,6 +236,43 @@ test "the totals follow from the entries, however wrong" (in_use: [Step; 12], in
     expect school.instructor.post("/containers/{jar}/discard", "").status() == 201
     books.is_discarded = true
     for step in in_bin { books.try_step(school, jar, classes, step) }
+    books.check_replay(school)
+  })
+}
+
+// A top-up into the pot, or from it into another, and then a step.
+data PouringStep { is_poured_in: Bool, grams: Amount, then: Step }
+
+fn Books.try_top_up(edit self, school: School, pot: Int, other_pot: Int, step: PouringStep) {
+  if step.is_poured_in {
+    expect school.top_up(other_pot, pot, "{step.grams}").status() == 201
+    @contents += step.grams
+  } else if step.grams <= @left() {
+    expect school.top_up(pot, other_pot, "{step.grams}").status() == 201
+    @contents -= step.grams
+  } else {
+    expect is_refused(school.top_up(pot, other_pot, "{step.grams}"), "not_enough")
+  }
+
+  expect balance(pot) == @balance()
+  expect balance(other_pot).starts_with("{500 - @contents}.00 = ")
+}
+
+test "a pot's totals follow from its entries, however it's topped up" (steps: [PouringStep; 10]) {
+  set_time_limit(5m)
+  with_server(() => {
+    school = set_up()
+    jar = School { ..school, package: center.add_package(school.cream, "500", "600") }.add_open_jar(
+      "2027-02-26"
+    )
+    (pot, other_pot) = (created(school.decant(jar, "100")), created(school.decant(jar, "400")))
+    classes = dates.map(day => school.add_class(day, "1"))
+    var books = Books {}
+    for step in steps {
+      books.try_top_up(school, pot, other_pot, step)
+      books.try_step(school, pot, classes, step.then)
+    }
+
     books.check_replay(school)
   })
 }

@@ -136,6 +136,38 @@ def rush_on_an_opening(trainees):
     assert opening_days(product) == [day(-5)] * (1 + 11 * trainees)
 
 
+def top_up(source, pot, grams, copy=0):
+    status, reply = call(f"/containers/{source}/decant", {"grams": grams, "into": pot}, copy)
+    assert status == 201 and reply["id"] == pot, (status, reply)
+
+
+def rush_of_top_ups():
+    """Forty pour between two pots and ten log, while an instructor corrects the jar's day."""
+    product, package = add_product("Balm")
+    jar, lesson = add_jar(package), add_class(0, [product])
+    first, second = pour(jar, 50), pour(jar, 50)
+
+    def act(n):
+        if n == 25:
+            status, reply = redate(jar, -5)
+            assert status == 200, (status, reply)
+        if n % 5 == 0:
+            ok(f"/containers/{first}/uses", {"class_id": lesson, "grams": 1})
+        elif n % 5 < 3:
+            top_up(first, second, 1, n % 2)
+        else:
+            top_up(second, first, 1, n % 2)
+
+    started = time.monotonic()
+    with ThreadPoolExecutor(50) as pool:
+        list(pool.map(act, range(50)))
+    print(f"{time.monotonic() - started:.2f} s for the rush of top-ups")
+    shown = [ok(f"/containers/{pot}") for pot in (first, second)]
+    totals = [(pot["contents_g"], pot["used_g"], pot["remaining_g"]) for pot in shown]
+    assert totals == [(50, 10, 40), (50, 0, 50)], totals
+    assert opening_days(product) == [day(-5)] * 3
+
+
 def long_line_of_pots(pots):
     """Each pot is poured from the one before, and only the last has anything from before today."""
     product, package = add_product("Mask")
@@ -149,6 +181,10 @@ def long_line_of_pots(pots):
     assert redate(jar, -3)[1]["code"] == "not_yet_open"
     assert redate(jar, -4)[0] == 200
     assert opening_days(product) == [day(-4)] * (1 + pots)
+    end = pour(last, 99)
+    started = time.monotonic()
+    top_up(end, last, 99)
+    print(f"{time.monotonic() - started:.2f} s to top up the last of {pots} pots")
 
 
 def large_year(classes, jars_each):
@@ -243,6 +279,7 @@ try:
     term_order = busy_term()
     large_year(classes=1000, jars_each=20)
     rush_on_an_opening(trainees=30)
+    rush_of_top_ups()
     long_line_of_pots(pots=2000)
     deliver_in_parts(term_order)
     rush_of_deliveries()

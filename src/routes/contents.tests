@@ -737,3 +737,46 @@ test "a pot that was topped up follows its jar's corrected day, and spoils with 
     expect is_refused(school.top_up(second, pot, "1"), "expired")
   })
 }
+
+test "fifty people pour both ways and log at once, and nothing is made or lost" {
+  with_server(() => {
+    (school, jar, pot) = with_working_pot()
+    (second, class) = (created(school.decant(jar, "50")), school.add_class("2027-03-01", "10"))
+    replies = tasks.map_index(50, i => match i % 5 {
+      0 | 2 => school.top_up(pot, second, "1")
+      1 | 3 => school.top_up(second, pot, "1")
+      else => school.use(pot, class, "1")
+    })
+
+    expect replies.all(reply => reply.status() == 201)
+    expect balance(pot) == "50.00 = 10.00 used + 0.00 wasted + 40.00 left"
+    expect balance(second) == "50.00 = 0.00 used + 0.00 wasted + 50.00 left"
+  })
+}
+
+test "top-ups that are sent at once can't take more than their source holds" {
+  with_server(() => {
+    (school, jar, pot) = with_working_pot()
+    statuses = tasks.map_index(5, _ => school.top_up(jar, pot, "200").status())
+    expect statuses.sorted() == [201, 201, 409, 409, 409]
+    expect balance(pot) == "450.00 = 0.00 used + 0.00 wasted + 450.00 left"
+    expect balance(jar) == "50.00 = 0.00 used + 0.00 wasted + 50.00 left"
+  })
+}
+
+test "a top-up that races with its pot's discard is either binned or left in the jar" {
+  with_server(() => {
+    (school, jar, pot) = with_working_pot()
+    pourer = each(0..2)
+    replies = tasks.map_index(2, i => {
+      if i == pourer { return school.top_up(jar, pot, "10") }
+      school.instructor.post("/containers/{pot}/discard", "")
+    })
+
+    expect replies[1 - pourer].status() == 201
+    expect replies[pourer].status() == 201 or is_refused(replies[pourer], "discarded")
+    binned = if replies[pourer].status() == 201 { 60 } else { 50 }
+    expect balance(pot) == "{binned}.00 = 0.00 used + {binned}.00 wasted + 0.00 left"
+    expect balance(jar) == "{500 - binned}.00 = 0.00 used + 0.00 wasted + {500 - binned}.00 left"
+  })
+}
