@@ -155,6 +155,30 @@ fn top_up(
   query: dating.Query,
   grams: Portion,
 ) -> ContainerView {
+  // The grams are recorded once as leaving the source and once as entering the pot, and no other
+  // total changes.
+  claim shelf.record.calls.size <= 2
+  claim if succeeds {
+    (any shelf.record(_, _, was, _, why) returned _ {
+      was.id.value == source_id and why.kind is :poured_out
+    })
+      and any shelf.record(_, _, was, _, why) returned _ {
+        was.id.value == pot_id and why.kind is :poured_in
+      }
+  }
+
+  claim before shelf.record(_, _, was, now, why) {
+    by = if why.kind is :poured_in { Grams(grams) } else { -Grams(grams) }
+    ledger.change_between(was.container, now) == ledger.Change { contents_g: by }
+  }
+
+  // Product only moves between containers that were found to come from one jar.
+  claim before shelf.record(_, _, _, _, _) {
+    any shelf.jar_of(_, asked) returned jar {
+      asked == source_id and shelf.jar_of(_, pot_id) returned jar
+    }
+  }
+
   if pot_id == source_id {
     fail error.with_field(error.bad_request("can't be the source itself"), "into")
   }
