@@ -32,6 +32,8 @@ It listens on `HOST` and `PORT`, which are 127.0.0.1 and 8080 unless you set the
     api /breaks/1/forecast                  # 435 g will spoil, worth 522 baht
     api "/products/1/sizes?from=$(day 0)&to=$(day 60)"                   # buy the 100 g jar
     api "/order?to=$(day 60)"               # nothing, since jar 1 covers the class
+    api /containers/1/decant --json '{"grams": 50, "tare_g": 20}'        # fills pot 2
+    api /containers/1/decant --json '{"grams": 40, "into": 2}'           # tops it up to 90 g
 
 ## Routes
 Everyone sends a bearer token. The admin may do all that the other roles may, and "staff" is anyone
@@ -53,7 +55,7 @@ but a trainee. Amounts are grams and baht, to two places. Days are YYYY-MM-DD, i
 | `PUT /containers/:id/opening` | instructor | The day `on` which the jar was really opened |
 | `POST /containers/:id/uses` | all | `class_id`, `grams` |
 | `POST /containers/:id/spills` | all | `grams`, and `on?` if it was spilled before today |
-| `POST /containers/:id/decant` | all | `grams`, and the new pot's `station_id?` and `tare_g?` |
+| `POST /containers/:id/decant` | all | `grams`, and a new pot's `station_id?` and `tare_g?`, or the pot to top up, `into?` |
 | `POST /containers/:id/weighings` | instructor | `gross_g`, `tare_g?`. Weighing a sealed jar finds its tare |
 | `POST /containers/:id/discard` | instructor | What's left becomes waste |
 | `POST /entries/:id/corrections` | its author, instructor | The `grams` that a use or a spill should have been |
@@ -76,6 +78,26 @@ future day, two different days, an unknown name in either place, or a body that'
 a JSON object gets 400. A spill from before the opening gets `not_yet_open`. A spill's entry shows
 its day as `spilled_on`. One without that is older, and goes by the day that it was logged.
 A weighing and a discard are always today's, and any other `on` gets 400.
+
+## Topping up a pot
+Pour with `into`, the pot's number, as in the last line of the example above. The grams leave the
+source's contents and join the pot's contents and remainder, and the reply is 201 with the pot. The
+source gets a `poured_out` entry, and the pot a `poured_in`. The pot may be empty. It keeps its
+number, station, tare, dates, use and waste, and its latest weighing still counts.
+
+**The source has to be the pot's own jar, or another pot from that jar,** however many pourings
+away. A pot has its jar's dates and follows their corrections, and it can't do that for two jars.
+So when you start another jar, fill a new pot. NOTES.md asks the owner about this.
+
+| If `into` is | The reply is |
+|-|-|
+| No container, the source itself, or sent with `station_id` or `tare_g` | 400 |
+| A jar | 409 `not_a_pot` |
+| A pot of another product | 409 `other_product` |
+| A pot that has been thrown away | 409 `discarded` |
+| A pot from another jar, even if it's empty or has the same dates | 409 `other_jar` |
+
+The source is refused as in any pouring, and a top-up can't be backdated or corrected.
 
 ## Ordering, and taking in a delivery
 An order says what to buy for the classes from today through `to`. Stock in hand goes first, as in a
@@ -148,6 +170,10 @@ a reply stop just before it's written as JSON.
 - A container's last day is the earlier of its printed date and its limit after opening. No use is
   accepted for a later day, and it's then never shown as open or sealed.
 - A pot has its source's dates, decanting moves neither date later, and it makes and loses nothing.
+- A top-up moves just its grams from the source's contents and remainder to the pot's, and both
+  halves are recorded once, on containers that the same transaction read under a lock. It's only
+  accepted if the two have the same dates, are still good, and were found to come from one jar.
+  Finding that jar is only tested.
 - Contents equal use, waste and remainder exactly, after every kind of change.
 - Each kind of change is accepted exactly when its rules allow. A right reading that gives its tare
   undoes a wrong one. While a container would take use for a day, raising that day's use is the same
@@ -222,15 +248,18 @@ The server checks that a replay's or an order's days are in order, and that none
 - Finding the first day on which a jar or its pots were handled, against drawn histories.
 - Reading `on` from a request, by trying each kind of query with each kind of body.
 - Finding what a discard binned and what was used since a weighing, against a model that draws wrong
-  logs and readings.
-- That an opening, its correction, a weighing, a discard and both halves of a pouring are saved.
+  logs, readings and top-ups.
+- That an opening, its correction, a weighing, a discard and both halves of a pouring into a new pot
+  are saved.
+- That a top-up is refused for a jar or another product's pot, and for an `into` that gets 400.
 - That the routes hand the proved functions the rest of what they need, such as a forecast's and a
   replay's rows, a reading, or which entry is being corrected, and that they let a valid request in.
 - That a delivered order leaves no class short, that no other delivery does so for less, and that
   its jars open and spoil as it says. Drawn shelves and classes are run through the real plans.
 - Turning a mix into the reply's lines, totals and `problem`, and that a delivery is saved whole and
   in order.
-- Roles, retries, and many people logging, correcting, pouring, weighing or delivering at once.
+- Roles, retries, and many people logging, correcting, pouring, topping up, weighing or delivering
+  at once.
 - The order in which a reply lists containers, and how sizes that cost the same are ranked.
 
 NOTES.md has the open questions, and the smaller rules.
