@@ -162,36 +162,38 @@ entered, since that may have been entered late. If the class really used the sou
 been weighed since, the grams count as both the pot's use and the source's waste.
 
 ## What's proved
-These hold for every input, whenever the code returns. No proof sees what a SQL statement does, so
-each starts from the rows that were read, and takes it that no container is read twice. Those about
-a reply stop just before it's written as JSON.
+These hold for every input that gets an answer. The proofs don't rule out a panic, which gets 500.
+
+No proof sees the SQL or the JSON. Each starts from the rows that were read, and takes it that
+they're the right ones, with no container twice. "Recorded" means that a change is handed over to
+be saved. Reading the right rows, locking them and saving the change are only tested.
 
 **Containers**
-- A container's last day is the earlier of its printed date and its limit after opening. No use is
-  accepted for a later day, and it's then never shown as open or sealed.
-- A pot has its source's dates, decanting moves neither date later, and it makes and loses nothing.
+- A container's last day is the earlier of its printed date and its limit after opening. After
+  that it's never shown as open or sealed. No new use is accepted for a later day, though one that's
+  already logged can still be corrected.
+- A new pot has its source's dates. Decanting moves neither date later, and makes and loses nothing.
 - A top-up moves just its grams from the source's contents and remainder to the pot's, and both
-  halves are recorded once, on containers that the same transaction read under a lock. It's only
-  accepted if the two have the same dates, are still good, and were found to come from one jar.
-  Finding that jar is only tested.
+  halves are recorded once. It's only accepted if the two have the same dates, are still good, and
+  were found to come from one jar. Finding that jar is only tested.
 - Contents equal use, waste and remainder exactly, after every kind of change.
-- Each kind of change is accepted exactly when its rules allow. A right reading that gives its tare
-  undoes a wrong one. While a container would take use for a day, raising that day's use is the same
-  as logging the extra grams.
+- A container accepts a change exactly when its dates, amounts and history allow. A route's other
+  refusals, such as for a role or a class that hasn't met, are only tested.
+- A right weighing that gives its tare undoes a wrong one, if nothing has happened in between.
+- Raising a use is the same as logging the extra grams, if the container hasn't been weighed since
+  the use was logged, and would still take use for that day.
 - A correction of an amount can be taken back if nothing has happened since, unless that would raise
   the logged use past the contents, or a spill past what the scale found to be gone.
 - A correction comes to the same whether it's made before or after a discard, and correcting a spill
   never takes away what was used since the latest weighing.
-- Logging or correcting a use from a day before the latest weighing never changes what's left. Any
-  route that records a change to the remainder for a class has first found that the class is today's,
-  or that no weighing is from a later day. Logging such a use turns missing product into use, as far
-  as any is missing.
-- Nor does logging or correcting a spill from such a day change what's left, on any route that
-  records it. If it could have been logged just before the weighing, it comes to the same as that,
-  even with a use in between, and is refused just when the reading would then have been.
+- On every route, logging or correcting a use or a spill from a day before the latest weighing never
+  changes what's left.
+- Logging such a use turns missing product into use, as far as any is missing.
+- If such a spill could have been logged just before the weighing, logging it late gives the same
+  totals, even with a use in between. It's refused just when that weighing would then have been.
 - A use, a spill or a correction of either that succeeds is recorded once, for the amount that was
-  sent, on a container that the same transaction read under a lock. A spill is recorded for any day
-  that was read from its request.
+  sent. If a day was read from a spill's request, it's recorded for that day.
+- Every recorded change starts from the container as the same transaction read it under a lock.
 
 **The day of an opening**
 - Of the changes that routes record, only a jar's correction moves that day, and it's recorded with
@@ -231,8 +233,9 @@ it are emptied. NOTES.md gives that order.
   same grams in fewer jars.
 - Its jars hold exactly what's short, spoiled and left. How the last two divide is only tested.
 
-Each class's shortage is the one that a forecast would find. That plans use delivered jars in just
-the way that the mix assumes is only tested.
+Each class's shortage is worked out as in a forecast. The rest of an order is only tested: that the
+mix is given those shortages, the reply's days and costs, and that plans open delivered jars as the
+mix assumes.
 
 ## What's checked as it runs
 Postgres checks at each commit that contents add up, that a container's totals match its history,
