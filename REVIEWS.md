@@ -61,3 +61,67 @@ All of it went through the running server, on Postgres.
   second. With 20,000 more jars and 1,000 more classes, the slowest took 2.2 s.
 
 Midnight, and two copies of the server, weren't tried.
+
+## 2027-01-08, a second review, of efeedad
+This looked where the first didn't, and found one more bug. No data was lost. The code is the same,
+and the very large top-up still gets 500.
+
+### Bug: a delivered order leaves a class short, if two earlier classes start at the same time
+- **Input.** A product keeps 30 days, and is sold as 100 g for 200 baht and 500 g for 600. Enter two
+  sealed jars singly, both printed D+400: 100 g at station 1, and 500 g at station 2. Enter class A
+  at station 1 and then B at station 2, each today at 09:00 and needing 40 g. Class C needs 600 g on
+  D+40. The order to D+40 is one 100 g jar. Deliver it. Now B asks for its plan, opens that jar and
+  logs its 40 g. Then A asks for its plan and follows it.
+- **Right answer.** C isn't short. By rule 11 in NOTES.md, no class is if the order is delivered as
+  listed and classes follow their plans. Neither class went out of turn, and each asked as it
+  started. Nothing tells a user that classes at one hour must ask in the order they were entered.
+- **What it did.** B was told to open the 500 g jar, which spoils before C. C's plan has `short_g`
+  400. If A and B both ask before either opens a jar, it's 500. It's 0 only if A goes first.
+
+This isn't gap 11 above: no grams were promised twice, and A and B both got all that they needed.
+
+### For the owner to decide
+These follow the written rules, but could hurt a user. Each was run, and the worst come first. The
+jar holds 500 g and keeps 30 days, unless it says otherwise.
+
+13. **A mistyped printed date can't be mended once the jar is open.** With D+368 typed for D+3, a
+    class on D+10 is sent to a jar that has really expired. The jar can't be edited or deleted.
+14. **A discard can't be taken back, and ignores an amount.** `{"grams": 5}` gets 201 and bins all
+    500 g. A correction then gets `not_correctable`, and a weighing gets `discarded`.
+15. **Revoking the first account's token gets 204, but `ADMIN_TOKEN` still works.** Only NOTES.md
+    says so. README.md says that the route revokes the token.
+16. **An over-logged use turns later waste into use.** Log 300 g for a true 30, and weigh: 30 g are
+    used. Lose 200 g with nothing logged, and weigh: 230 g are used, and none wasted. Sizes are then
+    compared for 230 g.
+17. **A plan goes by the log, even when the scale has overruled it.** Today's class needs 200 g and
+    logs 300 for a true 30. After a weighing the jar shows 30 g used, but the plan needs nothing.
+18. **The size that's named can be dearer, though nothing spoils.** A product keeps 365 days, and
+    200 g were used last month. The purchaser is told to buy 100 g at 2 baht a gram, and not 500 g
+    at 1.20, since the 300 g that are left earn no credit.
+19. **An order overlooks a past class that hasn't logged yet.** Yesterday's class planned 400 g of
+    the only jar, and tomorrow's needs 400 g. The order is empty, with no warning.
+20. **Opening the wrong jar can't be undone.** It spoils on the books while it's really sealed, and
+    the order for a class on D+40 buys another, for 600 baht.
+21. **A pouring ignores other names in its query,** and can't be corrected. `?into=` makes a new
+    pot. With `?day=` for `?on=`, a sealed jar is opened as of today, and not the day that was sent.
+
+### What else was tried, and held
+- **Two copies of the server.** Sixty people opened, logged, poured and weighed at once, each on
+  their own jar. One `Idempotency-Key` was sent to both at once, for a use and for a delivery.
+  Deleting a jar raced with pouring from it, and canceling a class with logging for it. A token that
+  was revoked on one copy was refused by the other.
+- **Midnight in Thailand,** on a test's clock, a minute before and after: expiry, a top-up, a plan, a
+  forecast, an order, a use and a spill after a weighing, and a repeat of the day before's pouring.
+- **An upgrade and a restore.** The build of f869388 took 1,000 drawn requests, and this one took
+  2,000 more on that database, and 500 after `pg_dump` and `pg_restore`. Neither step moved a
+  balance, and nothing got 500.
+- **Database connections cut** during 400 top-ups. 24 got 503. All were sent again, and counted once.
+- **Sizes,** for 200 drawn products on both bases, against a separate model. They had corrections,
+  weighings, pots, discards, ties and free packages.
+- **Large inputs.** With 100,000 jars, a plan for 100 products, a forecast and an order each took
+  under a second. Correcting the opening above a line of 4,000 pots took 1.8 s, and so did eight
+  orders of 100 kg at once.
+- **Odd input.** Times such as 24:00, Thai and invisible names, a day that's sent twice, a chunked
+  body, another list's `next`, and a key that's reused by another person or for another request.
+
+Not tried: a request that's under way at midnight, and clocks that disagree on the day.
