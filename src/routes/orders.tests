@@ -113,6 +113,34 @@ test "a delivered order is opened in its order, after a jar that's entered singl
   })
 }
 
+test "a delivered order leaves no class short, whichever of two at one hour goes first" {
+  first = each(0..2)
+  with_server(() => {
+    facials = center.set_up()
+    large = add_package(facials.cream, "500", "600")
+    nails = School { ..facials, station: center.add_station("Nails"), package: large }
+    (small_jar, large_jar) = (facials.add_jar(in_days(400)), nails.add_jar(in_days(400)))
+    at_nine = [facials.add_class(in_days(0), "40"), nails.add_class(in_days(0), "40")]
+    later = facials.add_class(in_days(40), "600")
+    order = order_to(facials, 40)
+    expect jars_in(order, "lines") == [(facials.package, 1)]
+    expect order.json_at("cost_baht") == "200.00"
+    delivered = facials.deliver(jars_in(order, "lines")).int_at("containers.0.id")
+
+    for class in at_nine {
+      expect new_jars_for(facials, class) == ["#{small_jar} 40.00"]
+    }
+
+    expect facials.trainee.post("/containers/{small_jar}/open", "").status() == 200
+    for class in [at_nine[first], at_nine[1 - first]] {
+      expect facials.use(small_jar, class, "40").status() == 201
+    }
+
+    expect new_jars_for(facials, later) == ["#{large_jar} 500.00", "#{delivered} 100.00"]
+    expect facials.trainee.get("/classes/{later}/plan").json_at("products.0.short_g") == "0.00"
+  })
+}
+
 test "a large jar serves a class on its last day, and not on the next" {
   with_server(() => {
     school = set_up([(1, "250"), (14, "250")])

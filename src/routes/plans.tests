@@ -86,6 +86,33 @@ test "each product is planned from its own jars, starting at the class's station
   })
 }
 
+// The containers in a plan's `use_open` or `open_new`.
+fn picks_in(school: School, class: Int, list: Str) -> List<Int> {
+  (plan, path) = (school.trainee.get("/classes/{class}/plan"), "products.0.{list}")
+  List.filled_by(plan.int_at("{path}.size"), at => plan.int_at("{path}.{at}.container_id"))
+}
+
+test "sealed jars go by printed date, size and number, and only open ones by station" {
+  with_server(() => {
+    facials = set_up()
+    nails = School { ..facials, station: center.add_station("Nails") }
+    large = center.add_package(facials.cream, "500", "600")
+    w = School { ..nails, package: large }.add_jar("2028-04-04")
+    x = facials.add_jar("2028-04-04")
+    y = nails.add_jar("2028-04-04")
+    z = School { ..facials, package: large }.add_jar("2027-03-21")
+    class = nails.add_class("2027-03-01", "1200")
+    expect picks_in(nails, class, "open_new") == [z, x, y, w]
+
+    for jar in [x, y] {
+      expect nails.trainee.post("/containers/{jar}/open", "").status() == 200
+    }
+
+    expect picks_in(nails, class, "use_open") == [y, x]
+    expect picks_in(nails, class, "open_new") == [z, w]
+  })
+}
+
 test "a plan and a forecast open a single jar first, and then a delivery's in their order" {
   with_server(() => {
     school = set_up()
