@@ -1,6 +1,7 @@
 // Orders are judged by what happens when classes follow their real plans.
 import ./days { on }
 import ./expiry { Life }
+import ./plan
 
 const today = on("2027-03-01")
 
@@ -99,6 +100,62 @@ test "a delivered order leaves no class short, and opens and spoils as it says" 
   left = shelf.filter(stock => stock.id >= first_new)
   expect order.spoiled_g == forecast.spoiled_after(left, to).sum(stock => Grams(stock.remaining_g))
   expect order.spoiled_g + order.left_g == left.sum(stock => Grams(stock.remaining_g))
+}
+
+// Takes as much of each pick as is still there, and returns the grams that were found.
+fn follow(edit shelf: List<Stock>, sent: plan.Plan, day: Day) -> Grams {
+  var found: Grams = 0
+  for pick in sent.from_open + sent.from_sealed {
+    at = shelf.find_where(stock => stock.id == pick.stock.id) else continue
+    found += min(pick.grams, shelf[at].remaining_g)
+    if pick.grams >= shelf[at].remaining_g {
+      _ = shelf.remove(at)
+    } else {
+      shelf[at].remaining_g -= pick.grams
+      shelf[at].life = shelf[at].life.opened(day)
+    }
+  }
+
+  found
+}
+
+const orders_of_three = [[0, 1, 2], [0, 2, 1], [1, 0, 2], [1, 2, 0], [2, 0, 1], [2, 1, 0]]
+
+test "a delivered order leaves no class short, in whatever order a day's classes ask" (
+  sealed: [Few; 3],
+  other_jars: [SmallJar; 2],
+  needs: [UpToThree; 9],
+  offers: [SmallOffer; 2],
+  keeps: Few,
+) {
+  // Each of three stations has a sealed jar with the same date, and a class on each of three days.
+  jars = List.filled_by(3, at => {
+    SmallJar { grams: sealed[at], printed_in: 6, kept: :single, station_id: at }
+  })
+
+  classes = List.filled_by(9, at => SmallClass {
+    grams: needs[at],
+    days_later: if at is 3 | 6 { 2 } else { 0 },
+    station_id: at % 3,
+  })
+
+  supply = supply_of(jars + other_jars, classes, offers, keeps)
+  to = supply.last_class()
+  var shelf = supply.shelf_with(supply.jars_of(for_product(supply, to)), to)
+
+  // A class may bring a plan from before anyone began, and asks again if that falls short.
+  (turns, asks_early) = (orders_of_three[each(0..6)], each(false, true))
+  for day in supply.classes.chunks(3) {
+    at_dawn = copy shelf
+    for turn in turns {
+      class = day[turn]
+      seen = if asks_early { copy at_dawn } else { copy shelf }
+      sent = plan.for_class(seen, class.grams, class.day, class.station_id)
+      rest = class.grams - follow(edit shelf, sent, class.day)
+      sent_again = plan.for_class(shelf, rest, class.day, class.station_id)
+      expect follow(edit shelf, sent_again, class.day) == rest
+    }
+  }
 }
 
 // Adds each package in turn to the delivery, until no class is short.

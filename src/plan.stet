@@ -126,6 +126,18 @@ pub fn for_class(shelf: [Stock], need: Weight, day: Day, station_id: Int) -> Pla
   Plan { from_open, from_sealed, short_g }
 }
 
+// Which jars get opened, and so start to spoil, never hangs on where the class that asks is.
+pub proof fn any_station_opens_the_same_jars(
+  shelf: [Stock],
+  need: Weight,
+  day: Day,
+  here: Int,
+  there: Int,
+) {
+  claim for_class(shelf, need, day, here).from_sealed
+    == for_class(shelf, need, day, there).from_sealed
+}
+
 fn draw_in_turn(stocks: [Stock], need: Weight, station_id: Int) -> (List<Pick>, Weight) {
   claim picked(result.0) == min(need.units, held(stocks))
   claim picked(result.0) + result.1.units == need.units
