@@ -25,7 +25,8 @@ To allow it, rules 9 and 10 would have to let a mixed pot take the earliest date
 9. A jar and all of its pots have the same dates, even if someone pours during a correction.
 10. Nothing but an instructor's correction of the jar moves an opening's day.
 11. If an order's lines are delivered as listed, good through its last day, and classes follow their
-    plans, no class through that day is short of a product that was ordered.
+    plans, no class through that day is short of a product that was ordered, in whatever order a
+    day's classes ask.
 12. No cheaper delivery of packages on sale does that.
 13. A delivery is made whole or not at all.
 14. A top-up makes and loses nothing, even when many people pour and log at once.
@@ -74,9 +75,11 @@ To allow it, rules 9 and 10 would have to let a mixed pot take the earliest date
   spilled. A correction is refused if it would take any of a container's totals below zero, or
   raise the spills before the latest weighing to more than it found to be gone.
 - An expired container keeps its remainder until an instructor discards it.
-- A plan takes from any station: soonest to expire first, then the class's own station, then the
-  emptiest. But sealed jars from a delivery come after all others, lowest number first. It covers
-  what the class hasn't logged yet, and a past day's class has none.
+- A plan takes from any station. Open containers go by soonest to expire, then the class's own
+  station, then the emptiest, then the lowest number. Sealed jars that were entered singly go by
+  soonest printed date, then the smallest, then the lowest number, whatever the class's station.
+  Sealed jars from a delivery come after all others, lowest number first.
+- A plan covers what the class hasn't logged yet, and a past day's class has none.
 - A plan sets nothing aside for other classes. Two classes can be pointed at the same jar, and
   should ask again as they start.
 - A forecast runs the classes from today to the end of the break, and buys nothing. It lists what

@@ -207,7 +207,8 @@ be saved. Reading the right rows, locking them and saving the change are only te
 - No container is picked when it has expired, or twice, or for more than it holds.
 
 The planner behind it only picks an open or a sealed container once those of its kind that go before
-it are emptied. NOTES.md gives that order.
+it are emptied. NOTES.md gives that order. Which sealed jars it picks, and how much from each, is
+the same whatever the class's station.
 
 **The forecast**
 - Each class follows its plan, from what the one before it left of that product. What goes from the
@@ -258,7 +259,8 @@ The server checks that a replay's or an order's days are in order, and that none
 - That the routes hand the proved functions the rest of what they need, such as a forecast's and a
   replay's rows, a reading, or which entry is being corrected, and that they let a valid request in.
 - That a delivered order leaves no class short, that no other delivery does so for less, and that
-  its jars open and spoil as it says. Drawn shelves and classes are run through the real plans.
+  its jars open and spoil as it says. Drawn shelves and classes are run through the real plans, with
+  a day's classes asking in every order.
 - Turning a mix into the reply's lines, totals and `problem`, and that a delivery is saved whole and
   in order.
 - Roles, retries, and many people logging, correcting, pouring, topping up, weighing or delivering

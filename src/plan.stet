@@ -32,7 +32,7 @@ pub spec fn is_usable_and_sealed(stock: Stock, day: Day) -> Bool {
 pub spec fn held(stocks: [Stock]) -> Int { stocks.sum(stock => stock.remaining_g.units) }
 pub spec fn picked(picks: [Pick]) -> Int { picks.sum(pick => pick.grams.units) }
 
-spec fn goes_before(first: Stock, second: Stock, station_id: Int) -> Bool {
+spec fn goes_before(first: Stock, second: Stock, station_id: Int?) -> Bool {
   if first.is_delivered and first.life.opened_on is none {
     return second.is_delivered and second.life.opened_on is none and first.id < second.id
   }
@@ -42,11 +42,12 @@ spec fn goes_before(first: Stock, second: Stock, station_id: Int) -> Bool {
     return first.life.use_by() < second.life.use_by()
   }
 
-  if (first.station_id == station_id) != (second.station_id == station_id) {
-    return first.station_id == station_id
+  if station_id is some(own) and (first.station_id == own) != (second.station_id == own) {
+    return first.station_id == own
   }
 
-  first.remaining_g < second.remaining_g
+  if first.remaining_g != second.remaining_g { return first.remaining_g < second.remaining_g }
+  first.id < second.id
 }
 
 pub fn for_class(shelf: [Stock], need: Weight, day: Day, station_id: Int) -> Plan {
@@ -93,7 +94,7 @@ pub fn for_class(shelf: [Stock], need: Weight, day: Day, station_id: Int) -> Pla
 
   claim every pick in result.from_sealed {
     every stock in shelf {
-      if is_usable_and_sealed(stock, day) and goes_before(stock, pick.stock, station_id) {
+      if is_usable_and_sealed(stock, day) and goes_before(stock, pick.stock, station_id: none) {
         result.from_sealed.has(Pick { stock, grams: stock.remaining_g })
       }
     }
@@ -114,7 +115,7 @@ pub fn for_class(shelf: [Stock], need: Weight, day: Day, station_id: Int) -> Pla
   open = shelf.filter(stock => stock.life.is_open() and stock.life.is_good_on(day))
   (from_open, uncovered) = draw_in_turn(open, need, station_id)
   sealed = shelf.filter(stock => not stock.life.is_open() and stock.life.is_good_on(day))
-  (from_sealed, short_g) = draw_in_turn(sealed, uncovered, station_id)
+  (from_sealed, short_g) = draw_in_turn(sealed, uncovered, station_id: none)
   prove if shelf.all_distinct(stock => stock.id) { open.all_distinct(stock => stock.id) }
   prove if shelf.all_distinct(stock => stock.id) { sealed.all_distinct(stock => stock.id) }
   prove if shelf.all_distinct(stock => stock.id) {
@@ -138,7 +139,8 @@ pub proof fn any_station_opens_the_same_jars(
     == for_class(shelf, need, day, there).from_sealed
 }
 
-fn draw_in_turn(stocks: [Stock], need: Weight, station_id: Int) -> (List<Pick>, Weight) {
+// If a station is given, what's at hand there is preferred.
+fn draw_in_turn(stocks: [Stock], need: Weight, station_id: Int?) -> (List<Pick>, Weight) {
   claim picked(result.0) == min(need.units, held(stocks))
   claim picked(result.0) + result.1.units == need.units
   claim every pick in result.0 {
@@ -165,9 +167,9 @@ fn draw_in_turn(stocks: [Stock], need: Weight, station_id: Int) -> (List<Pick>, 
   draw(stocks.sorted_by(stock => turn_of(stock, station_id)), need)
 }
 
-// Whatever expires first goes first. Then comes what's at hand, and then what's nearest to empty.
+// Whatever expires first goes first. Then comes what's at hand, and then what holds the least.
 // But a delivery's sealed jars wait until last, and keep the order that they were bought for.
-fn turn_of(stock: Stock, station_id: Int) -> (Int, Bool, Int, Int) {
+fn turn_of(stock: Stock, station_id: Int?) -> (Int, Bool, Int, Int) {
   if stock.is_delivered and not stock.life.is_open() {
     return (Int.max_value(), false, 0, stock.id)
   }

@@ -85,18 +85,35 @@ test "each product runs by itself, and a pot is valued by its jar's package" {
   })
 }
 
-test "of two classes on one day, the earlier one opens the jar at its station" {
+test "of two classes on one day, the earlier one opens the first jar, wherever that is" {
   with_server(() => {
     facials = set_up()
     nails = School { ..facials, station: center.add_station("Nails") }
-    (_, at_nails) = (facials.add_jar(), nails.add_jar())
+    (at_facials, _) = (facials.add_jar(), nails.add_jar())
     _ = facials.add_class("2027-03-02", "10")
     earlier = nails.class_body("2027-03-02", "10").replace("09:00", "08:00")
     _ = created(nails.instructor.post("/classes", earlier))
 
     shown = nails.trainee.get("/breaks/{add_break_of(nails, "2027-03-20", "2027-05-16")}/forecast")
     expect shown.json_at("spoils_over_break.value_baht") == "160.00"
-    expect shown.int_at("spoils_over_break.containers.0.container_id") == at_nails
+    expect shown.int_at("spoils_over_break.containers.0.container_id") == at_facials
+  })
+}
+
+test "of two classes on one day, the earlier one starts on the open jar at its station" {
+  with_server(() => {
+    facials = set_up()
+    nails = School { ..facials, station: center.add_station("Nails") }
+    (_, at_nails) = (facials.add_open_jar(), nails.add_open_jar())
+
+    // This class has no jar at hand, so it takes the one that the earlier class left emptier.
+    _ = School { ..facials, station: center.add_station("Brows") }.add_class("2027-03-02", "10")
+    earlier = nails.class_body("2027-03-02", "10").replace("09:00", "08:00")
+    _ = created(nails.instructor.post("/classes", earlier))
+
+    shown = nails.trainee.get("/breaks/{add_break_of(nails, "2027-03-20", "2027-05-16")}/forecast")
+    expect shown.int_at("spoils_over_break.containers.1.container_id") == at_nails
+    expect shown.json_at("spoils_over_break.containers.1.grams") == "80.00"
   })
 }
 
