@@ -145,3 +145,8 @@ pub fn School.weigh(self, container: Int, gross_g: Str, tare_g: Str = "30") -> R
 pub fn redate(person: TestClient, container: Int, on: Str) -> Reply {
   person.put("/containers/{container}/opening", "\{\"on\":\"{on}\"}")
 }
+
+pub fn last_entry(container: Int) -> Int {
+  history = admin().get("/containers/{container}/entries")
+  history.int_at("items.{history.int_at("items.size") - 1}.id")
+}

@@ -1,7 +1,9 @@
 import keys
 import tasks
 import server/scenarios { Reply, TestClient, wait }
-import /src/center { School, balance, created, is_refused, redate, set_up, test_keys, with_server }
+import /src/center {
+  School, balance, created, is_refused, last_entry, redate, set_up, test_keys, with_server,
+}
 
 with scenarios
 with keys.Keys, keys.KeyChecks = test_keys()
@@ -603,18 +605,15 @@ test "a top-up adds to the same pot, and the plan sees the new amounts" {
   })
 }
 
-test "an empty pot can be topped up, and neither entry of a top-up can be corrected" {
+test "an empty pot can be topped up, and each container gets an entry" {
   with_server(() => {
     (school, jar, pot) = with_working_pot()
-    use = school.use(pot, school.add_class("2027-03-01", "50"), "50").int_at("entry_id")
+    expect school.use(pot, school.add_class("2027-03-01", "50"), "50").status() == 201
     expect status_of(pot) == "empty"
     expect school.top_up(jar, pot, "25.5").text_at("status") == "open"
     expect balance(pot) == "75.50 = 50.00 used + 0.00 wasted + 25.50 left"
     expect kinds_of_entries(pot) == "poured_in used poured_in"
     expect kinds_of_entries(jar) == "received opened poured_out poured_out"
-    for entry in [use + 1, use + 2] {
-      expect is_refused(amend(school.instructor, entry, "1"), "not_correctable")
-    }
   })
 }
 
@@ -778,5 +777,94 @@ test "a top-up that races with its pot's discard is either binned or left in the
     binned = if replies[pourer].status() == 201 { 60 } else { 50 }
     expect balance(pot) == "{binned}.00 = 0.00 used + {binned}.00 wasted + 0.00 left"
     expect balance(jar) == "{500 - binned}.00 = 0.00 used + 0.00 wasted + {500 - binned}.00 left"
+  })
+}
+
+// ## Correcting a pouring
+
+test "a mistyped top-up is corrected by its author, by either entry, and only once" {
+  with_server(() => {
+    (school, jar, pot) = with_working_pot()
+    expect school.top_up(jar, pot, "400").status() == 201
+    (poured_out, poured_in) = (last_entry(jar), last_entry(pot))
+    expect amend(center.add_person("Ploy", "trainee"), poured_out, "40").status() == 403
+    phone = school.trainee.with_header("idempotency-key", "k")
+    reply = amend(phone, poured_out, "40")
+    expect reply.status() == 201 and amend(phone, poured_out, "40").body == reply.body
+    expect reply.int_at("entry_id") == last_entry(jar) and reply.int_at("container.id") == jar
+    expect kinds_of_entries(jar) == "received opened poured_out poured_out corrected"
+    expect kinds_of_entries(pot) == "poured_in poured_in corrected"
+    mended = (
+      "410.00 = 0.00 used + 0.00 wasted + 410.00 left",
+      "90.00 = 0.00 used + 0.00 wasted + 90.00 left",
+    )
+    expect (balance(jar), balance(pot)) == mended
+
+    expect school.weigh(jar, "450", tare_g: "40").status() == 201
+    expect (balance(jar), balance(pot)) == mended
+    again = amend(school.trainee, poured_in, "40")
+    expect again.int_at("entry_id") == last_entry(pot) and again.int_at("container.id") == pot
+    expect (balance(jar), balance(pot)) == mended
+  })
+}
+
+test "correcting a top-up leaves a weighed remainder alone, and can't make the reading too heavy" {
+  with_server(() => {
+    (school, jar, pot) = with_working_pot()
+    expect school.top_up(jar, pot, "400").status() == 201
+    poured_out = last_entry(jar)
+    expect school.weigh(pot, "110", tare_g: "20").status() == 201
+    expect balance(pot) == "450.00 = 0.00 used + 360.00 wasted + 90.00 left"
+    before = whole_shelf()
+    expect is_refused(amend(school.trainee, poured_out, "39.99"), "does_not_fit")
+    expect whole_shelf() == before
+
+    expect amend(school.trainee, poured_out, "40").status() == 201
+    expect balance(jar) == "410.00 = 0.00 used + 0.00 wasted + 410.00 left"
+    expect balance(pot) == "90.00 = 0.00 used + 0.00 wasted + 90.00 left"
+    _ = school.add_jar()
+    plan = school.trainee.get("/classes/{school.add_class("2027-03-01", "200")}/plan")
+    expect plan.json_at("products.0.open_new") == "[]"
+  })
+}
+
+test "the pouring that filled a pot is corrected within what's left, or what was thrown away" {
+  with_server(() => {
+    (school, jar, pot) = with_working_pot()
+    filling = last_entry(pot)
+    expect school.use(pot, school.add_class("2027-03-01", "30"), "30").status() == 201
+    before = whole_shelf()
+    for grams in ["29.99", "500.01"] {
+      expect is_refused(amend(school.trainee, filling, grams), "does_not_fit")
+    }
+
+    expect whole_shelf() == before
+    expect amend(school.instructor, filling, "60").status() == 201
+    expect balance(jar) == "440.00 = 0.00 used + 0.00 wasted + 440.00 left"
+    expect balance(pot) == "60.00 = 30.00 used + 0.00 wasted + 30.00 left"
+
+    expect school.instructor.post("/containers/{pot}/discard", "").status() == 201
+    expect amend(school.trainee, filling, "45").text_at("container.status") == "discarded"
+    expect balance(jar) == "455.00 = 0.00 used + 0.00 wasted + 455.00 left"
+    expect balance(pot) == "45.00 = 30.00 used + 15.00 wasted + 0.00 left"
+  })
+}
+
+test "a pouring that's corrected to 0 leaves its pot and its dates, and holds back the opening" {
+  with_server(() => {
+    school = set_up()
+    jar = school.add_jar()
+    pot = created(school.decant(jar, "40"))
+    wait(48h)
+    expect amend(school.trainee, last_entry(jar), "0").status() == 201
+    expect balance(jar) == "100.00 = 0.00 used + 0.00 wasted + 100.00 left"
+    expect balance(pot) == "0.00 = 0.00 used + 0.00 wasted + 0.00 left"
+    expect (status_of(jar), status_of(pot)) == ("open", "empty")
+    for id in [jar, pot] {
+      expect school.trainee.get("/containers/{id}").text_at("opened_on") == "2027-03-01"
+      expect is_refused(amend(school.trainee, last_entry(id), "1"), "not_correctable")
+    }
+
+    expect is_refused(redate(school.instructor, jar, "2027-03-02"), "not_yet_open")
   })
 }
