@@ -3,7 +3,7 @@ import json
 import keys
 import server/scenarios { Reply, wait }
 import ./amounts { Grams }
-import ./center { School, balance, created, is_refused, set_up, test_keys, with_server }
+import ./center { School, balance, created, is_refused, last_entry, set_up, test_keys, with_server }
 
 with scenarios
 with keys.Keys, keys.KeyChecks = test_keys()
@@ -110,10 +110,14 @@ const dates: List<Text> = ["2027-03-01", "2027-02-28", "2027-02-27", "2027-02-26
 
 data Line { entry: Int = 0, is_use: Bool, days_late: Few, grams: Int, is_weighed: Bool = false }
 
+// One container's side of a pouring. `gained` is below zero for the source.
+data Side { entry: Int, is_source: Bool, gained: Int, is_weighed: Bool = false }
+
 // The books of a container. `gone` is what its latest weighing found.
 data Books {
   contents: Int = 100,
   lines: List<Line> = [],
+  pourings: List<Side> = [],
   gone: Int? = none,
   is_discarded: Bool = false,
 }
@@ -175,6 +179,7 @@ fn Books.try_step(edit self, school: School, jar: Int, classes: [Int], step: Ste
     :weigh(left) => {
       next.gone = @contents - left
       for edit line in next.lines { line.is_weighed = true }
+      for edit side in next.pourings { side.is_weighed = true }
       school.weigh(jar, "{left}", tare_g: "0")
     }
   }
@@ -274,5 +279,99 @@ test "a pot's totals follow from its entries, however it's topped up" (steps: [P
     }
 
     books.check_replay(school)
+  })
+}
+
+// ## Pourings that may be wrong
+
+type Which = Int where 0 <= it <= 1
+
+// Each is done to one of two pots. It's the source of a pouring, and its entry is the one named in
+// a correction.
+type PairStep = pour(grams: Amount) | correct_pouring(which: Few, grams: Some) | other(Step)
+
+// Two pots, and their books. The first was filled from a jar, and the second from the first.
+data Pair { ids: [Int; 2], books: [Books; 2] }
+
+fn Pair.add_pouring(edit self, source: Which, grams: Int) {
+  for at, id in @ids {
+    gained = if at == source { -grams } else { grams }
+    @books[at].contents += gained
+    @books[at].pourings.push(Side { entry: last_entry(id), is_source: at == source, gained })
+  }
+}
+
+// The books as they'd be if the pouring had been typed as `grams`. The scale read what it read, so
+// a weighing since would have found that much more or less to be gone.
+fn Books.retyped(self, which: Int, grams: Int) -> Books {
+  var next = copy self
+  edit side = next.pourings[which]
+  side.gained = if side.is_source { -grams } else { grams }
+  more = side.gained - @pourings[which].gained
+  if side.is_weighed { next.gone = @gone.map(gone => gone + more) }
+  next.contents += more
+  next
+}
+
+fn Pair.can_retype(self, which: Int, grams: Int) -> Bool {
+  @books.all(books => books.retyped(which, grams).can_follow(books))
+}
+
+fn Pair.try_correction(edit self, school: School, named: Which, which: Int, grams: Int) {
+  path = "/entries/{@books[named].pourings[which].entry}/corrections"
+  reply = school.trainee.post(path, "\{\"grams\":{grams}}")
+  if not @can_retype(which, grams) {
+    expect is_refused(reply, "does_not_fit")
+    return
+  }
+
+  expect reply.status() == 201 and reply.int_at("container.id") == @ids[named]
+  for edit books in @books { books = books.retyped(which, grams) }
+}
+
+fn Pair.try_step(edit self, school: School, classes: [Int], pot: Which, step: PairStep) {
+  match step {
+    :pour(grams) => {
+      is_allowed = grams <= @books[pot].left() and not @books.any(books => books.is_discarded)
+      expect school.top_up(@ids[pot], @ids[1 - pot], "{grams}").status()
+        == if is_allowed { 201 } else { 409 }
+      if is_allowed { @add_pouring(pot, grams) }
+    }
+    :correct_pouring(drawn, grams) => {
+      // Drawn amounts seldom land on a limit, so this first tries both sides of each.
+      which = drawn % @books[pot].pourings.size
+      fitting = List.filled_by(101, each => each).filter(each => @can_retype(which, each))
+      (least, most) = (fitting[0], fitting[fitting.size - 1])
+      was = @books[pot].pourings[which].gained.abs()
+      for tried in [max(least - 1, 0), least, most + 1, most, was, grams] {
+        @try_correction(school, pot, which, tried)
+        expect @ids.map(id => balance(id)) == @books.map(books => books.balance())
+      }
+    }
+    :other(other) => @books[pot].try_step(school, @ids[pot], classes, other)
+  }
+
+  expect @ids.map(id => balance(id)) == @books.map(books => books.balance())
+}
+
+test "two pots' totals follow from their entries, however the pourings were mistyped" (
+  in_use: [(Which, PairStep); 12],
+  first_binned: Which,
+  in_bin: [[(Which, PairStep); 3]; 2],
+) {
+  set_time_limit(5m)
+  with_server(() => {
+    school = set_up()
+    first = created(school.decant(school.add_open_jar("2027-02-26"), "100"))
+    second = created(school.decant(first, "50"))
+    classes = dates.map(day => school.add_class(day, "1"))
+    var pair = Pair { ids: [first, second], books: [Books {}, Books { contents: 0 }] }
+    pair.add_pouring(source: 0, grams: 50)
+    for (pot, step) in in_use { pair.try_step(school, classes, pot, step) }
+    for at, binned in [first_binned, 1 - first_binned] {
+      expect school.instructor.post("/containers/{pair.ids[binned]}/discard", "").status() == 201
+      pair.books[binned].is_discarded = true
+      for (pot, step) in in_bin[at] { pair.try_step(school, classes, pot, step) }
+    }
   })
 }
