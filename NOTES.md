@@ -29,7 +29,8 @@ To allow it, rules 9 and 10 would have to let a mixed pot take the earliest date
     day's classes ask.
 12. No cheaper delivery of packages on sale does that.
 13. A delivery is made whole or not at all.
-14. A top-up makes and loses nothing, even when many people pour and log at once.
+14. A top-up, or a correction of any pouring, makes and loses nothing, even when many people pour,
+    log and correct at once.
 
 ## Other rules
 - Years run from 2000 to 2199, so a Buddhist year such as 2570 is refused.
@@ -47,8 +48,10 @@ To allow it, rules 9 and 10 would have to let a mixed pot take the earliest date
 - A weighing or a discard with any `on` but today, in its query or its body, gets 400. So does a
   discard whose body is neither empty nor a JSON object, since that could hide a day.
 - A use goes by its class, and ignores an `?on=`.
-- Decanting fills a new pot or tops one up, and can't be corrected. What's poured leaves the
-  source's contents and becomes the pot's.
+- Decanting fills a new pot or tops one up. What's poured leaves the source's contents and becomes
+  the pot's.
+- A pouring can be corrected even if its containers have expired. Only today's totals and each
+  container's latest weighing limit that, and not what a container held in between.
 - A pot that's topped up keeps its `poured_from`. A null `station_id` or `tare_g` counts as not sent.
 - A top-up gets `other_jar` only if nothing else refuses it.
 - A pouring can't be backdated, so an `?on=` that isn't today gets 400. To date a sealed jar's
@@ -66,7 +69,7 @@ To allow it, rules 9 and 10 would have to let a mixed pot take the earliest date
   later one spreads one class's excess over the classes since.
 - Missing product, which a weighing can't find and nobody has logged, is waste.
 - A pot goes by its own weighings, and not by its source's.
-- A correction changes the remainder only if the container hasn't been weighed or thrown away since
+- A correction changes a container's remainder only if that hasn't been weighed or thrown away since
   the entry that it corrects, and that entry wasn't already weighed.
 - Nothing more can be logged for a container that has been thrown away, even for an earlier day.
 - A discard bins what the books have left. A later correction that would have changed that amount

@@ -58,7 +58,7 @@ but a trainee. Amounts are grams and baht, to two places. Days are YYYY-MM-DD, i
 | `POST /containers/:id/decant` | all | `grams`, and a new pot's `station_id?` and `tare_g?`, or the pot to top up, `into?` |
 | `POST /containers/:id/weighings` | instructor | `gross_g`, `tare_g?`. Weighing a sealed jar finds its tare |
 | `POST /containers/:id/discard` | instructor | What's left becomes waste |
-| `POST /entries/:id/corrections` | its author, instructor | The `grams` that a use or a spill should have been |
+| `POST /entries/:id/corrections` | its author, instructor | The `grams` that a use, a spill or a pouring should have been |
 | `POST /classes`, `PUT`, `DELETE /classes/:id` | instructor | `title`, `station_id`, `day`, `starts_at`, and up to 100 `needs` of `product_id` and `grams` for the whole class |
 | `POST /breaks`, `DELETE /breaks/:id` | instructor | `first_day`, `last_day` |
 | `GET /classes/:id/plan` | all | Which containers to use, and what's short |
@@ -97,7 +97,23 @@ So when you start another jar, fill a new pot. NOTES.md asks the owner about thi
 | A pot that has been thrown away | 409 `discarded` |
 | A pot from another jar, even if it's empty or has the same dates | 409 `other_jar` |
 
-The source is refused as in any pouring, and a top-up can't be backdated or corrected.
+The source is refused as in any pouring, and a top-up can't be backdated.
+
+## Correcting a pouring
+Send the `grams` that it should have been, even 0, to `POST /entries/:id/corrections`. Name either
+the source's `poured_out` entry or the pot's `poured_in`, which `GET /containers/:id/entries` lists.
+It may have filled a new pot or topped one up. The difference moves between the two containers'
+contents, each gets a `corrected` entry, and the reply has the named entry's container.
+
+- Each one's remainder moves too, unless it has been weighed since the pouring. Then the remainder
+  stays, and missing product and use are worked out again, as in a weighing.
+- Where a container has been thrown away, what the discard binned stands in for its remainder.
+- It gets `does_not_fit`, and changes neither, if a total would fall below zero, or a latest weighing
+  would then have been `too_heavy`.
+- No date changes. A pot stays on the books, and the pouring still holds back an opening.
+
+**A pouring that was entered before this was possible gets `not_correctable`,** since older builds
+didn't record which two entries belong together.
 
 ## Ordering, and taking in a delivery
 An order says what to buy for the classes from today through `to`. Stock in hand goes first, as in a
@@ -136,7 +152,7 @@ A pot gets `is_a_pot`, and a jar that was never opened gets `sealed`. A future d
 after the printed date gets `expired`. The day may always move earlier, and use that then falls
 after the last good day stays on the books. Moving it later gets `not_yet_open` if it would fall
 after any use, spill, pouring, weighing or discard of the jar or its pots. A use goes by its class's
-day and a spill by its own, even if corrected to 0. A sealed jar's weighing doesn't count.
+day and a spill by its own. What's corrected to 0 still counts, but a sealed jar's weighing doesn't.
 
 ## Use and spills that are logged after a weighing
 A use is *already weighed* if its class's day is earlier than the day of the container's latest

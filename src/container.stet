@@ -27,7 +27,7 @@ pub type Container {
       and @life.keeps_days == old @life.keeps_days
       and (@is_discarded or not old @is_discarded)
   }
-  claim every method except [top_up] { @contents_g <= old @contents_g }
+  claim every method except [top_up, correct_pouring] { @contents_g <= old @contents_g }
   claim every method except [redate] {
     old @life.opened_on is none or @life.opened_on == old @life.opened_on
   }
@@ -132,7 +132,7 @@ pub fn Container.use(edit self, grams: Portion, day: Day, weighed_on: Day?) {
   if not @life.is_good_on(day) { fail Refusal.expired }
   if is_already_weighed(day, weighed_on) {
     if grams > @contents_g - @logged_g { fail Refusal.not_enough }
-    self = @rebalanced(@logged_g + grams, @binned_g, @remaining_g)
+    self = @rebalanced(@contents_g, @logged_g + grams, @binned_g, @remaining_g)
     return
   }
 
@@ -174,8 +174,8 @@ pub fn Container.spill(edit self, grams: Portion, day: Day, history: History) {
   opened = @life.opened_on else fail Refusal.sealed
   if day < opened { fail Refusal.not_yet_open }
   if is_already_weighed(day, history.latest?.day) {
-    if grams > @room_for_weighed_spills(history) { fail Refusal.not_enough }
-    self = @rebalanced(@logged_g, @binned_g + grams, @remaining_g)
+    if grams > @room_in_weighing(history) { fail Refusal.not_enough }
+    self = @rebalanced(@contents_g, @logged_g, @binned_g + grams, @remaining_g)
     return
   }
 
@@ -185,7 +185,7 @@ pub fn Container.spill(edit self, grams: Portion, day: Day, history: History) {
 }
 
 // What the latest weighing found to be gone, less the spills before it.
-fn Container.room_for_weighed_spills(self, history: History) -> Grams {
+fn Container.room_in_weighing(self, history: History) -> Grams {
   @used_g + @missing_g - history.unweighed_g
 }
 
@@ -314,7 +314,7 @@ pub fn Container.weigh(edit self, gross: Weight, new_tare: Weight?) {
   tare = (new_tare else @tare_g) else fail Refusal.tare_unknown
   if gross < tare { fail Refusal.too_light }
   if gross - tare > @contents_g - @binned_g { fail Refusal.too_heavy }
-  self = @rebalanced(@logged_g, @binned_g, remaining: gross - tare)
+  self = @rebalanced(@contents_g, @logged_g, @binned_g, remaining: gross - tare)
   @tare_g = tare
 }
 
@@ -379,7 +379,7 @@ pub fn Container.correct(edit self, mistake: Mistake, by: Adjustment, history: H
   var logged: Grams = @logged_g, spilled = @binned_g - discarded, left = @remaining_g + discarded
   if mistake.is_use { logged += by } else { spilled += by }
   if has_scale_seen(mistake.entry_id, mistake.day, history.latest) {
-    room = if mistake.is_use { @contents_g - @logged_g } else { @room_for_weighed_spills(history) }
+    room = if mistake.is_use { @contents_g - @logged_g } else { @room_in_weighing(history) }
     if by > 0 and by > room { fail Refusal.does_not_fit }
   } else {
     left -= by
@@ -390,7 +390,35 @@ pub fn Container.correct(edit self, mistake: Mistake, by: Adjustment, history: H
   }
 
   still_discarded: Grams = if @is_discarded { left } else { 0 }
-  self = @rebalanced(logged, spilled + still_discarded, left - still_discarded)
+  self = @rebalanced(@contents_g, logged, spilled + still_discarded, left - still_discarded)
+  still_discarded - discarded
+}
+
+// Corrects this container's half of a pouring, whose entry is given. Its contents change `by` that
+// much, and the other container's by the opposite. As in `correct`, what a discard binned stands in
+// for the remainder, and this returns how much that changes by.
+pub fn Container.correct_pouring(
+  edit self,
+  entry_id: Int,
+  by: Adjustment,
+  history: History,
+) -> Grams {
+  require history.discarded_g <= @binned_g
+
+  // No jar holds more than 100 kg, so any more would take the other container below zero.
+  contents = Weight.of(@contents_g + by) else fail Refusal.does_not_fit
+  discarded: Grams = if @is_discarded { history.discarded_g } else { 0 }
+  var left = @remaining_g + discarded
+  if history.latest is some(weighing) and entry_id < weighing.entry_id {
+    if by < 0 and -by > @room_in_weighing(history) { fail Refusal.does_not_fit }
+  } else {
+    left += by
+  }
+
+  if left < 0 { fail Refusal.does_not_fit }
+  still_discarded: Grams = if @is_discarded { left } else { 0 }
+  binned = @binned_g - discarded + still_discarded
+  self = @rebalanced(contents, @logged_g, binned, left - still_discarded)
   still_discarded - discarded
 }
 
@@ -400,13 +428,20 @@ pub fn has_scale_seen(entry_id: Int, day: Day, latest: Weighing?) -> Bool {
 }
 
 // What's neither left nor binned is use, as far as the log goes, and the rest is missing.
-fn Container.rebalanced(self, logged: Total, binned: Weight, remaining: Weight) -> Container {
-  require binned + remaining <= @contents_g, not @is_discarded or remaining == 0
+fn Container.rebalanced(
+  self,
+  contents: Weight,
+  logged: Total,
+  binned: Weight,
+  remaining: Weight,
+) -> Container {
+  require binned + remaining <= contents, not @is_discarded or remaining == 0
 
-  gone = @contents_g - binned - remaining
+  gone = contents - binned - remaining
   used = min(logged, gone)
   Container {
     ..self,
+    contents_g: contents,
     logged_g: logged,
     used_g: used,
     binned_g: binned,

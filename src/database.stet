@@ -190,5 +190,15 @@ pub Migrations is db.Schema {
           add constraint pots_are_not_delivered check (not is_delivered or poured_from is null)
         """,
     ),
+
+    // A `poured_in` entry names the `poured_out` that's the other half of its pouring.
+    db.step(
+      "add_poured_out_id",
+      """
+        alter table entry add poured_out_id bigint references entry;
+        create unique index entry_by_poured_out on entry (poured_out_id)
+          where poured_out_id is not null
+        """,
+    ),
   ]
 }

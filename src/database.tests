@@ -102,3 +102,18 @@ test "a spill from before spills had days goes by when it was logged, and older 
     expect balance(1) == "60.00 = 0.00 used + 8.00 wasted + 52.00 left"
   })
 }
+
+test "an older build's pouring can't be corrected, but a new one between its containers can" {
+  test_db.run(main.main, Migrations.steps[..15], inserts: [older_rows], scene: () => {
+    expect admin().post("/containers/1/decant", `{"grams":40,"into":2}`).status() == 201
+    for older in [4, 5] {
+      reply = admin().post("/entries/{older}/corrections", `{"grams":4}`)
+      expect is_refused(reply, "not_correctable")
+    }
+
+    path = "/entries/{center.last_entry(1)}/corrections"
+    expect admin().post(path, `{"grams":4}`).status() == 201
+    expect balance(1) == "56.00 = 0.00 used + 5.00 wasted + 51.00 left"
+    expect balance(2) == "44.00 = 0.00 used + 0.00 wasted + 44.00 left"
+  })
+}

@@ -57,6 +57,7 @@ pub data Reason {
   spilled_on: Day? = none,
   corrects: Int? = none,
   corrects_discard_by: Grams = 0,
+  poured_out_id: Int? = none,  // for a `poured_in`, the entry of its source
   old_opened_on: Day? = none,
   new_opened_on: Day? = none,
 }
@@ -109,10 +110,11 @@ fn insert(
   row.required(tx.execute_one<Int>("""
     insert into {access.entries_for(caller)}
       (container_id, kind, account_id, class_id, spilled_on, corrects, old_opened_on, new_opened_on,
-      contents_g, used_g, wasted_g, logged_g, binned_g)
+      poured_out_id, contents_g, used_g, wasted_g, logged_g, binned_g)
     values (
       {container_id}, {reason.kind}, {access.account_id(caller)}, {reason.class_id},
       {reason.spilled_on}, {reason.corrects}, {reason.old_opened_on}, {reason.new_opened_on},
+      {reason.poured_out_id},
       {change.contents_g}, {change.used_g}, {change.wasted_g}, {change.logged_g}, {change.binned_g})
     returning id
     """))
@@ -146,10 +148,20 @@ pub fn discarded_from(edit tx: Tx, container_id: Int) -> Weight {
   amount_of(edit tx, discard_of(edit tx, container_id))
 }
 
-// What a use, a spill or a discard comes to, after any corrections.
+// The other container's entry for the same pouring. Older builds didn't record which that is.
+pub fn other_half(edit tx: Tx, entry: Entry) -> Entry? {
+  tx.one<Entry>("""
+    select * from {access.entries()}
+    where poured_out_id = {entry.id}
+      or id = (select own.poured_out_id from {access.entries()} own where own.id = {entry.id})
+    """)
+}
+
+// What a use, a spill, a discard or half of a pouring comes to, after any corrections. What was
+// poured out is below zero.
 pub fn amount_of(edit tx: Tx, entry: Entry) -> Grams {
   row.required(tx.one<Grams>("""
-    select coalesce(sum(logged_g + binned_g), 0) from {access.entries()}
+    select coalesce(sum(logged_g + binned_g + contents_g), 0) from {access.entries()}
     where id = {entry.id} or corrects = {entry.id}
     """))
 }

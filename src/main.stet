@@ -46,16 +46,24 @@ claim before shelf.record(_, _, was, now, reason) inside db.change {
   }
 }
 
-// The same goes for a spill, by its own day.
+// The same goes for a spill, by its own day. A pouring's correction, which changes the contents
+// too, goes by whether the weighing was entered after it.
 claim before shelf.record(_, _, was, now, reason) inside db.change {
   if reason.kind is :spilled | :corrected
       and reason.class_id is none
       and now.remaining_g != was.container.remaining_g {
-    reason.spilled_on is some(day)
-      and ((last days.today returned today and day == today)
+    if reason.spilled_on is some(day) {
+      (last days.today returned today and day == today)
         or (last ledger.latest_weighing(_, asked) returned latest
           and asked == was.id.value
-          and if latest is some(weighing) { weighing.day <= day }))
+          and if latest is some(weighing) { weighing.day <= day })
+    } else {
+      now.contents_g != was.container.contents_g
+        and reason.corrects is some(pouring)
+        and last ledger.latest_weighing(_, asked) returned latest
+        and asked == was.id.value
+        and if latest is some(weighing) { weighing.entry_id <= pouring }
+    }
   }
 }
 

@@ -32,6 +32,8 @@ fn busy_school(name: Str) -> Customer {
   _ = school.trainee.post("/containers/{jar}/spills", `{"grams":1,"on":"2027-03-01"}`)
   pot = center.created(school.decant(jar, "10"))
   expect school.top_up(jar, pot, "1").status() == 201
+  top_up = "/entries/{center.last_entry(pot)}/corrections"
+  expect school.trainee.post(top_up, `{"grams":2}`).status() == 201
   _ = school.weigh(jar, "110")
   discard = "/containers/{school.add_jar()}/discard?on=2027-03-01"
   expect school.instructor.post(discard, "").status() == 201

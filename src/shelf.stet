@@ -30,20 +30,20 @@ pub fn lock(edit tx: Tx, caller: SignedIn<Text>, id: Int) -> Shelved {
   error.found(tx.find_for_update<Shelved>(access.containers_for(caller), id))
 }
 
-// Reads a top-up's source and its pot, if there is one. They're locked in the order of their
-// numbers, so that two people who pour opposite ways don't wait for each other.
+// Reads both containers of a pouring, though the second may not exist. They're locked in the order
+// of their numbers, so that two people who pour opposite ways don't wait for each other.
 pub fn lock_both(
   edit tx: Tx,
   caller: SignedIn<Text>,
-  source_id: Int,
-  pot_id: Int,
+  id: Int,
+  other_id: Int,
 ) -> (Shelved, Shelved?) {
   locked = tx.all<Shelved>("""
-    select * from {access.containers_for(caller)} where id in ({source_id}, {pot_id})
+    select * from {access.containers_for(caller)} where id in ({id}, {other_id})
     order by id for no key update
     """)
-  source = error.found(locked.first_where(each => each.id.value == source_id))
-  (source, locked.first_where(each => each.id.value == pot_id))
+  first = error.found(locked.first_where(each => each.id.value == id))
+  (first, locked.first_where(each => each.id.value == other_id))
 }
 
 // The jar that a pot came from, however many pourings away. A jar is its own.
@@ -66,7 +66,14 @@ pub fn stock_of(edit tx: Tx, product_id: Int) -> List<Stock> {
     """)
 }
 
-pub fn add(edit tx: Tx, caller: SignedIn<Text>, labels: Labels, container: Container) -> Shelved {
+// Adds a sealed jar, or a pot that was just filled, with the entry that starts its history.
+pub fn add(
+  edit tx: Tx,
+  caller: SignedIn<Text>,
+  labels: Labels,
+  container: Container,
+  reason: Reason,
+) -> Shelved {
   life = container.life
   added = row.required(tx.execute_one<Shelved>("""
     insert into {access.containers_for(caller)} (
@@ -81,7 +88,6 @@ pub fn add(edit tx: Tx, caller: SignedIn<Text>, labels: Labels, container: Conta
     returning *
     """))
   change = Change { contents_g: container.contents_g }
-  reason = Reason { kind: if labels.poured_from is none { :received } else { :poured_in } }
   _ = ledger.add(edit tx, caller, added.id.value, reason, change)
   added
 }

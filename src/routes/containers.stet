@@ -65,7 +65,9 @@ fn NewJar.checked(self, edit tx: Tx) -> (Labels, Container) {
 
 fn receive(employee: Employee, edit tx: Tx, new: NewJar) -> Created<ContainerView> {
   (labels, jar) = new.checked(edit tx)
-  Created(shelf.add(edit tx, employee.caller, labels, jar).view(days.today()))
+  Created(
+    shelf.add(edit tx, employee.caller, labels, jar, Reason { kind: :received }).view(days.today())
+  )
 }
 
 const most_jars = 1000

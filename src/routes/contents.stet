@@ -132,9 +132,10 @@ fn decant(
     fail shelf.refused(refusal)
   }
 
-  _ = shelf.record(edit tx, caller, before, source, Reason { kind: :poured_out })
+  poured_out = shelf.record(edit tx, caller, before, source, Reason { kind: :poured_out })
   labels = Labels { ..before.labels, poured_from: id, station_id, is_delivered: false }
-  Created(shelf.add(edit tx, caller, labels, pot).view(today))
+  reason = Reason { kind: :poured_in, poured_out_id: poured_out.entry_id }
+  Created(shelf.add(edit tx, caller, labels, pot, reason).view(today))
 }
 
 // Pouring opens a sealed jar, which would expire late if an earlier day were ignored.
@@ -202,8 +203,9 @@ fn top_up(
     fail shelf.refused(:other_jar)
   }
 
-  _ = shelf.record(edit tx, caller, from, source, Reason { kind: :poured_out })
-  shelf.record(edit tx, caller, into, pot, Reason { kind: :poured_in }).container
+  poured_out = shelf.record(edit tx, caller, from, source, Reason { kind: :poured_out })
+  reason = Reason { kind: :poured_in, poured_out_id: poured_out.entry_id }
+  shelf.record(edit tx, caller, into, pot, reason).container
 }
 
 data Reading is Json { gross_g: Weight, tare_g: Weight?, on: Day? }
@@ -222,19 +224,15 @@ fn weigh(
   Created(shelf.record(edit tx, instructor.caller, before, container, Reason { kind: :weighed }))
 }
 
-// What a use or a spill should have been, which is 0 if it never happened.
+// What a use, a spill or a pouring should have been, which is 0 if it never happened.
 data Correction is Json { grams: Weight }
 
 fn correct(caller: SignedIn<Text>, edit tx: Tx, id: Int, right: Correction) -> Created<Logged> {
-  // The log moves once, by just the difference from what the entry came to.
-  claim shelf.record.calls.size <= 1
-  claim if succeeds { shelf.record returned _ }
-  claim before shelf.record(_, _, was, now, why) {
-    why.corrects == some(id)
-      and (was.container.is_discarded or why.corrects_discard_by == 0)
-      and last ledger.amount_of returned wrong
-      and now.logged_g + now.binned_g + wrong
-        == was.container.logged_g + was.container.binned_g + right.grams + why.corrects_discard_by
+  // What was sent is handed on once.
+  claim correct_use_or_spill.calls.size + correct_pouring.calls.size <= 1
+  claim if succeeds {
+    correct_use_or_spill(grams: right.grams) returned _
+      or correct_pouring(grams: right.grams) returned _
   }
 
   entry = error.found(tx.find<Entry>(access.entries(), id))
@@ -242,8 +240,31 @@ fn correct(caller: SignedIn<Text>, edit tx: Tx, id: Int, right: Correction) -> C
     fail error.forbidden("only an instructor may correct someone else's entry")
   }
 
-  if entry.kind is not :used | :spilled {
-    fail error.conflict("only a use or a spill can be corrected", code: "not_correctable")
+  match entry.kind {
+    :used | :spilled => Created(correct_use_or_spill(caller, edit tx, entry, right.grams))
+    :poured_out | :poured_in => Created(correct_pouring(caller, edit tx, entry, right.grams))
+    else => fail error.conflict(
+      "only a use, a spill or a pouring can be corrected",
+      code: "not_correctable",
+    )
+  }
+}
+
+fn correct_use_or_spill(
+  caller: SignedIn<Text>,
+  edit tx: Tx,
+  entry: Entry,
+  grams: Weight,
+) -> Logged {
+  // The log moves once, by just the difference from what the entry came to.
+  claim shelf.record.calls.size <= 1
+  claim if succeeds { shelf.record returned _ }
+  claim before shelf.record(_, _, was, now, why) {
+    why.corrects == some(entry.id)
+      and (was.container.is_discarded or why.corrects_discard_by == 0)
+      and last ledger.amount_of returned wrong
+      and now.logged_g + now.binned_g + wrong
+        == was.container.logged_g + was.container.binned_g + grams + why.corrects_discard_by
   }
 
   before = shelf.lock(edit tx, caller, entry.container_id)
@@ -252,9 +273,9 @@ fn correct(caller: SignedIn<Text>, edit tx: Tx, id: Int, right: Correction) -> C
     none => entry.day_of_spill()
   }
 
-  mistake = Mistake { entry_id: id, day, is_use: entry.class_id is not none }
+  mistake = Mistake { entry_id: entry.id, day, is_use: entry.class_id is not none }
   history = history_of(edit tx, before)
-  by = right.grams - ledger.amount_of(edit tx, entry)
+  by = grams - ledger.amount_of(edit tx, entry)
   var container = copy before.container
   corrects_discard_by = container.correct(mistake, by, history) catch refusal {
     fail shelf.refused(refusal)
@@ -264,11 +285,40 @@ fn correct(caller: SignedIn<Text>, edit tx: Tx, id: Int, right: Correction) -> C
     kind: :corrected,
     class_id: entry.class_id,
     spilled_on: if mistake.is_use { none } else { day },
-    corrects: id,
+    corrects: entry.id,
     corrects_discard_by,
   }
 
-  Created(shelf.record(edit tx, caller, before, container, reason))
+  shelf.record(edit tx, caller, before, container, reason)
+}
+
+// Returns the named entry's container. If either half is refused, the transaction undoes the other.
+fn correct_pouring(caller: SignedIn<Text>, edit tx: Tx, named: Entry, grams: Weight) -> Logged {
+  other = ledger.other_half(edit tx, named)
+    else fail error.conflict("that pouring is too old to be corrected", code: "not_correctable")
+  (own, others) = shelf.lock_both(edit tx, caller, named.container_id, other.container_id)
+  gained = if named.kind is :poured_in { Grams(grams) } else { -Grams(grams) }
+  by = gained - ledger.amount_of(edit tx, named)
+  logged = correct_half(caller, edit tx, own, named.id, by)
+  _ = correct_half(caller, edit tx, row.required(others), other.id, -by)
+  logged
+}
+
+fn correct_half(
+  caller: SignedIn<Text>,
+  edit tx: Tx,
+  before: Shelved,
+  entry_id: Int,
+  by: Grams,
+) -> Logged {
+  history = history_of(edit tx, before)
+  var container = copy before.container
+  corrects_discard_by = container.correct_pouring(entry_id, by, history) catch refusal {
+    fail shelf.refused(refusal)
+  }
+
+  reason = Reason { kind: :corrected, corrects: entry_id, corrects_discard_by }
+  shelf.record(edit tx, caller, before, container, reason)
 }
 
 fn history_of(edit tx: Tx, shelved: Shelved) -> History {
