@@ -192,15 +192,22 @@ be saved. Reading the right rows, locking them and saving the change are only te
 - A top-up moves just its grams from the source's contents and remainder to the pot's, and both
   halves are recorded once. It's only accepted if the two have the same dates, are still good, and
   were found to come from one jar. Finding that jar is only tested.
+- A pouring's correction that succeeds is recorded once for each container. The named entry comes to
+  what was sent, and what one container's contents gain, the other's lose. No date or logged use
+  changes, and nor does a remainder that has been weighed since. Finding the other entry, and that a
+  refusal changes neither container, are only tested.
+- Correcting a top-up to an amount that could have been poured comes to the same as having typed
+  that, if all that happened in between is that the pot was weighed or thrown away. It's refused
+  just when that weighing would have been.
 - Contents equal use, waste and remainder exactly, after every kind of change.
 - A container accepts a change exactly when its dates, amounts and history allow. A route's other
   refusals, such as for a role or a class that hasn't met, are only tested.
 - A right weighing that gives its tare undoes a wrong one, if nothing has happened in between.
 - Raising a use is the same as logging the extra grams, if the container hasn't been weighed since
   the use was logged, and would still take use for that day.
-- A correction of an amount can be taken back if nothing has happened since, unless that would raise
+- A correction of a use or a spill can be taken back if nothing has happened since, unless that would raise
   the logged use past the contents, or a spill past what the scale found to be gone.
-- A correction comes to the same whether it's made before or after a discard, and correcting a spill
+- Such a correction comes to the same whether it's made before or after a discard, and correcting a spill
   never takes away what was used since the latest weighing.
 - On every route, logging or correcting a use or a spill from a day before the latest weighing never
   changes what's left.
@@ -268,7 +275,7 @@ The server checks that a replay's or an order's days are in order, and that none
 - Finding the first day on which a jar or its pots were handled, against drawn histories.
 - Reading `on` from a request, by trying each kind of query with each kind of body.
 - Finding what a discard binned and what was used since a weighing, against a model that draws wrong
-  logs, readings and top-ups.
+  logs, readings and pourings.
 - That an opening, its correction, a weighing, a discard and both halves of a pouring into a new pot
   are saved.
 - That a top-up is refused for a jar or another product's pot, and for an `into` that gets 400.

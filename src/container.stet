@@ -405,6 +405,36 @@ pub fn Container.correct_pouring(
 ) -> Grams {
   require history.discarded_g <= @binned_g
 
+  spec is_weighed_since = history.latest is some(weighing) and entry_id < weighing.entry_id
+  spec thrown_away = if old @is_discarded { history.discarded_g } else { Grams(0) }
+
+  // No total may fall below zero, and no weighing may have found more than could have been there.
+  claim succeeds
+    == (old @contents_g + by <= 100_000
+      and (by >= 0
+        or -by
+          <= if is_weighed_since {
+            old @used_g + old @missing_g - history.unweighed_g
+          } else {
+            old @remaining_g + thrown_away
+          }))
+
+  claim if fails { self == old self }
+  claim if succeeds {
+    @contents_g == old @contents_g + by and @binned_g == old @binned_g + result
+  }
+
+  claim if succeeds {
+    result == if @is_discarded and not is_weighed_since { by } else { Grams(0) }
+  }
+
+  claim if is_weighed_since or @is_discarded { @remaining_g == old @remaining_g }
+  claim if not is_weighed_since { @used_g == old @used_g and @missing_g == old @missing_g }
+
+  // What was used since the weighing stays, and so do the log and the dates.
+  claim @used_g >= min(old @used_g, history.unweighed_g)
+  claim @logged_g == old @logged_g and @life == old @life and @is_discarded == old @is_discarded
+
   // No jar holds more than 100 kg, so any more would take the other container below zero.
   contents = Weight.of(@contents_g + by) else fail Refusal.does_not_fit
   discarded: Grams = if @is_discarded { history.discarded_g } else { 0 }
@@ -564,4 +594,44 @@ pub fn correction_outlasts_discard(
   _ = corrected_first.correct(mistake, by, History { latest }) catch _ {}
   corrected_first.discard() catch _ { return false }
   discarded_first == corrected_first
+}
+
+// Correcting what was poured into a pot comes to the same as having typed it right, whether or not
+// the pot was then weighed or thrown away. It's refused just when that reading would have been.
+pub fn corrected_top_up_is_like_a_right_one(
+  jar: Container,
+  pot: Container,
+  wrong: Portion,
+  right: Portion,
+  day: Day,
+  gross: Weight?,
+  is_thrown_away: Bool,
+) -> Bool {
+  claim result
+
+  var right_jar = copy jar, right_pot = copy pot, mended_jar = copy jar, mended_pot = copy pot
+  right_pot.top_up(edit right_jar, right, day) catch _ { return true }
+  mended_pot.top_up(edit mended_jar, wrong, day) catch _ { return true }
+  var history = History { latest: none }, is_reading_possible = true
+  if gross is some(reading) {
+    mended_pot.weigh(reading, none) catch _ { return true }
+    right_pot.weigh(reading, none) catch _ { is_reading_possible = false }
+    history.latest = Weighing { entry_id: 2, day }
+  }
+
+  if is_thrown_away {
+    history.discarded_g = mended_pot.remaining_g
+    mended_pot.discard() catch _ { return false }
+    right_pot.discard() catch _ { return false }
+  }
+
+  _ = mended_jar.correct_pouring(1, wrong - right, History { latest: none }) catch _ {
+    return false
+  }
+
+  _ = mended_pot.correct_pouring(1, right - wrong, history) catch _ {
+    return not is_reading_possible
+  }
+
+  is_reading_possible and mended_jar == right_jar and mended_pot == right_pot
 }

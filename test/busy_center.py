@@ -168,6 +168,40 @@ def rush_of_top_ups():
     assert opening_days(product) == [day(-5)] * 3
 
 
+def last_entry(container):
+    return ok(f"/containers/{container}/entries")["items"][-1]["id"]
+
+
+def rush_of_corrections():
+    """Each of fifteen top-ups is corrected by both of its entries, while others pour and log."""
+    product, package = add_product("Scrub")
+    jar, lesson = add_jar(package), add_class(0, [product])
+    first, second = pour(jar, 50), pour(jar, 50)
+    entries = []
+    for _ in range(15):
+        top_up(first, second, 2)
+        entries += [last_entry(first), last_entry(second)]
+
+    def act(n):
+        if n % 2 == 0:
+            status, reply = call(f"/entries/{entries[n // 2]}/corrections", {"grams": 1}, n // 2 % 2)
+            assert status == 201, (status, reply)
+        elif n % 6 == 1:
+            ok(f"/containers/{second}/uses", {"class_id": lesson, "grams": 1})
+        elif n % 6 == 3:
+            top_up(first, second, 1)
+        else:
+            top_up(second, first, 1, 1)
+
+    started = time.monotonic()
+    with ThreadPoolExecutor(60) as pool:
+        list(pool.map(act, range(60)))
+    print(f"{time.monotonic() - started:.2f} s for the rush of corrections")
+    shown = [ok(f"/containers/{pot}") for pot in (first, second)]
+    totals = [(pot["contents_g"], pot["used_g"], pot["remaining_g"]) for pot in shown]
+    assert totals == [(35, 0, 35), (65, 10, 55)], totals
+
+
 def long_line_of_pots(pots):
     """Each pot is poured from the one before, and only the last has anything from before today."""
     product, package = add_product("Mask")
@@ -280,6 +314,7 @@ try:
     large_year(classes=1000, jars_each=20)
     rush_on_an_opening(trainees=30)
     rush_of_top_ups()
+    rush_of_corrections()
     long_line_of_pots(pots=2000)
     deliver_in_parts(term_order)
     rush_of_deliveries()

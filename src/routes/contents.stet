@@ -294,6 +294,25 @@ fn correct_use_or_spill(
 
 // Returns the named entry's container. If either half is refused, the transaction undoes the other.
 fn correct_pouring(caller: SignedIn<Text>, edit tx: Tx, named: Entry, grams: Weight) -> Logged {
+  // Each half is recorded once. The named one comes to what was sent, and what its container gains,
+  // the other loses.
+  claim shelf.record.calls.size <= 2
+  claim if succeeds {
+    last ledger.other_half returned some(other)
+      and any shelf.record(_, _, was, now, why) returned _ {
+        by = now.contents_g - was.container.contents_g
+        (was.id.value, why.corrects) == (named.container_id, some(named.id))
+          and (any ledger.amount_of(_, entry) returned wrong {
+            entry == named
+              and wrong + by == if named.kind is :poured_in { Grams(grams) } else { -Grams(grams) }
+          })
+          and any shelf.record(_, _, other_was, other_now, other_why) returned _ {
+            (other_was.id.value, other_why.corrects) == (other.container_id, some(other.id))
+              and other_now.contents_g == other_was.container.contents_g - by
+          }
+      }
+  }
+
   other = ledger.other_half(edit tx, named)
     else fail error.conflict("that pouring is too old to be corrected", code: "not_correctable")
   (own, others) = shelf.lock_both(edit tx, caller, named.container_id, other.container_id)

@@ -868,3 +868,75 @@ test "a pouring that's corrected to 0 leaves its pot and its dates, and holds ba
     expect is_refused(redate(school.instructor, jar, "2027-03-02"), "not_yet_open")
   })
 }
+
+test "corrections of one pouring that are sent at once don't add up, whichever entry they name" {
+  with_server(() => {
+    (school, jar, pot) = with_working_pot()
+    halves = [last_entry(jar), last_entry(pot)]
+    replies = tasks.map_index(6, i => amend(school.trainee, halves[i % 2], "80"))
+    expect replies.all(reply => reply.status() == 201)
+    expect balance(jar) == "420.00 = 0.00 used + 0.00 wasted + 420.00 left"
+    expect balance(pot) == "80.00 = 0.00 used + 0.00 wasted + 80.00 left"
+  })
+}
+
+test "forty people pour, log and correct at once, and nothing is made or lost" {
+  with_server(() => {
+    (school, jar, pot) = with_working_pot()
+    (second, class) = (created(school.decant(jar, "100")), school.add_class("2027-03-01", "10"))
+    mistyped = List.filled_by(10, _ => {
+      expect school.top_up(second, pot, "5").status() == 201
+      [last_entry(second), last_entry(pot)]
+    })
+
+    replies = tasks.map_index(40, i => match i % 4 {
+      0 => amend(school.trainee, mistyped[i / 4][i / 4 % 2], "2")
+      1 => school.top_up(pot, second, "1")
+      2 => school.top_up(second, pot, "2")
+      else => school.use(pot, class, "1")
+    })
+
+    expect replies.all(reply => reply.status() == 201)
+    expect balance(pot) == "80.00 = 10.00 used + 0.00 wasted + 70.00 left"
+    expect balance(second) == "70.00 = 0.00 used + 0.00 wasted + 70.00 left"
+  })
+}
+
+test "a correction and a use that are sent at once can't take the same grams" {
+  with_server(() => {
+    (school, jar, pot) = with_working_pot()
+    (filling, class) = (last_entry(jar), school.add_class("2027-03-01", "30"))
+    corrector = each(0..2)
+    replies = tasks.map_index(2, i => {
+      if i == corrector {
+        amend(school.trainee, filling, "20")
+      } else {
+        school.use(pot, class, "30")
+      }
+    })
+
+    (correction, use) = (replies[corrector], replies[1 - corrector])
+    expect (correction.status() == 201 and is_refused(use, "not_enough"))
+      or (use.status() == 201 and is_refused(correction, "does_not_fit"))
+    poured = if use.status() == 201 { 50 } else { 20 }
+    expect balance(pot) == "{poured}.00 = {poured - 20}.00 used + 0.00 wasted + 20.00 left"
+    expect balance(jar) == "{500 - poured}.00 = 0.00 used + 0.00 wasted + {500 - poured}.00 left"
+  })
+}
+
+test "a pouring can be corrected to all of the largest jar, and no further" {
+  with_server(() => {
+    first = set_up()
+    school = School { ..first, package: center.add_package(first.cream, "100000", "9000") }
+    jar = school.add_open_jar()
+    pot = created(school.decant(jar, "0.01"))
+    filling = last_entry(pot)
+    expect school.top_up(jar, pot, "1").status() == 201
+    expect is_refused(amend(school.trainee, filling, "100000"), "does_not_fit")
+    expect amend(school.trainee, last_entry(pot), "0").status() == 201
+    expect amend(school.trainee, filling, "100000").status() == 201
+    expect balance(pot) == "100000.00 = 0.00 used + 0.00 wasted + 100000.00 left"
+    expect amend(school.trainee, filling, "0").status() == 201
+    expect balance(jar) == "100000.00 = 0.00 used + 0.00 wasted + 100000.00 left"
+  })
+}
