@@ -150,3 +150,13 @@ pub fn last_entry(container: Int) -> Int {
   history = admin().get("/containers/{container}/entries")
   history.int_at("items.{history.int_at("items.size") - 1}.id")
 }
+
+// Every container and all of their entries, to show that nothing has changed.
+pub fn whole_shelf() -> Text {
+  listed = admin().get("/containers")
+  histories = List.filled_by(listed.int_at("items.size"), i => {
+    admin().get("/containers/{listed.int_at("items.{i}.id")}/entries").body
+  })
+
+  listed.body + histories.join("")
+}

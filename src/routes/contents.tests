@@ -2,7 +2,8 @@ import keys
 import tasks
 import server/scenarios { Reply, TestClient, wait }
 import /src/center {
-  School, balance, created, is_refused, last_entry, redate, set_up, test_keys, with_server,
+  School, balance, created, is_refused, last_entry, redate, set_up, test_keys, whole_shelf,
+  with_server,
 }
 
 with scenarios
@@ -571,16 +572,6 @@ fn kinds_of_entries(container: Int) -> Text {
 
 fn status_of(container: Int) -> Text {
   center.admin().get("/containers/{container}").text_at("status")
-}
-
-// Every container and all of their entries, to show that nothing has changed.
-fn whole_shelf() -> Text {
-  listed = center.admin().get("/containers")
-  histories = List.filled_by(listed.int_at("items.size"), i => {
-    center.admin().get("/containers/{listed.int_at("items.{i}.id")}/entries").body
-  })
-
-  listed.body + histories.join("")
 }
 
 test "a top-up adds to the same pot, and the plan sees the new amounts" {

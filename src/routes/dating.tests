@@ -1,7 +1,7 @@
 // Every way of sending a day, right or wrong. It's used or it's refused, and is never ignored.
 import keys
 import server/scenarios
-import /src/center { set_up, test_keys, with_server }
+import /src/center { created, set_up, test_keys, whole_shelf, with_server }
 
 with scenarios
 with keys.Keys, keys.KeyChecks = test_keys()
@@ -99,12 +99,11 @@ test "a spill is logged for the day that's meant, or else isn't logged" {
   })
 }
 
-// A weighing and a discard go on ignoring a query's other names.
 const queries_for_today: List<(Text, Bool)> = [
   ("", true),
   ("?on=", true),
   ("?on=2027-03-01", true),
-  ("?note=1", true),
+  ("?note=1", false),
   ("?on=2027-02-28", false),
   ("?on=2027-03-02", false),
   ("?on=2570-03-01", false),
@@ -143,7 +142,7 @@ test "a weighing or a discard is refused for any day but today, and then changes
   })
 }
 
-test "a discard needs no body and ignores its other names, and a use ignores a day" {
+test "a discard needs no body and takes no other names, and a use ignores a day" {
   with_server(() => {
     school = set_up()
     (jar, class) = (school.add_open_jar("2027-02-26"), school.add_class("2027-03-01", "5"))
@@ -152,6 +151,29 @@ test "a discard needs no body and ignores its other names, and a use ignores a d
     expect school.instructor.post("/containers/{jar}/discard?on=2027-02-28", "").status() == 400
     expect school.instructor.post("/containers/{jar}/discard?on=2027-03-01", "").status() == 201
     path = "/containers/{school.add_jar()}/discard"
-    expect school.instructor.post(path, `{"note":"cracked"}`).status() == 201
+    expect school.instructor.post(path, `{"note":"cracked"}`).status() == 400
+  })
+}
+
+test "an amount, a pot or a day that's sent under the wrong name is refused, and not passed over" {
+  with_server(() => {
+    school = set_up()
+    (jar, sealed) = (school.add_open_jar("2027-02-24"), school.add_jar())
+    pot = created(school.decant(jar, "50"))
+    before = whole_shelf()
+    for (path, body) in [
+      ("{jar}/discard", `{"grams":5}`),
+      ("{jar}/discard?grams=5", ""),
+      ("{jar}/decant?into={pot}", `{"grams":5}`),
+      ("{sealed}/decant?day=2027-02-19", `{"grams":5}`),
+      ("{jar}/weighings?day=2027-02-26", `{"gross_g":70,"tare_g":30}`),
+    ] {
+      expect school.instructor.post("/containers/{path}", body).status() == 400
+      expect whole_shelf() == before
+    }
+
+    for (id, body) in [(jar, ""), (pot, `{}`), (sealed, `{"on":"2027-03-01"}`)] {
+      expect school.instructor.post("/containers/{id}/discard", body).status() == 201
+    }
   })
 }
