@@ -19,6 +19,7 @@ import ./routes/breaks
 import ./routes/catalog
 import ./routes/containers
 import ./routes/contents
+import ./routes/dating
 import ./routes/orders
 import ./routes/plans
 import ./routes/sizes
@@ -32,6 +33,9 @@ claim before shelf.record(_, _, was, _, _) inside db.change {
   (last shelf.lock returned locked and locked == was)
     or (last shelf.lock_both returned both and (both.0 == was or both.1 == some(was)))
 }
+
+// Nothing goes on the books until the query is known to have no name that would be passed over.
+claim before shelf.record(_, _, _, _, _) inside db.change { dating.check_query_names returned _ }
 
 // Logging or correcting a use from a day before a weighing never changes what's left. So to change
 // that, a route has to have found that the class is today's, or that no weighing is from a later

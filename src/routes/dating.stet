@@ -7,6 +7,14 @@ import /src/days { Day }
 
 pub data Query is http.Query { on: Day? }
 
+// The library refuses a body's unknown names, but ignores a query's.
+pub fn check_query_names(request: http.Request) {
+  if request.target().cut('?').1 is some(sent)
+      and url.parse_query(sent).any(param => param.name != "on") {
+    fail error.bad_request("the query may only have `on`")
+  }
+}
+
 // It's none if no day was sent.
 pub fn day_sent(request: http.Request, query: Query, in_body: Day?, today: Day) -> Day? {
   // A day that was sent is never passed over, and none is made up.
@@ -16,12 +24,7 @@ pub fn day_sent(request: http.Request, query: Query, in_body: Day?, today: Day) 
     day <= today and (query.on == some(day) or in_body == some(day))
   }
 
-  // The library refuses a body's unknown names, but ignores a query's.
-  if request.target().cut('?').1 is some(sent)
-      and url.parse_query(sent).any(param => param.name != "on") {
-    fail error.bad_request("the query may only have `on`")
-  }
-
+  check_query_names(request)
   day = try (query.on else in_body)
   if in_body is some(other) and other != day {
     fail error.with_field(error.bad_request("differs between the query and the body"), "on")
