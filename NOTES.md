@@ -47,7 +47,8 @@ To allow it, rules 9 and 10 would have to let a mixed pot take the earliest date
   So a jar whose opening and spill were both typed as last year's stays expired.
 - A weighing or a discard with any `on` but today, in its query or its body, gets 400. So does a
   discard whose body is neither empty nor a JSON object, since that could hide a day.
-- A use goes by its class, and ignores an `?on=`.
+- A use goes by its class, and a correction of an amount by its entry. Both ignore an `?on=`.
+- A route that README.md doesn't list as refusing other names ignores those in its query.
 - Decanting fills a new pot or tops one up. What's poured leaves the source's contents and becomes
   the pot's.
 - A pouring can be corrected even if its containers have expired. Only today's totals and each

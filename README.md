@@ -57,7 +57,7 @@ but a trainee. Amounts are grams and baht, to two places. Days are YYYY-MM-DD, i
 | `POST /containers/:id/spills` | all | `grams`, and `on?` if it was spilled before today |
 | `POST /containers/:id/decant` | all | `grams`, and a new pot's `station_id?` and `tare_g?`, or the pot to top up, `into?` |
 | `POST /containers/:id/weighings` | instructor | `gross_g`, `tare_g?`. Weighing a sealed jar finds its tare |
-| `POST /containers/:id/discard` | instructor | What's left becomes waste |
+| `POST /containers/:id/discard` | instructor | Takes no amount: all that's left becomes waste |
 | `POST /entries/:id/corrections` | its author, instructor | The `grams` that a use, a spill or a pouring should have been |
 | `POST /classes`, `PUT`, `DELETE /classes/:id` | instructor | `title`, `station_id`, `day`, `starts_at`, and up to 100 `needs` of `product_id` and `grams` for the whole class |
 | `POST /breaks`, `DELETE /breaks/:id` | instructor | `first_day`, `last_day` |
@@ -73,10 +73,13 @@ A list has up to 200 `items`, or `limit`. If it has a `next`, pass that as `afte
 sent again with the same `Idempotency-Key` header is done once. A refusal has an `error`, and often
 a `code` such as `expired`, or the `field` at fault. `/healthz` needs no token.
 
+An opening, a use, a spill, a pouring, a weighing, a discard and a correction get 400, and change
+nothing, for a name that they don't take in the body, or for any name but `on` in the query.
+
 An opening and a spill take `on` in the JSON body or the query, and are today's if there's none. A
-future day, two different days, an unknown name in either place, or a body that's neither empty nor
-a JSON object gets 400. A spill from before the opening gets `not_yet_open`. A spill's entry shows
-its day as `spilled_on`. One without that is older, and goes by the day that it was logged.
+future day, two different days, or a body that's neither empty nor a JSON object gets 400. A spill
+from before the opening gets `not_yet_open`. A spill's entry shows its day as `spilled_on`. One
+without that is older, and goes by the day that it was logged.
 A weighing and a discard are always today's, and any other `on` gets 400.
 
 ## Topping up a pot
@@ -216,7 +219,8 @@ be saved. Reading the right rows, locking them and saving the change are only te
   totals, even with a use in between. It's refused just when that weighing would then have been.
 - A use, a spill or a correction of either that succeeds is recorded once, for the amount that was
   sent. If a day was read from a spill's request, it's recorded for that day.
-- Every recorded change starts from the container as the same transaction read it under a lock.
+- Every recorded change starts from the container as the same transaction read it under a lock, and
+  follows a check of the query's names. What that check refuses is only tested.
 
 **The day of an opening**
 - Of the changes that routes record, only a jar's correction moves that day, and it's recorded with
@@ -273,7 +277,8 @@ The server checks that a replay's or an order's days are in order, and that none
 - Finding a container's latest weighing and a class's or a spill's day, against drawn weeks of late
   logs and corrections. The server's clock and the database's have to agree on the day.
 - Finding the first day on which a jar or its pots were handled, against drawn histories.
-- Reading `on` from a request, by trying each kind of query with each kind of body.
+- Reading `on` from a request, by trying each kind of query with each kind of body, and refusing
+  other names, by sending each route the others' names in both places.
 - Finding what a discard binned and what was used since a weighing, against a model that draws wrong
   logs, readings and pourings.
 - That an opening, its correction, a weighing, a discard and both halves of a pouring into a new pot

@@ -35,7 +35,13 @@ fn list_entries(_: SignedIn<Text>, edit tx: Tx, id: Int, paging: owned.Wanted<20
 data Use is Json { class_id: Int, grams: Portion }
 
 // The use is dated by its class, so it can be logged late.
-fn log_use(caller: SignedIn<Text>, edit tx: Tx, id: Int, use: Use) -> Created<Logged> {
+fn log_use(
+  caller: SignedIn<Text>,
+  edit tx: Tx,
+  request: http.Request,
+  id: Int,
+  use: Use,
+) -> Created<Logged> {
   // What's sent is saved once, for its class.
   claim shelf.record.calls.size <= 1
   claim if succeeds { shelf.record returned _ }
@@ -43,6 +49,7 @@ fn log_use(caller: SignedIn<Text>, edit tx: Tx, id: Int, use: Use) -> Created<Lo
     now.logged_g == was.container.logged_g + use.grams and why.class_id == some(use.class_id)
   }
 
+  dating.check_query_names(request)
   before = shelf.lock(edit tx, caller, id)
   day = error.check_field("class_id", timetable.day_of(edit tx, use.class_id), "isn't a class")
   today = days.today()
@@ -92,10 +99,12 @@ fn log_spill(
 fn discard(
   instructor: Instructor,
   edit tx: Tx,
+  request: http.Request,
   id: Int,
   query: dating.Query,
   body: http.Body,
 ) -> Created<Logged> {
+  dating.check_query_names(request)
   before = shelf.lock(edit tx, instructor.caller, id)
   dating.check_is_today(query, dating.day_in(body), days.today())
   var container = copy before.container
@@ -111,10 +120,12 @@ data Pouring is Json { grams: Portion, into: Int?, station_id: Int?, tare_g: Wei
 fn decant(
   caller: SignedIn<Text>,
   edit tx: Tx,
+  request: http.Request,
   id: Int,
   query: dating.Query,
   pouring: Pouring,
 ) -> Created<ContainerView> {
+  dating.check_query_names(request)
   if pouring.into is some(pot_id) {
     if pouring.station_id is not none or pouring.tare_g is not none {
       fail error.with_field(error.bad_request("can't go with `station_id` or `tare_g`"), "into")
@@ -213,10 +224,12 @@ data Reading is Json { gross_g: Weight, tare_g: Weight?, on: Day? }
 fn weigh(
   instructor: Instructor,
   edit tx: Tx,
+  request: http.Request,
   id: Int,
   query: dating.Query,
   reading: Reading,
 ) -> Created<Logged> {
+  dating.check_query_names(request)
   before = shelf.lock(edit tx, instructor.caller, id)
   dating.check_is_today(query, reading.on, days.today())
   var container = copy before.container
@@ -227,7 +240,13 @@ fn weigh(
 // What a use, a spill or a pouring should have been, which is 0 if it never happened.
 data Correction is Json { grams: Weight }
 
-fn correct(caller: SignedIn<Text>, edit tx: Tx, id: Int, right: Correction) -> Created<Logged> {
+fn correct(
+  caller: SignedIn<Text>,
+  edit tx: Tx,
+  request: http.Request,
+  id: Int,
+  right: Correction,
+) -> Created<Logged> {
   // What was sent is handed on once.
   claim correct_use_or_spill.calls.size + correct_pouring.calls.size <= 1
   claim if succeeds {
@@ -235,6 +254,7 @@ fn correct(caller: SignedIn<Text>, edit tx: Tx, id: Int, right: Correction) -> C
       or correct_pouring(grams: right.grams) returned _
   }
 
+  dating.check_query_names(request)
   entry = error.found(tx.find<Entry>(access.entries(), id))
   if not access.may_correct(caller, entry.account_id) {
     fail error.forbidden("only an instructor may correct someone else's entry")

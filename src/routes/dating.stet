@@ -46,11 +46,11 @@ pub fn check_is_today(query: Query, in_body: Day?, today: Day) {
 
 data Dated is Json { on: Day? }
 
-// For a route that reads nothing else from its body, and so ignores other names.
+// For a route that takes nothing else in its body, and needs none.
 pub fn day_in(body: http.Body) -> Day? {
   if body.bytes.is_empty() { return none }
-  dated = json.decode<Dated>(body.bytes) catch _ {
-    fail error.bad_request("the body has to be a JSON object, and any `on` has to be a date")
+  dated = json.decode_strict<Dated>(body.bytes) catch _ {
+    fail error.bad_request("the body has to be a JSON object, with nothing but a date in `on`")
   }
 
   dated.on
