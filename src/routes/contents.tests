@@ -21,7 +21,7 @@ test "a jar's contents are its use, waste and remainder, and its history says wh
     expect school.trainee.post("/containers/{jar}/discard", "").status() == 403
     expect school.instructor.post("/containers/{jar}/discard", "").status() == 201
     expect balance(jar) == "100.00 = 0.30 used + 99.70 wasted + 0.00 left"
-    expect is_refused(school.use(jar, class, "1"), "discarded")
+    expect is_refused(school.spill(jar, "1", "2027-03-01"), "discarded")
 
     history = school.purchaser.get("/containers/{jar}/entries")
     expect List.filled_by(6, i => history.text_at("items.{i}.kind")).join(" ")
@@ -437,7 +437,8 @@ test "a weighing lifts no other refusal of use from yesterday or before" {
     class = school.add_class("2027-02-08", "1")
     expect school.use(jar, class, "1").status() == 201
     expect school.instructor.post("/containers/{jar}/discard", "").status() == 201
-    expect is_refused(school.use(jar, class, "1"), "discarded")
+    wait(24h)
+    expect is_refused(school.use(jar, school.add_class("2027-03-02", "1"), "1"), "discarded")
   })
 }
 
@@ -929,5 +930,86 @@ test "a pouring can be corrected to all of the largest jar, and no further" {
     expect balance(pot) == "100000.00 = 0.00 used + 0.00 wasted + 100000.00 left"
     expect amend(school.trainee, filling, "0").status() == 201
     expect balance(jar) == "100000.00 = 0.00 used + 0.00 wasted + 100000.00 left"
+  })
+}
+
+// ## Use that's logged after a discard
+
+fn throw_away(school: School, container: Int) {
+  expect school.instructor.post("/containers/{container}/discard", "").status() == 201
+}
+
+test "yesterday's use of a jar that expired overnight and was binned isn't waste" {
+  with_server(() => {
+    first = set_up()
+    school = School { ..first, package: center.add_package(first.cream, "500", "600") }
+    jar = school.add_open_jar("2027-01-30")
+    (yesterday, today) =
+      (school.add_class("2027-02-28", "80"), school.add_class("2027-03-01", "80"))
+    throw_away(school, jar)
+    reply = school.use(jar, yesterday, "80")
+    expect reply.status() == 201 and reply.text_at("container.status") == "discarded"
+    expect balance(jar) == "500.00 = 80.00 used + 420.00 wasted + 0.00 left"
+    expect kinds_of_entries(jar) == "received opened discarded used corrected"
+
+    sizes = school.purchaser.get("/products/{school.cream}/sizes?from=2027-01-30&to=2027-03-01")
+    expect sizes.json_at("used_g") == "80.00"
+    expect sizes.int_at("cheapest_package_id") == first.package
+    expect is_refused(school.use(jar, yesterday, "420.01"), "not_enough")
+    expect is_refused(school.use(jar, today, "1"), "expired")
+    expect is_refused(school.spill(jar, "1", "2027-02-28"), "discarded")
+  })
+}
+
+test "use that's logged after a weighing and a discard counts once" {
+  with_server(() => {
+    first = set_up()
+    school = School { ..first, package: center.add_package(first.cream, "500", "600") }
+    jar = school.add_open_jar("2027-02-24")
+    expect school.weigh(jar, "460", tare_g: "40").status() == 201
+    throw_away(school, jar)
+    expect school.use(jar, school.add_class("2027-02-28", "100"), "100").status() == 201
+    expect balance(jar) == "500.00 = 80.00 used + 420.00 wasted + 0.00 left"
+    expect school.use(jar, school.add_class("2027-03-01", "20"), "20").status() == 201
+    expect balance(jar) == "500.00 = 100.00 used + 400.00 wasted + 0.00 left"
+  })
+}
+
+test "a discard takes use through its own day in Thailand, unless the jar was sealed" {
+  (until_discard, takes_second_day) = each((7h + 30m, false), (8h + 30m, true))  // 23:30 and 00:30
+  with_server(() => {
+    school = set_up()
+    (jar, sealed) = (school.add_open_jar(), school.add_jar())
+    wait(until_discard)
+    for id in [jar, sealed] { throw_away(school, id) }
+    wait(48h, jumps: 1)
+    for (day, is_taken) in [("01", true), ("02", takes_second_day), ("03", false)] {
+      class = school.add_class("2027-03-{day}", "1")
+      reply = school.use(jar, class, "1")
+      expect if is_taken { reply.status() == 201 } else { is_refused(reply, "discarded") }
+      expect is_refused(school.use(sealed, class, "1"), "discarded")
+    }
+
+    expect is_refused(school.use(jar, school.add_class("2027-02-28", "1"), "1"), "not_yet_open")
+    expect is_refused(school.use(jar, school.add_class("2027-03-09", "1"), "1"), "class_not_held")
+  })
+}
+
+test "uses that are logged while a jar is being thrown away share what it held" {
+  with_server(() => {
+    school = set_up()
+    (jar, class) = (school.add_open_jar(), school.add_class("2027-03-01", "30"))
+    discarder = each(0..6)
+    replies = tasks.map_index(6, i => {
+      if i == discarder {
+        return school.instructor.post("/containers/{jar}/discard", "")
+      }
+
+      school.use(jar, class, "30")
+    })
+
+    expect replies.count(reply => reply.status() == 201) == 4
+    expect replies.count(reply => is_refused(reply, "not_enough")) == 2
+    expect balance(jar) == "100.00 = 90.00 used + 10.00 wasted + 0.00 left"
   })
 }
