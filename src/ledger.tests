@@ -184,7 +184,7 @@ fn Books.try_step(edit self, school: School, jar: Int, classes: [Int], step: Ste
     }
   }
 
-  is_allowed = next.can_follow(self) and (not @is_discarded or step is :correct(_, _))
+  is_allowed = next.can_follow(self) and (not @is_discarded or step is :correct(_, _) | :use(_, _))
   expect reply.status() == if is_allowed { 201 } else { 409 }
   if is_allowed {
     if next.lines.size > @lines.size { next.lines[@lines.size].entry = reply.int_at("entry_id") }
@@ -242,6 +242,42 @@ test "the totals follow from the entries, however wrong" (in_use: [Step; 12], in
     books.is_discarded = true
     for step in in_bin { books.try_step(school, jar, classes, step) }
     books.check_replay(school)
+  })
+}
+
+// What a use's reply says, and the balance that it leaves.
+fn outcome(reply: Reply, container: Int) -> (Text, Text) {
+  (if reply.status() == 201 { "logged" } else { reply.text_at("code") }, balance(container))
+}
+
+test "a use comes to the same, or gets the same refusal, just before a discard or just after" (
+  earlier: [Step; 4],
+  days_late: Few,
+  grams: Amount,
+  corrected: Some,
+) {
+  set_time_limit(5m)
+  opened_on = each("2027-02-26", "2027-02-28", "2027-01-30")  // The last expires on 28 February.
+  with_server(() => {
+    school = set_up()
+    classes = dates.map(day => school.add_class(day, "1"))
+    outcomes = [false, true].map(is_late => {
+      jar = school.add_open_jar("2027-02-26")
+      var books = Books {}
+      for step in earlier { books.try_step(school, jar, classes, step) }
+      _ = center.redate(school.instructor, jar, opened_on)
+
+      discard = "/containers/{jar}/discard"
+      if is_late { expect school.instructor.post(discard, "").status() == 201 }
+      reply = school.use(jar, classes[days_late], "{3 * grams}")
+      if not is_late { expect school.instructor.post(discard, "").status() == 201 }
+      logged = outcome(reply, jar)
+      if reply.status() != 201 { return [logged, logged] }
+      path = "/entries/{reply.int_at("entry_id")}/corrections"
+      [logged, outcome(school.trainee.post(path, "\{\"grams\":{corrected}}"), jar)]
+    })
+
+    expect outcomes[0] == outcomes[1]
   })
 }
 

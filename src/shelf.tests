@@ -42,7 +42,8 @@ fn Family.handle(edit self, school: School, today: Day, step: Step) {
     :discard => school.instructor.post("/containers/{id}/discard", "")
   }
 
-  is_too_early = day < @opened_on and shown.text_at("status") != "discarded"
+  is_too_early =
+    day < @opened_on and (step.handling is :use(_) or shown.text_at("status") != "discarded")
   expect is_refused(reply, "not_yet_open") == is_too_early
   if reply.status() == 409 { return }
   expect reply.status() == 201
