@@ -31,6 +31,7 @@ To allow it, rules 9 and 10 would have to let a mixed pot take the earliest date
 13. A delivery is made whole or not at all.
 14. A top-up, or a correction of any pouring, makes and loses nothing, even when many people pour,
     log and correct at once.
+15. Logging a use just before a discard or just after it gives the same totals.
 
 ## Other rules
 - Years run from 2000 to 2199, so a Buddhist year such as 2570 is refused.
@@ -72,9 +73,9 @@ To allow it, rules 9 and 10 would have to let a mixed pot take the earliest date
 - A pot goes by its own weighings, and not by its source's.
 - A correction changes a container's remainder only if that hasn't been weighed or thrown away since
   the entry that it corrects, and that entry wasn't already weighed.
-- Nothing more can be logged for a container that has been thrown away, even for an earlier day.
-- A discard bins what the books have left. A later correction that would have changed that amount
-  corrects the discard too, by a second entry.
+- A discard bins what the books have left. A later use or correction that would have changed that
+  amount corrects the discard too, by a second entry.
+- A class that hasn't met gets `class_not_held`, even for a container that has been thrown away.
 - A reading is refused if it's less than the tare, or leaves more than the contents less what was
   spilled. A correction is refused if it would take any of a container's totals below zero, or
   raise the spills before the latest weighing to more than it found to be gone.

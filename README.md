@@ -180,6 +180,11 @@ weigh.
 entered, since that may have been entered late. If the class really used the source, and that has
 been weighed since, the grams count as both the pot's use and the source's waste.
 
+## Use that's logged after a discard
+If the class's day is no later than the discard's, a use comes to the same, or gets the same refusal,
+as if it had been logged just before the discard. The container stays `discarded`, with nothing left.
+A later day's class, a jar that was thrown away sealed, and any spill get `discarded`.
+
 ## What's proved
 These hold for every input that gets an answer. The proofs don't rule out a panic, which gets 500.
 
@@ -212,6 +217,8 @@ be saved. Reading the right rows, locking them and saving the change are only te
   the logged use past the contents, or a spill past what the scale found to be gone.
 - Such a correction comes to the same whether it's made before or after a discard, and correcting a spill
   never takes away what was used since the latest weighing.
+- A use of an open container comes to the same, or gets the same refusal, just before a discard or
+  just after, if its class is no later than the discard.
 - On every route, logging or correcting a use or a spill from a day before the latest weighing never
   changes what's left.
 - Logging such a use turns missing product into use, as far as any is missing.
@@ -279,8 +286,8 @@ The server checks that a replay's or an order's days are in order, and that none
 - Finding the first day on which a jar or its pots were handled, against drawn histories.
 - Reading `on` from a request, by trying each kind of query with each kind of body, and refusing
   other names, by sending each route the others' names in both places.
-- Finding what a discard binned and what was used since a weighing, against a model that draws wrong
-  logs, readings and pourings.
+- Finding a discard's day and what it binned, and what was used since a weighing. A model draws
+  wrong logs, readings and pourings.
 - That an opening, its correction, a weighing, a discard and both halves of a pouring into a new pot
   are saved.
 - That a top-up is refused for a jar or another product's pot, and for an `into` that gets 400.

@@ -103,30 +103,45 @@ fn is_already_weighed(day: Day, weighed_on: Day?) -> Bool {
   weighed_on is some(weighed) and day < weighed
 }
 
+// When a container was thrown away, and what that binned, after any corrections.
+pub data Discard { day: Day, grams: Weight }
+
 // Logs what a trainee used in a class that met on `day`. That comes off the remainder, unless the
-// latest weighing has already taken it off.
-pub fn Container.use(edit self, grams: Portion, day: Day, weighed_on: Day?) {
+// latest weighing has already taken it off. If the container was thrown away on that day or since,
+// what the discard binned stands in for the remainder.
+pub fn Container.use(
+  edit self,
+  grams: Portion,
+  day: Day,
+  weighed_on: Day?,
+  discard: Discard? = none,
+) {
+  require discard is none or @is_discarded, (discard?.grams else 0) <= @binned_g
+
   spec is_before_weighing = weighed_on is some(weighed) and day < weighed
+  spec left = old @remaining_g + (discard?.grams else 0)
   claim succeeds
     == (old @life.opened_on is some(opened)
       and opened <= day
       and is_within_limits(old @life, day)
-      and not old @is_discarded
-      and grams
-        <= if is_before_weighing { old @contents_g - old @logged_g } else { old @remaining_g })
+      and (not old @is_discarded or (discard is some(binned) and day <= binned.day))
+      and grams <= if is_before_weighing { old @contents_g - old @logged_g } else { left })
   claim if fails { self == old self }
   claim if succeeds { @logged_g == old @logged_g + grams }
   claim if succeeds and not is_before_weighing {
-    @used_g == old @used_g + grams and @remaining_g == old @remaining_g - grams
+    @used_g == old @used_g + grams
+      and @remaining_g + @binned_g == old @remaining_g + old @binned_g - grams
   }
 
   claim if succeeds and is_before_weighing { @used_g == old @used_g + min(grams, old @missing_g) }
 
   // What the scale has seen to be gone is never taken out a second time.
   claim if is_before_weighing { @remaining_g == old @remaining_g }
-  claim @life == old @life and @contents_g == old @contents_g and @binned_g == old @binned_g
+  claim if is_before_weighing or not @is_discarded { @binned_g == old @binned_g }
+  claim @life == old @life and @contents_g == old @contents_g and @is_discarded == old @is_discarded
 
-  if @is_discarded { fail Refusal.discarded }
+  was_still_kept = @life.is_open() and discard is some(binned) and day <= binned.day
+  if @is_discarded and not was_still_kept { fail Refusal.discarded }
   opened = @life.opened_on else fail Refusal.sealed
   if day < opened { fail Refusal.not_yet_open }
   if not @life.is_good_on(day) { fail Refusal.expired }
@@ -136,8 +151,8 @@ pub fn Container.use(edit self, grams: Portion, day: Day, weighed_on: Day?) {
     return
   }
 
-  if grams > @remaining_g { fail Refusal.not_enough }
-  @remaining_g -= grams
+  if grams > (discard?.grams else @remaining_g) { fail Refusal.not_enough }
+  if @is_discarded { @binned_g -= grams } else { @remaining_g -= grams }
   @logged_g += grams
   @used_g += grams
 }
@@ -594,6 +609,29 @@ pub fn correction_outlasts_discard(
   _ = corrected_first.correct(mistake, by, History { latest }) catch _ {}
   corrected_first.discard() catch _ { return false }
   discarded_first == corrected_first
+}
+
+// Nor does it matter whether a use came first, if the jar was open and the class is no later than
+// the discard. It comes to the same, or gets the same refusal.
+pub fn use_outlasts_discard(
+  jar: Container,
+  grams: Portion,
+  day: Day,
+  weighed_on: Day?,
+  discarded_on: Day,
+) -> Bool {
+  require jar.life.is_open(), day <= discarded_on
+
+  claim result
+
+  var used_first = copy jar, discarded_first = copy jar
+  var in_time: Refusal? = none, late: Refusal? = none
+  discarded_first.discard() catch _ { return true }
+  discard = Discard { day: discarded_on, grams: jar.remaining_g }
+  discarded_first.use(grams, day, weighed_on, discard) catch refusal { late = refusal }
+  used_first.use(grams, day, weighed_on) catch refusal { in_time = refusal }
+  used_first.discard() catch _ { return false }
+  discarded_first == used_first and late == in_time
 }
 
 // Correcting what was poured into a pot comes to the same as having typed it right, whether or not

@@ -15,7 +15,8 @@ test "use, a spill and throwing away account for all of a jar" {
   expect jar.remaining_g == 39.65
   jar.discard()
   expect jar.used_g == 60.25 and jar.wasted_g() == 39.75 and jar.remaining_g == 0
-  expect jar.use(1, on("2027-03-02"), weighed_on: none) fails :discarded
+  discard = Discard { day: on("2027-03-02"), grams: 39.65 }
+  expect jar.use(1, on("2027-03-03"), weighed_on: none, discard: discard) fails :discarded
 }
 
 test "a jar is used only from its opening to its last day, and only for what it holds" {

@@ -6,7 +6,7 @@ import server/http { SignedIn }
 import server/row
 import ./access { Entries }
 import ./amounts { Grams, Weight }
-import ./container { Container, Weighing }
+import ./container { Container, Discard, Weighing }
 import ./days { Day }
 import ./usage { Use }
 
@@ -81,8 +81,8 @@ pub Entry is Json
 // A spill that an older build recorded has no day of its own, and goes by when it was logged.
 pub fn Entry.day_of_spill(self) -> Day { @spilled_on else days.day_at(@at) }
 
-// Returns the entry's id. If a correction also changes what was thrown away, that part is a second
-// entry, which corrects the discard.
+// Returns the entry's id. If a use or a correction also changes what was thrown away, that part is
+// a second entry, which corrects the discard.
 pub fn add(
   edit tx: Tx,
   caller: SignedIn<Text>,
@@ -93,7 +93,7 @@ pub fn add(
   by = reason.corrects_discard_by
   id = insert(edit tx, caller, container_id, reason, change.plus_binned(-by))
   if by != 0 {
-    knock_on = Reason { kind: :corrected, corrects: discard_of(edit tx, container_id).id }
+    knock_on = Reason { kind: :corrected, corrects: discard_entry(edit tx, container_id).id }
     _ = insert(edit tx, caller, container_id, knock_on, Change {}.plus_binned(by))
   }
 
@@ -136,16 +136,16 @@ pub fn names_class(edit tx: Tx, class_id: Int) -> Bool {
   tx.one<Int>("select id from {access.entries()} where class_id = {class_id} limit 1") is not none
 }
 
-// The container has to have been thrown away.
-fn discard_of(edit tx: Tx, container_id: Int) -> Entry {
+fn discard_entry(edit tx: Tx, container_id: Int) -> Entry {
   row.required(tx.one<Entry>("""
     select * from {access.entries()} where container_id = {container_id} and kind = {Kind.discarded}
     """))
 }
 
-// What was left in a container when it was thrown away, after any corrections.
-pub fn discarded_from(edit tx: Tx, container_id: Int) -> Weight {
-  amount_of(edit tx, discard_of(edit tx, container_id))
+// The container has to have been thrown away.
+pub fn discard_of(edit tx: Tx, container_id: Int) -> Discard {
+  entry = discard_entry(edit tx, container_id)
+  Discard { day: days.day_at(entry.at), grams: amount_of(edit tx, entry) }
 }
 
 // The other container's entry for the same pouring. Older builds didn't record which that is.

@@ -8,7 +8,7 @@ import server/row
 import server/verbs { Verbs }
 import /src/access { Instructor }
 import /src/amounts { Grams, Portion, Weight }
-import /src/container { History, Mistake }
+import /src/container { Discard, History, Mistake }
 import /src/days { Day }
 import /src/ledger { Entry, Reason }
 import /src/shelf { ContainerView, Labels, Logged, Shelved }
@@ -59,9 +59,14 @@ fn log_use(
 
   // Most use is for today's class, and no weighing can be from a later day than that.
   latest = if day < today { ledger.latest_weighing(edit tx, before.id.value) } else { none }
+  discarded = discard_of(edit tx, before)
   var container = copy before.container
-  container.use(use.grams, day, latest?.day) catch refusal { fail shelf.refused(refusal) }
-  reason = Reason { kind: :used, class_id: use.class_id }
+  container.use(use.grams, day, latest?.day, discarded) catch refusal {
+    fail shelf.refused(refusal)
+  }
+
+  corrects_discard_by = container.binned_g - before.container.binned_g
+  reason = Reason { kind: :used, class_id: use.class_id, corrects_discard_by }
   Created(shelf.record(edit tx, caller, before, container, reason))
 }
 
@@ -366,10 +371,10 @@ fn history_of(edit tx: Tx, shelved: Shelved) -> History {
   History {
     latest,
     unweighed_g: usage.unweighed_g(ledger.uses_of(edit tx, id), latest),
-    discarded_g: if shelved.container.is_discarded {
-      ledger.discarded_from(edit tx, id)
-    } else {
-      0
-    },
+    discarded_g: discard_of(edit tx, shelved)?.grams else 0,
   }
+}
+
+fn discard_of(edit tx: Tx, shelved: Shelved) -> Discard? {
+  if shelved.container.is_discarded { ledger.discard_of(edit tx, shelved.id.value) } else { none }
 }
