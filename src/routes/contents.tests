@@ -712,6 +712,21 @@ test "no pot takes another jar's product, whether that's older, fresher or dated
   })
 }
 
+test "a top-up from another jar is refused, even if the two come to more than any jar holds" {
+  with_server(() => {
+    first = set_up()
+    school = School { ..first, package: center.add_package(first.cream, "60000", "9000") }
+    (jar, other_jar) = (school.add_jar(), school.add_jar())
+    pot = created(school.decant(jar, "60000"))
+    for grams in ["40000", "40000.01", "60000"] {
+      expect is_refused(school.top_up(other_jar, pot, grams), "other_jar")
+    }
+
+    expect is_refused(school.top_up(other_jar, pot, "60000.01"), "not_enough")
+    expect status_of(other_jar) == "sealed"
+  })
+}
+
 test "a pot that was topped up follows its jar's corrected day, and spoils with it" {
   with_server(() => {
     (school, jar, pot) = with_working_pot()
