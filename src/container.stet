@@ -1,4 +1,6 @@
 // One jar, tube or pot, and what may happen to its contents. Only this module changes a Container.
+must only panic explicitly
+
 import sql { Row }
 import ./amounts { Grams, Portion, Weight }
 import ./days { Day }
@@ -57,6 +59,11 @@ pub fn Container.sealed(size: Portion, printed_expiry: Day, keeps_days: KeepsDay
 }
 
 pub fn Container.wasted_g(self) -> Grams { @binned_g + @missing_g }
+
+// The log has no limit, since a weighing can bring back what was logged, to be logged again.
+fn log_plus(logged: Grams, grams: Adjustment) -> Grams {
+  logged.checked_add(grams) else panic("no container's log comes to billions of tonnes")
+}
 
 pub fn Container.open(edit self, day: Day) {
   claim succeeds
@@ -153,7 +160,7 @@ pub fn Container.use(
 
   if grams > (discard?.grams else @remaining_g) { fail Refusal.not_enough }
   if @is_discarded { @binned_g -= grams } else { @remaining_g -= grams }
-  @logged_g += grams
+  @logged_g = log_plus(@logged_g, grams)
   @used_g += grams
 }
 
@@ -392,7 +399,7 @@ pub fn Container.correct(edit self, mistake: Mistake, by: Adjustment, history: H
 
   discarded: Grams = if @is_discarded { history.discarded_g } else { 0 }
   var logged: Grams = @logged_g, spilled = @binned_g - discarded, left = @remaining_g + discarded
-  if mistake.is_use { logged += by } else { spilled += by }
+  if mistake.is_use { logged = log_plus(logged, by) } else { spilled += by }
   if has_scale_seen(mistake.entry_id, mistake.day, history.latest) {
     room = if mistake.is_use { @contents_g - @logged_g } else { @room_in_weighing(history) }
     if by > 0 and by > room { fail Refusal.does_not_fit }
@@ -530,7 +537,8 @@ pub fn correction_can_be_undone(
 
   var corrected = copy jar
   discarded_by = corrected.correct(mistake, by, history) catch _ { return true }
-  since = History { ..history, discarded_g: history.discarded_g + discarded_by }
+  discarded_g: Grams = if jar.is_discarded { history.discarded_g + discarded_by } else { 0 }
+  since = History { ..history, discarded_g }
   _ = corrected.correct(mistake, -by, since) catch _ {
     return jar.logged_g > corrected.logged_g and jar.logged_g > jar.contents_g
   }
