@@ -186,7 +186,8 @@ as if it had been logged just before the discard. The container stays `discarded
 A later day's class, a jar that was thrown away sealed, and any spill get `discarded`.
 
 ## What's proved
-These hold for every input that gets an answer. The proofs don't rule out a panic, which gets 500.
+These hold for every input that gets an answer. A panic gets 500, and is only ruled out in a
+container's own arithmetic, as below.
 
 No proof sees the SQL or the JSON. Each starts from the rows that were read, and takes it that
 they're the right ones, with no container twice. "Recorded" means that a change is handed over to
@@ -208,6 +209,8 @@ be saved. Reading the right rows, locking them and saving the change are only te
   that, if all that happened in between is that the pot was weighed or thrown away. It's refused
   just when that weighing would have been.
 - Contents equal use, waste and remainder exactly, after every kind of change.
+- No amount makes a container's own arithmetic panic, unless its log comes to billions of tonnes.
+  That takes it that what its discard binned was read rightly.
 - A container accepts a change exactly when its dates, amounts and history allow. A route's other
   refusals, such as for a role or a class that hasn't met, are only tested.
 - A right weighing that gives its tare undoes a wrong one, if nothing has happened in between.

@@ -266,7 +266,8 @@ pub fn Container.top_up(edit self, edit source: Container, grams: Portion, day: 
     == (not old @is_discarded
       and is_within_limits(old source.life, day)
       and grams <= old source.remaining_g
-      and (old source.life).opened(day) == old @life)
+      and (old source.life).opened(day) == old @life
+      and old @contents_g + grams <= 100_000)
   claim if fails { self == old self and source == old source }
 
   // The grams move, and nothing else changes but that a sealed source is opened.
@@ -298,9 +299,11 @@ pub fn Container.top_up(edit self, edit source: Container, grams: Portion, day: 
   var rest = copy source
   poured = rest.decant(grams, day)
   if poured.life != @life { fail Refusal.other_jar }
-  source = rest
-  @contents_g += poured.contents_g
+
+  // No jar holds more than 100 kg, so any more has come from two.
+  @contents_g = Weight.of(@contents_g + poured.contents_g) else fail Refusal.other_jar
   @remaining_g += poured.remaining_g
+  source = rest
 }
 
 // Takes a reading of the scale, which has the container on it. A sealed jar is full, so its reading
