@@ -1,17 +1,7 @@
 # Notes
 
 ## Open questions about the spec
-**Should a pot ever be topped up from another jar?** The ticket for top-ups allows any container of
-the product, but that clashes with rules 2, 9 and 10. So for now the source has to be the pot's own
-jar or one of that jar's pots. Any other gets 409 `other_jar`, and has to fill a new pot.
-- Older product would take the pot's later dates (2). With any other dates, the pot would differ
-  from one of its two jars (9).
-- Two jars with the same dates part when either's opening is corrected, and the pot can't follow
-  both (9, 10).
-- An empty pot is no exception. Its day can't move (10), and a correction or a weighing can bring
-  back what it held.
-
-To allow it, rules 9 and 10 would have to let a mixed pot take the earliest dates of all its jars.
+None.
 
 ## Rules that must always hold
 1. A container expires at the earlier of its printed date and its limit after opening.

@@ -90,7 +90,7 @@ number, station, tare, dates, use and waste, and its latest weighing still count
 
 **The source has to be the pot's own jar, or another pot from that jar,** however many pourings
 away. A pot has its jar's dates and follows their corrections, and it can't do that for two jars.
-So when you start another jar, fill a new pot. NOTES.md asks the owner about this.
+So when you start another jar, fill a new pot.
 
 | If `into` is | The reply is |
 |-|-|
