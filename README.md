@@ -111,8 +111,8 @@ contents, each gets a `corrected` entry, and the reply has the named entry's con
 - Each one's remainder moves too, unless it has been weighed since the pouring. Then the remainder
   stays, and missing product and use are worked out again, as in a weighing.
 - Where a container has been thrown away, what the discard binned stands in for its remainder.
-- It gets `does_not_fit`, and changes neither, if a total would fall below zero, or a latest weighing
-  would then have been `too_heavy`.
+- It gets `does_not_fit`, and changes neither, if a total would fall below zero, or a latest
+  weighing would then have been `too_heavy`.
 - No date changes. A pot stays on the books, and the pouring still holds back an opening.
 
 **A pouring that was entered before this was possible gets `not_correctable`,** since older builds
@@ -181,9 +181,9 @@ entered, since that may have been entered late. If the class really used the sou
 been weighed since, the grams count as both the pot's use and the source's waste.
 
 ## Use that's logged after a discard
-If the class's day is no later than the discard's, a use comes to the same, or gets the same refusal,
-as if it had been logged just before the discard. The container stays `discarded`, with nothing left.
-A later day's class, a jar that was thrown away sealed, and any spill get `discarded`.
+If the class's day is no later than the discard's, a use comes to the same, or gets the same
+refusal, as if it had been logged just before the discard. The container stays `discarded`, with
+nothing left. A later day's class, a jar that was thrown away sealed, and any spill get `discarded`.
 
 ## What's proved
 These hold for every input that gets an answer. A panic gets 500, and is only ruled out in a
@@ -209,17 +209,17 @@ be saved. Reading the right rows, locking them and saving the change are only te
   that, if all that happened in between is that the pot was weighed or thrown away. It's refused
   just when that weighing would have been.
 - Contents equal use, waste and remainder exactly, after every kind of change.
-- No amount makes a container's own arithmetic panic, unless its log comes to billions of tonnes.
-  That takes it that what its discard binned was read rightly.
+- No amount makes a container's own arithmetic panic, unless its log comes to billions of tonnes, or
+  what its discard binned is read wrongly.
 - A container accepts a change exactly when its dates, amounts and history allow. A route's other
   refusals, such as for a role or a class that hasn't met, are only tested.
 - A right weighing that gives its tare undoes a wrong one, if nothing has happened in between.
 - Raising a use is the same as logging the extra grams, if the container hasn't been weighed since
   the use was logged, and would still take use for that day.
-- A correction of a use or a spill can be taken back if nothing has happened since, unless that would raise
-  the logged use past the contents, or a spill past what the scale found to be gone.
-- Such a correction comes to the same whether it's made before or after a discard, and correcting a spill
-  never takes away what was used since the latest weighing.
+- A correction of a use or a spill can be taken back if nothing has happened since, unless that
+  would raise the logged use past the contents, or a spill past what the scale found to be gone.
+- Such a correction comes to the same whether it's made before or after a discard, and correcting
+  a spill never takes away what was used since the latest weighing.
 - A use of an open container comes to the same, or gets the same refusal, just before a discard or
   just after, if its class is no later than the discard.
 - On every route, logging or correcting a use or a spill from a day before the latest weighing never
@@ -301,8 +301,8 @@ The server checks that a replay's or an order's days are in order, and that none
   a day's classes asking in every order.
 - Turning a mix into the reply's lines, totals and `problem`, and that a delivery is saved whole and
   in order.
-- Roles, retries, and many people logging, correcting, pouring, topping up, weighing or delivering
-  at once.
+- Roles, retries, and many people logging, correcting, pouring, topping up, weighing, discarding or
+  delivering at once.
 - The order in which a reply lists containers, and how sizes that cost the same are ranked.
 
 NOTES.md has the open questions, and the smaller rules.

@@ -132,6 +132,8 @@ pub fn add_received(edit tx: Tx, caller: SignedIn<Text>, jars: [(Int, Weight)]) 
   _ = tx.insert_all(access.entries_for(caller), receipts)
 }
 
+pub fn find(edit tx: Tx, id: Int) -> Entry? { tx.find<Entry>(access.entries(), id) }
+
 pub fn names_class(edit tx: Tx, class_id: Int) -> Bool {
   tx.one<Int>("select id from {access.entries()} where class_id = {class_id} limit 1") is not none
 }

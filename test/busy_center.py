@@ -221,6 +221,24 @@ def long_line_of_pots(pots):
     print(f"{time.monotonic() - started:.2f} s to top up the last of {pots} pots")
 
 
+def long_history(entries):
+    """The largest jar is poured out whole, and its pot is used many times and thrown away."""
+    product = add_sizes("Paraffin", 30, [])
+    package = ok(f"/products/{product}/packages", {"size_g": 100000, "price_baht": 9000})["id"]
+    jar, lesson = add_jar(package), add_class(0, [product])
+    pot = pour(jar, 100000)
+    filling = last_entry(pot)
+    for _ in range(entries):
+        ok(f"/containers/{pot}/uses", {"class_id": lesson, "grams": 1})
+    ok(f"/containers/{pot}/discard", {})
+    started = time.monotonic()
+    ok(f"/containers/{pot}/uses", {"class_id": lesson, "grams": 50000 - entries})
+    shown = ok(f"/entries/{filling}/corrections", {"grams": 50000})["container"]
+    print(f"{time.monotonic() - started:.2f} s for a use and a correction after {entries} entries")
+    assert (shown["contents_g"], shown["used_g"], shown["wasted_g"]) == (50000, 50000, 0), shown
+    assert ok(f"/containers/{jar}")["remaining_g"] == 50000
+
+
 def large_year(classes, jars_each):
     """Every class needs the most products that one may."""
     catalog = [add_product(f"Tint {n}") for n in range(100)]
@@ -316,6 +334,7 @@ try:
     rush_of_top_ups()
     rush_of_corrections()
     long_line_of_pots(pots=2000)
+    long_history(entries=500)
     deliver_in_parts(term_order)
     rush_of_deliveries()
     largest_search()

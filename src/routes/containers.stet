@@ -65,9 +65,8 @@ fn NewJar.checked(self, edit tx: Tx) -> (Labels, Container) {
 
 fn receive(employee: Employee, edit tx: Tx, new: NewJar) -> Created<ContainerView> {
   (labels, jar) = new.checked(edit tx)
-  Created(
-    shelf.add(edit tx, employee.caller, labels, jar, Reason { kind: :received }).view(days.today())
-  )
+  added = shelf.add(edit tx, employee.caller, labels, jar, Reason { kind: :received })
+  Created(added.view(days.today()))
 }
 
 const most_jars = 1000

@@ -252,15 +252,16 @@ fn correct(
   id: Int,
   right: Correction,
 ) -> Created<Logged> {
-  // What was sent is handed on once.
+  // What was sent is handed on once, with the entry that was read for the path's number.
   claim correct_use_or_spill.calls.size + correct_pouring.calls.size <= 1
   claim if succeeds {
-    correct_use_or_spill(grams: right.grams) returned _
-      or correct_pouring(grams: right.grams) returned _
+    last ledger.find(_, id) returned some(entry)
+      and (correct_use_or_spill(_, _, entry, right.grams) returned _
+        or correct_pouring(_, _, entry, right.grams) returned _)
   }
 
   dating.check_query_names(request)
-  entry = error.found(tx.find<Entry>(access.entries(), id))
+  entry = error.found(ledger.find(edit tx, id))
   if not access.may_correct(caller, entry.account_id) {
     fail error.forbidden("only an instructor may correct someone else's entry")
   }
