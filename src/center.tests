@@ -142,6 +142,19 @@ pub fn School.weigh(self, container: Int, gross_g: Str, tare_g: Str = "30") -> R
   @instructor.post("/containers/{container}/weighings", body)
 }
 
+// For a discard that may be refused, or that races with other changes.
+pub fn School.discard(self, container: Int) -> Reply {
+  @instructor.post("/containers/{container}/discard", "")
+}
+
+pub fn School.throw_away(self, container: Int) { expect @discard(container).status() == 201 }
+
+// Corrects what a use, a spill or a pouring came to.
+pub fn amend(person: TestClient, entry: Int, grams: Str) -> Reply {
+  person.post("/entries/{entry}/corrections", "\{\"grams\":{grams}}")
+}
+
+// Corrects the day of an opening.
 pub fn redate(person: TestClient, container: Int, on: Str) -> Reply {
   person.put("/containers/{container}/opening", "\{\"on\":\"{on}\"}")
 }

@@ -3,7 +3,7 @@ import sql
 import server/scenarios
 import server/test_db
 import ./main
-import ./center { admin, balance, is_refused, redate, set_up, test_keys, with_server }
+import ./center { admin, amend, balance, is_refused, redate, set_up, test_keys, with_server }
 
 with scenarios
 with keys.Keys, keys.KeyChecks = test_keys()
@@ -98,7 +98,7 @@ test "a spill from before spills had days goes by when it was logged, and older 
     expect redate(admin(), 1, "2027-02-25").status() == 200
     expect admin().get("/containers/2").text_at("opened_on") == "2027-02-25"
     expect admin().get("/containers/1").json_at("is_delivered") == "false"
-    expect admin().post("/entries/3/corrections", `{"grams":8}`).status() == 201
+    expect amend(admin(), 3, "8").status() == 201
     expect balance(1) == "60.00 = 0.00 used + 8.00 wasted + 52.00 left"
   })
 }
@@ -107,12 +107,11 @@ test "an older build's pouring can't be corrected, but a new one between its con
   test_db.run(main.main, Migrations.steps[..15], inserts: [older_rows], scene: () => {
     expect admin().post("/containers/1/decant", `{"grams":40,"into":2}`).status() == 201
     for older in [4, 5] {
-      reply = admin().post("/entries/{older}/corrections", `{"grams":4}`)
+      reply = amend(admin(), older, "4")
       expect is_refused(reply, "not_correctable")
     }
 
-    path = "/entries/{center.last_entry(1)}/corrections"
-    expect admin().post(path, `{"grams":4}`).status() == 201
+    expect amend(admin(), center.last_entry(1), "4").status() == 201
     expect balance(1) == "56.00 = 0.00 used + 5.00 wasted + 51.00 left"
     expect balance(2) == "44.00 = 0.00 used + 0.00 wasted + 44.00 left"
   })

@@ -3,7 +3,9 @@ import json
 import keys
 import server/scenarios { Reply, wait }
 import ./amounts { Grams }
-import ./center { School, balance, created, is_refused, last_entry, set_up, test_keys, with_server }
+import ./center {
+  School, amend, balance, created, is_refused, last_entry, set_up, test_keys, with_server,
+}
 
 with scenarios
 with keys.Keys, keys.KeyChecks = test_keys()
@@ -40,8 +42,7 @@ data Taking {
 
 fn Taking.report(edit self, school: School, container: Int, grams: Int) {
   if @entry is some(entry) {
-    path = "/entries/{entry}/corrections"
-    expect school.trainee.post(path, "\{\"grams\":{grams}}").status() == 201
+    expect amend(school.trainee, entry, "{grams}").status() == 201
   } else if grams > 0 {
     reply = match @class {
       some(class) => school.use(container, class, "{grams}")
@@ -155,10 +156,6 @@ fn Books.balance(self) -> Text {
   "{@contents}.00 = {used}.00 used + {@contents - used - left}.00 wasted + {left}.00 left"
 }
 
-fn amend(school: School, line: Line, grams: Int) -> Reply {
-  school.trainee.post("/entries/{line.entry}/corrections", "\{\"grams\":{grams}}")
-}
-
 fn Books.try_step(edit self, school: School, jar: Int, classes: [Int], step: Step) {
   var next = copy self
   reply = match step {
@@ -174,7 +171,7 @@ fn Books.try_step(edit self, school: School, jar: Int, classes: [Int], step: Ste
       if @lines.is_empty() { return }
       edit line = next.lines[which % @lines.size]
       line.grams = grams
-      amend(school, line, grams)
+      amend(school.trainee, line.entry, "{grams}")
     }
     :weigh(left) => {
       next.gone = @contents - left
@@ -201,7 +198,7 @@ fn Books.try_limits(self, school: School, jar: Int) {
   for at, line in @lines {
     var next = copy self
     while next.can_follow(self) { next.lines[at].grams += 1 }
-    expect is_refused(amend(school, line, next.lines[at].grams), "does_not_fit")
+    expect is_refused(amend(school.trainee, line.entry, "{next.lines[at].grams}"), "does_not_fit")
   }
 
   if @is_discarded { return }
@@ -238,7 +235,7 @@ test "the totals follow from the entries, however wrong" (in_use: [Step; 12], in
     classes = dates.map(day => school.add_class(day, "1"))
     var books = Books {}
     for step in in_use { books.try_step(school, jar, classes, step) }
-    expect school.instructor.post("/containers/{jar}/discard", "").status() == 201
+    school.throw_away(jar)
     books.is_discarded = true
     for step in in_bin { books.try_step(school, jar, classes, step) }
     books.check_replay(school)
@@ -267,14 +264,12 @@ test "a use comes to the same, or gets the same refusal, just before a discard o
       for step in earlier { books.try_step(school, jar, classes, step) }
       _ = center.redate(school.instructor, jar, opened_on)
 
-      discard = "/containers/{jar}/discard"
-      if is_late { expect school.instructor.post(discard, "").status() == 201 }
+      if is_late { school.throw_away(jar) }
       reply = school.use(jar, classes[days_late], "{3 * grams}")
-      if not is_late { expect school.instructor.post(discard, "").status() == 201 }
+      if not is_late { school.throw_away(jar) }
       logged = outcome(reply, jar)
       if reply.status() != 201 { return [logged, logged] }
-      path = "/entries/{reply.int_at("entry_id")}/corrections"
-      [logged, outcome(school.trainee.post(path, "\{\"grams\":{corrected}}"), jar)]
+      [logged, outcome(amend(school.trainee, reply.int_at("entry_id"), "{corrected}"), jar)]
     })
 
     expect outcomes[0] == outcomes[1]
@@ -354,8 +349,7 @@ fn Pair.can_retype(self, which: Int, grams: Int) -> Bool {
 }
 
 fn Pair.try_correction(edit self, school: School, named: Which, which: Int, grams: Int) {
-  path = "/entries/{@books[named].pourings[which].entry}/corrections"
-  reply = school.trainee.post(path, "\{\"grams\":{grams}}")
+  reply = amend(school.trainee, @books[named].pourings[which].entry, "{grams}")
   if not @can_retype(which, grams) {
     expect is_refused(reply, "does_not_fit")
     return
@@ -405,7 +399,7 @@ test "two pots' totals follow from their entries, however the pourings were mist
     pair.add_pouring(source: 0, grams: 50)
     for (pot, step) in in_use { pair.try_step(school, classes, pot, step) }
     for at, binned in [first_binned, 1 - first_binned] {
-      expect school.instructor.post("/containers/{pair.ids[binned]}/discard", "").status() == 201
+      school.throw_away(pair.ids[binned])
       pair.books[binned].is_discarded = true
       for (pot, step) in in_bin[at] { pair.try_step(school, classes, pot, step) }
     }

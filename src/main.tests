@@ -4,7 +4,7 @@ import server/access_test { Customer }
 import server/request_search
 import server/scenarios
 import server/test_db
-import ./center { School, add_package, add_person, add_product, add_station, with_server }
+import ./center { School, add_package, add_person, add_product, add_station, amend, with_server }
 
 with scenarios
 with keys.Keys, keys.KeyChecks = center.test_keys()
@@ -28,12 +28,11 @@ fn busy_school(name: Str) -> Customer {
   two_needs = school.class_body("2027-03-01", "30").replace("[", "[{needs}")
   expect school.instructor.put("/classes/{class}", two_needs).status() == 200
   entry = school.use(jar, class, "5").int_at("entry_id")
-  _ = school.trainee.post("/entries/{entry}/corrections", `{"grams":6}`)
+  _ = amend(school.trainee, entry, "6")
   _ = school.trainee.post("/containers/{jar}/spills", `{"grams":1,"on":"2027-03-01"}`)
   pot = center.created(school.decant(jar, "10"))
   expect school.top_up(jar, pot, "1").status() == 201
-  top_up = "/entries/{center.last_entry(pot)}/corrections"
-  expect school.trainee.post(top_up, `{"grams":2}`).status() == 201
+  expect amend(school.trainee, center.last_entry(pot), "2").status() == 201
   _ = school.weigh(jar, "110")
   discard = "/containers/{school.add_jar()}/discard?on=2027-03-01"
   expect school.instructor.post(discard, "").status() == 201

@@ -1,7 +1,9 @@
 // A jar and its pots, against a model of which opening days their history allows.
 import keys
 import server/scenarios { wait }
-import ./center { School, balance, created, is_refused, redate, set_up, test_keys, with_server }
+import ./center {
+  School, amend, balance, created, is_refused, redate, set_up, test_keys, with_server,
+}
 import ./days { on }
 
 with scenarios
@@ -39,7 +41,7 @@ fn Family.handle(edit self, school: School, today: Day, step: Step) {
     :spill(_) => school.spill(id, "0.01", "{day}")
     :pour => school.decant(id, "{Grams.units(4_000 >> @ids.size)}")
     :weigh => school.weigh(id, shown.json_at("remaining_g"), tare_g: "0")
-    :discard => school.instructor.post("/containers/{id}/discard", "")
+    :discard => school.discard(id)
   }
 
   is_too_early =
@@ -50,8 +52,7 @@ fn Family.handle(edit self, school: School, today: Day, step: Step) {
   @handled_on.push(day)
   if step.handling is :pour { @ids.push(reply.int_at("id")) }
   if step.handling is :use(_) | :spill(_) and step.is_corrected_to_nothing {
-    path = "/entries/{reply.int_at("entry_id")}/corrections"
-    expect school.trainee.post(path, `{"grams":0}`).status() == 201
+    expect amend(school.trainee, reply.int_at("entry_id"), "0").status() == 201
   }
 }
 

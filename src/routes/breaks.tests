@@ -70,7 +70,7 @@ test "each product runs by itself, and a pot is valued by its jar's package" {
     _ = (school.add_open_jar(), school.decant(with_gel.add_jar(), "10"))
     _ = (school.add_class("2027-03-02", "60"), with_gel.add_class("2027-03-02", "9"))
     _ = with_gel.add_class("2027-05-16", "4")  // This is on the break's last day.
-    _ = school.instructor.post("/containers/{school.add_open_jar()}/discard", "")
+    school.throw_away(school.add_open_jar())
 
     summer = add_break_of(school, "2027-03-20", "2027-05-16")
     expect school.trainee.get("/breaks/{summer}/forecast").body

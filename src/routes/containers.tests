@@ -2,7 +2,7 @@ import keys
 import tasks
 import server/scenarios { day, kill, start, wait }
 import /src/center {
-  School, admin, balance, created, is_refused, redate, set_up, test_keys, with_server,
+  School, admin, amend, balance, created, is_refused, redate, set_up, test_keys, with_server,
 }
 
 with scenarios
@@ -142,7 +142,7 @@ test "pots take their jar's corrected day, even after it has been thrown away" {
     expect redate(school.instructor, jar, "2027-02-09").status() == 200
     expect [jar, pot, small_pot].all(id => shown(id) == "open, use by 2027-03-10")
 
-    expect school.instructor.post("/containers/{jar}/discard", "").status() == 201
+    school.throw_away(jar)
     expect redate(school.instructor, jar, "2027-01-30").status() == 200
     expect [pot, small_pot].all(id => shown(id) == "expired, use by 2027-02-28")
     expect balance(small_pot) == "10.00 = 5.00 used + 0.00 wasted + 5.00 left"
@@ -160,7 +160,7 @@ test "an opening can't move past a use, even one that was corrected to 0" {
     jar = school.add_open_jar("2027-02-24")
     use = school.use(jar, school.add_class("2027-02-27", "10"), "10").int_at("entry_id")
     expect is_refused(redate(school.instructor, jar, "2027-02-28"), "not_yet_open")
-    expect school.trainee.post("/entries/{use}/corrections", `{"grams":0}`).status() == 201
+    expect amend(school.trainee, use, "0").status() == 201
     expect is_refused(redate(school.instructor, jar, "2027-02-28"), "not_yet_open")
     expect redate(school.instructor, jar, "2027-02-27").text_at("use_by") == "2027-03-28"
   })

@@ -1,8 +1,8 @@
 import keys
 import tasks
-import server/scenarios { Reply, TestClient, wait }
+import server/scenarios { wait }
 import /src/center {
-  School, balance, created, is_refused, last_entry, redate, set_up, test_keys, whole_shelf,
+  School, amend, balance, created, is_refused, last_entry, redate, set_up, test_keys, whole_shelf,
   with_server,
 }
 
@@ -19,7 +19,7 @@ test "a jar's contents are its use, waste and remainder, and its history says wh
     expect balance(jar) == "100.00 = 0.30 used + 4.00 wasted + 95.70 left"
 
     expect school.trainee.post("/containers/{jar}/discard", "").status() == 403
-    expect school.instructor.post("/containers/{jar}/discard", "").status() == 201
+    school.throw_away(jar)
     expect balance(jar) == "100.00 = 0.30 used + 99.70 wasted + 0.00 left"
     expect is_refused(school.spill(jar, "1", "2027-03-01"), "discarded")
 
@@ -141,10 +141,6 @@ test "a pot is weighed by its own tare, and not by its source's" {
   })
 }
 
-fn amend(person: TestClient, entry: Int, grams: Str) -> Reply {
-  person.post("/entries/{entry}/corrections", "\{\"grams\":{grams}}")
-}
-
 test "a mistyped use or spill is corrected by its author or an instructor" {
   with_server(() => {
     school = set_up()
@@ -172,7 +168,7 @@ test "a correction leaves alone a remainder that has been weighed or thrown away
     expect balance(jar) == "100.00 = 20.00 used + 0.00 wasted + 80.00 left"
 
     last_use = school.use(jar, class, "10").int_at("entry_id")
-    _ = school.instructor.post("/containers/{jar}/discard", "")
+    school.throw_away(jar)
     expect amend(school.trainee, last_use, "0").status() == 201
     expect balance(jar) == "100.00 = 20.00 used + 80.00 wasted + 0.00 left"
   })
@@ -221,7 +217,7 @@ test "a use that's raised after its jar was thrown away comes out of the waste" 
     school = set_up()
     (jar, class) = (school.add_open_jar(), school.add_class("2027-03-01", "30"))
     use = school.use(jar, class, "2").int_at("entry_id")
-    _ = school.instructor.post("/containers/{jar}/discard", "")
+    school.throw_away(jar)
     for _ in 0..2 { expect amend(school.trainee, use, "20").status() == 201 }
     expect balance(jar) == "100.00 = 20.00 used + 80.00 wasted + 0.00 left"
     expect is_refused(amend(school.trainee, use, "100.01"), "does_not_fit")
@@ -240,7 +236,7 @@ test "a spill that's corrected after its jar was thrown away leaves the use alon
     jar = school.add_open_jar()
     _ = school.use(jar, school.add_class("2027-03-01", "30"), "30")
     spill = school.trainee.post("/containers/{jar}/spills", `{"grams":5}`).int_at("entry_id")
-    _ = school.instructor.post("/containers/{jar}/discard", "")
+    school.throw_away(jar)
     for grams in ["20", "70", "0"] {
       expect amend(school.trainee, spill, grams).status() == 201
       expect balance(jar) == "100.00 = 30.00 used + 70.00 wasted + 0.00 left"
@@ -270,11 +266,7 @@ test "corrections count even if they're sent while the jar is being thrown away"
     uses = List.filled_by(3, _ => school.use(jar, class, "2").int_at("entry_id"))
     discarder = each(0..3)
     replies = tasks.map_index(3, i => {
-      if i == discarder {
-        school.instructor.post("/containers/{jar}/discard", "")
-      } else {
-        amend(school.trainee, uses[i], "20")
-      }
+      if i == discarder { school.discard(jar) } else { amend(school.trainee, uses[i], "20") }
     })
 
     expect replies.all(reply => reply.status() == 201)
@@ -436,7 +428,7 @@ test "a weighing lifts no other refusal of use from yesterday or before" {
     expect is_refused(school.use(jar, school.add_class("2027-02-09", "1"), "1"), "expired")
     class = school.add_class("2027-02-08", "1")
     expect school.use(jar, class, "1").status() == 201
-    expect school.instructor.post("/containers/{jar}/discard", "").status() == 201
+    school.throw_away(jar)
     wait(24h)
     expect is_refused(school.use(jar, school.add_class("2027-03-02", "1"), "1"), "discarded")
   })
@@ -634,7 +626,7 @@ test "a pot is topped up from any of its jar's pots, even one that was poured fr
     expect balance(jar) == "420.00 = 0.00 used + 0.00 wasted + 420.00 left"
 
     third = created(school.decant(pot, "10"))
-    expect school.instructor.post("/containers/{jar}/discard", "").status() == 201
+    school.throw_away(jar)
     expect is_refused(school.top_up(jar, pot, "1"), "discarded")
     for into in [pot, second] { expect created(school.top_up(third, into, "5")) == into }
     expect balance(pot) == "75.00 = 0.00 used + 0.00 wasted + 75.00 left"
@@ -665,7 +657,7 @@ test "a top-up that's refused changes nothing" {
     expect is_refused(school.top_up(jar, gel_pot, "1"), "other_product")
     expect whole_shelf() == before
 
-    expect school.instructor.post("/containers/{pot}/discard", "").status() == 201
+    school.throw_away(pot)
     expect is_refused(school.top_up(jar, pot, "1"), "discarded")
     expect balance(jar) == "450.00 = 0.00 used + 0.00 wasted + 450.00 left"
   })
@@ -776,7 +768,7 @@ test "a top-up that races with its pot's discard is either binned or left in the
     pourer = each(0..2)
     replies = tasks.map_index(2, i => {
       if i == pourer { return school.top_up(jar, pot, "10") }
-      school.instructor.post("/containers/{pot}/discard", "")
+      school.discard(pot)
     })
 
     expect replies[1 - pourer].status() == 201
@@ -850,7 +842,7 @@ test "the pouring that filled a pot is corrected within what's left, or what was
     expect balance(jar) == "440.00 = 0.00 used + 0.00 wasted + 440.00 left"
     expect balance(pot) == "60.00 = 30.00 used + 0.00 wasted + 30.00 left"
 
-    expect school.instructor.post("/containers/{pot}/discard", "").status() == 201
+    school.throw_away(pot)
     expect amend(school.trainee, filling, "45").text_at("container.status") == "discarded"
     expect balance(jar) == "455.00 = 0.00 used + 0.00 wasted + 455.00 left"
     expect balance(pot) == "45.00 = 30.00 used + 15.00 wasted + 0.00 left"
@@ -950,10 +942,6 @@ test "a pouring can be corrected to all of the largest jar, and no further" {
 
 // ## Use that's logged after a discard
 
-fn throw_away(school: School, container: Int) {
-  expect school.instructor.post("/containers/{container}/discard", "").status() == 201
-}
-
 test "yesterday's use of a jar that expired overnight and was binned isn't waste" {
   with_server(() => {
     first = set_up()
@@ -961,7 +949,7 @@ test "yesterday's use of a jar that expired overnight and was binned isn't waste
     jar = school.add_open_jar("2027-01-30")
     (yesterday, today) =
       (school.add_class("2027-02-28", "80"), school.add_class("2027-03-01", "80"))
-    throw_away(school, jar)
+    school.throw_away(jar)
     reply = school.use(jar, yesterday, "80")
     expect reply.status() == 201 and reply.text_at("container.status") == "discarded"
     expect balance(jar) == "500.00 = 80.00 used + 420.00 wasted + 0.00 left"
@@ -982,7 +970,7 @@ test "use that's logged after a weighing and a discard counts once" {
     school = School { ..first, package: center.add_package(first.cream, "500", "600") }
     jar = school.add_open_jar("2027-02-24")
     expect school.weigh(jar, "460", tare_g: "40").status() == 201
-    throw_away(school, jar)
+    school.throw_away(jar)
     expect school.use(jar, school.add_class("2027-02-28", "100"), "100").status() == 201
     expect balance(jar) == "500.00 = 80.00 used + 420.00 wasted + 0.00 left"
     expect school.use(jar, school.add_class("2027-03-01", "20"), "20").status() == 201
@@ -996,7 +984,7 @@ test "a discard takes use through its own day in Thailand, unless the jar was se
     school = set_up()
     (jar, sealed) = (school.add_open_jar(), school.add_jar())
     wait(until_discard)
-    for id in [jar, sealed] { throw_away(school, id) }
+    for id in [jar, sealed] { school.throw_away(id) }
     wait(48h, jumps: 1)
     for (day, is_taken) in [("01", true), ("02", takes_second_day), ("03", false)] {
       class = school.add_class("2027-03-{day}", "1")
@@ -1016,9 +1004,7 @@ test "uses that are logged while a jar is being thrown away share what it held" 
     (jar, class) = (school.add_open_jar(), school.add_class("2027-03-01", "30"))
     discarder = each(0..6)
     replies = tasks.map_index(6, i => {
-      if i == discarder {
-        return school.instructor.post("/containers/{jar}/discard", "")
-      }
+      if i == discarder { return school.discard(jar) }
 
       school.use(jar, class, "30")
     })

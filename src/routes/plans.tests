@@ -1,6 +1,6 @@
 import keys
 import server/scenarios
-import /src/center { School, is_refused, set_up, test_keys, with_server }
+import /src/center { School, amend, is_refused, set_up, test_keys, with_server }
 
 with scenarios
 with keys.Keys, keys.KeyChecks = test_keys()
@@ -43,7 +43,7 @@ test "a class's plan follows a correction of what it used" {
     (_, jar) = (school.add_jar(), school.add_open_jar())
     class = school.add_class("2027-03-01", "100")
     entry = school.use(jar, class, "6").int_at("entry_id")
-    expect school.trainee.post("/entries/{entry}/corrections", `{"grams":60}`).status() == 201
+    expect amend(school.trainee, entry, "60").status() == 201
     expect plan_of(school, class).ends_with(`"grams":40.00}],"open_new":[],"short_g":0.00}`)
   })
 }
@@ -53,7 +53,7 @@ test "a plan leaves out other products and discarded jars, and a past class has 
     school = set_up()
     gel = center.add_product("Gel", keeps_days: 30)
     gel_jar = School { ..school, package: center.add_package(gel, "100", "50") }.add_open_jar()
-    _ = school.instructor.post("/containers/{school.add_open_jar()}/discard", "")
+    school.throw_away(school.add_open_jar())
     class = school.add_class("2027-03-01", "10")
     expect school.use(gel_jar, class, "4").status() == 201
     expect plan_of(school, class).ends_with(`"use_open":[],"open_new":[],"short_g":10.00}`)

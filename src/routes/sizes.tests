@@ -1,6 +1,6 @@
 import keys
 import server/scenarios
-import /src/center { add_package, set_up, test_keys, with_server }
+import /src/center { add_package, amend, set_up, test_keys, with_server }
 
 with scenarios
 with keys.Keys, keys.KeyChecks = test_keys()
@@ -42,7 +42,7 @@ test "spills, missing product, corrected use and use that the scale disproved ar
     _ = school.weigh(pot, "40")
 
     mistake = school.use(school.add_open_jar(), late, "9").int_at("entry_id")
-    _ = school.trainee.post("/entries/{mistake}/corrections", `{"grams":0}`)
+    _ = amend(school.trainee, mistake, "0")
 
     expect school.purchaser.get(term).json_at("used_g") == "27.00"
     one_day = "/products/1/sizes?from=2027-03-01&to=2027-03-01"
