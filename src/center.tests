@@ -53,26 +53,44 @@ pub fn is_refused(reply: Reply, code: Str) -> Bool {
   reply.status() == 409 and reply.text_at("code") == code
 }
 
-// One person in each role, a station, and a cream that keeps 30 days and costs 200 baht for 100 g.
+// One person in each role. The methods add jars and classes for this station, product and package.
 pub data School {
   trainee: TestClient,
   instructor: TestClient,
   purchaser: TestClient,
   station: Int,
-  cream: Int,
+  product: Int,
   package: Int,
 }
 
-pub fn set_up() -> School {
-  cream = add_product("Cream", keeps_days: 30)
+// The product is a cream that keeps 30 days, and costs 200 baht for 100 g. Names can't repeat, so a
+// second school in one database needs a prefix for its own.
+pub fn set_up(prefix: Str = "") -> School {
+  product = add_product("{prefix}Cream", keeps_days: 30)
   School {
-    trainee: add_person("Mali", "trainee"),
-    instructor: add_person("Kru", "instructor"),
-    purchaser: add_person("Nok", "purchaser"),
-    station: add_station("Facials"),
-    cream,
-    package: add_package(cream, "100", "200"),
+    trainee: add_person("{prefix}Mali", "trainee"),
+    instructor: add_person("{prefix}Kru", "instructor"),
+    purchaser: add_person("{prefix}Nok", "purchaser"),
+    station: add_station("{prefix}Facials"),
+    product,
+    package: add_package(product, "100", "200"),
   }
+}
+
+// The same school, working with a new size of its product.
+pub fn School.with_package(self, size_g: Str, price_baht: Str) -> School {
+  School { ..self, package: add_package(@product, size_g, price_baht) }
+}
+
+// The same school, working with a new product that has one size.
+pub fn School.with_product(
+  self,
+  name: Str,
+  keeps_days: Int,
+  size_g: Str,
+  price_baht: Str,
+) -> School {
+  School { ..self, product: add_product(name, keeps_days) }.with_package(size_g, price_baht)
 }
 
 pub fn School.add_jar(self, printed_expiry: Str = "2028-01-31") -> Int {
@@ -102,16 +120,24 @@ pub fn School.deliver(self, lines: [(Int, Int)], printed_expiry: Str = "2028-04-
   @purchaser.post("/deliveries", @delivery_body(lines, printed_expiry))
 }
 
-// A class that needs this much of the cream.
+// A class that needs this much of the product.
 pub fn School.class_body(self, day: Str, grams: Str) -> Text {
   """
     \{"title":"Massage","station_id":{@station},"day":"{day}","starts_at":"09:00",
-    "needs":[\{"product_id":{@cream},"grams":{grams}}]}
+    "needs":[\{"product_id":{@product},"grams":{grams}}]}
     """
 }
 
 pub fn School.add_class(self, day: Str, grams: Str) -> Int {
   created(@instructor.post("/classes", @class_body(day, grams)))
+}
+
+// The containers and grams in a plan's `use_open` or `open_new`, for the class's first product.
+pub fn School.picks(self, class: Int, list: Str) -> List<(Int, Text)> {
+  (plan, path) = (@trainee.get("/classes/{class}/plan"), "products.0.{list}")
+  List.filled_by(plan.int_at("{path}.size"), at => {
+    (plan.int_at("{path}.{at}.container_id"), plan.json_at("{path}.{at}.grams"))
+  })
 }
 
 pub fn School.use(self, container: Int, class: Int, grams: Str) -> Reply {

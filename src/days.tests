@@ -1,5 +1,10 @@
 pub fn on(text: Str) -> Day { Day.read(text) else panic("that's a date") }
 
+pub fn days_after(day: Day, count: Int) -> Day { Day(Int(day) + count) }
+
+// Counted from the day on which every scene starts.
+pub fn in_days(count: Int) -> Day { days_after(on("2027-03-01"), count) }
+
 test "a day reads back from its text" (day: Day) { expect Day.read("{day}") == day }
 
 test "only the years 2000 to 2199 are read" {

@@ -215,7 +215,7 @@ fn Books.check_replay(self, school: School) {
   var total = 0
   whole = max(@logged(is_weighed: true), 1)
   for days_late, day in dates {
-    advice = school.purchaser.get("/products/{school.cream}/sizes?from={day}&to={day}")
+    advice = school.purchaser.get("/products/{school.product}/sizes?from={day}&to={day}")
     shown = json.decode<Grams>(advice.json_at("used_g")).units
     own = Books { lines: @lines.filter(line => line.is_use and line.days_late == days_late) }
     share = shown - 100 * own.logged(is_weighed: false)
@@ -298,9 +298,7 @@ test "a pot's totals follow from its entries, however it's topped up" (steps: [P
   set_time_limit(5m)
   with_server(() => {
     school = set_up()
-    jar = School { ..school, package: center.add_package(school.cream, "500", "600") }.add_open_jar(
-      "2027-02-26"
-    )
+    jar = school.with_package("500", "600").add_open_jar("2027-02-26")
     (pot, other_pot) = (created(school.decant(jar, "100")), created(school.decant(jar, "400")))
     classes = dates.map(day => school.add_class(day, "1"))
     var books = Books {}

@@ -4,23 +4,14 @@ import server/access_test { Customer }
 import server/request_search
 import server/scenarios
 import server/test_db
-import ./center { School, add_package, add_person, add_product, add_station, amend, with_server }
+import ./center { add_product, amend, set_up, with_server }
 
 with scenarios
 with keys.Keys, keys.KeyChecks = center.test_keys()
 
 // Sends each kind of request once, so that the searches have examples to vary.
 fn busy_school(name: Str) -> Customer {
-  cream = add_product("{name} cream", keeps_days: 30)
-  school = School {
-    trainee: add_person("{name} trainee", "trainee"),
-    instructor: add_person("{name} instructor", "instructor"),
-    purchaser: add_person("{name} purchaser", "purchaser"),
-    station: add_station("{name} room"),
-    cream,
-    package: add_package(cream, "100", "200"),
-  }
-
+  school = set_up(prefix: "{name} ")
   (jar, class) = (school.add_open_jar(), school.add_class("2027-03-01", "30"))
   _ = (school.add_jar(), school.add_class("2027-03-08", "30"))
   expect school.deliver([(school.package, 2)]).status() == 201
@@ -38,9 +29,10 @@ fn busy_school(name: Str) -> Customer {
   expect school.instructor.post(discard, "").status() == 201
   expect center.redate(school.instructor, jar, "2027-02-28").status() == 200
   _ = school.instructor.post("/breaks", `{"first_day":"2027-03-20","last_day":"2027-05-16"}`)
-  _ = school.purchaser.get("/products/{cream}/sizes?from=2027-03-01&to=2027-05-16")
+  _ = school.purchaser.get("/products/{school.product}/sizes?from=2027-03-01&to=2027-05-16")
   _ = school.add_class("2027-03-09", "900")
-  expect school.purchaser.get("/order?to=2027-05-16&product_id={cream}").int_at("products.size")
+  expect school.purchaser.get("/order?to=2027-05-16&product_id={school.product}")
+      .int_at("products.size")
     == 1
 
   (trainee, instructor, purchaser) = (school.trainee, school.instructor, school.purchaser)

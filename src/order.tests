@@ -1,11 +1,9 @@
 // Orders are judged by what happens when classes follow their real plans.
-import ./days { on }
+import ./days { days_after, in_days }
 import ./expiry { Life }
 import ./plan
 
-const today = on("2027-03-01")
-
-fn in_days(days: Int) -> Day { Day(Int(today) + days) }
+const today = in_days(0)
 
 type Few = Int where 1 <= it <= 6
 type UpToThree = Int where 0 <= it <= 3
@@ -75,10 +73,10 @@ test "a delivered order leaves no class short, and opens and spoils as it says" 
   classes: [SmallClass],
   offers: [SmallOffer; 3],
   keeps: Few,
-  days_after: UpToThree,
+  days_beyond: UpToThree,
 ) {
   supply = supply_of(jars.first_items(4), classes, offers, keeps)
-  to = Day(Int(supply.last_class()) + days_after)
+  to = days_after(supply.last_class(), days_beyond)
   order = for_product(supply, to)
   bought = supply.jars_of(order)
   expect order.short_g == forecast.after_classes(supply.shelf, supply.classes).short_g

@@ -4,7 +4,7 @@ import server/scenarios { wait }
 import ./center {
   School, amend, balance, created, is_refused, redate, set_up, test_keys, with_server,
 }
-import ./days { on }
+import ./days { days_after, on }
 
 with scenarios
 with keys.Keys, keys.KeyChecks = test_keys()
@@ -26,12 +26,10 @@ data Step {
 // The jar comes first in `ids`. `handled_on` has the day of all that was done to any of them.
 data Family { ids: List<Int>, opened_on: Day, handled_on: List<Day> = [] }
 
-fn days_before(today: Day, count: Int) -> Day { Day(Int(today) - count) }
-
 fn Family.handle(edit self, school: School, today: Day, step: Step) {
   id = @ids[step.which % @ids.size]
   day = match step.handling {
-    :use(days_late) | :spill(days_late) => days_before(today, days_late)
+    :use(days_late) | :spill(days_late) => days_after(today, -days_late)
     :pour | :weigh | :discard => today
   }
 
@@ -91,16 +89,16 @@ test "a jar and its pots can take any day up to their first handling" (steps: [S
     for step in steps {
       if step.is_next_day {
         wait(24h, jumps: 1)
-        today = Day(Int(today) + 1)
+        today = days_after(today, 1)
       }
 
       family.handle(school, today, step)
 
       // Drawn days seldom land on the limit, so this tries both sides of it too.
       first = family.handled_on.min() else today
-      if first < today { family.try_day(school, Day(Int(first) + 1)) }
+      if first < today { family.try_day(school, days_after(first, 1)) }
       family.try_day(school, first)
-      family.try_day(school, days_before(today, step.redate))
+      family.try_day(school, days_after(today, -step.redate))
     }
 
     expect school.trainee.get("/containers/{other_pot}").text_at("opened_on") == "2027-02-20"

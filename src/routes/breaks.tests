@@ -65,8 +65,7 @@ test "classes that share a jar, or have none, show up as a shortage" {
 test "each product runs by itself, and a pot is valued by its jar's package" {
   with_server(() => {
     school = set_up()
-    gel = center.add_product("Gel", keeps_days: 25)
-    with_gel = School { ..school, cream: gel, package: center.add_package(gel, "30", "100") }
+    with_gel = school.with_product("Gel", keeps_days: 25, size_g: "30", price_baht: "100")
     _ = (school.add_open_jar(), school.decant(with_gel.add_jar(), "10"))
     _ = (school.add_class("2027-03-02", "60"), with_gel.add_class("2027-03-02", "9"))
     _ = with_gel.add_class("2027-05-16", "4")  // This is on the break's last day.

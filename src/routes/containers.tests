@@ -81,8 +81,7 @@ test "a jar is opened on the day in the body, so no class is sent to it after it
     jar = school.add_jar()
     opened = school.trainee.post("/containers/{jar}/open", `{"on":"2027-02-09"}`)
     expect opened.text_at("opened_on") == "2027-02-09" and opened.text_at("use_by") == "2027-03-10"
-    plan = school.trainee.get("/classes/{school.add_class("2027-03-11", "60")}/plan")
-    expect plan.json_at("products.0.use_open") == "[]"
+    expect school.picks(school.add_class("2027-03-11", "60"), "use_open").is_empty()
   })
 }
 
@@ -120,8 +119,7 @@ test "an instructor brings back a jar that was opened as of last year" {
 
     expect shown(jar) == "open, use by 2027-03-30"
     expect balance(jar) == "100.00 = 0.00 used + 0.00 wasted + 100.00 left"
-    plan = school.trainee.get("/classes/{school.add_class("2027-03-01", "60")}/plan")
-    expect plan.int_at("products.0.use_open.0.container_id") == jar
+    expect school.picks(school.add_class("2027-03-01", "60"), "use_open") == [(jar, "60.00")]
 
     history = school.trainee.get("/containers/{jar}/entries")
     expect history.int_at("items.size") == 3 and history.text_at("items.2.kind") == "redated"
@@ -146,7 +144,7 @@ test "pots take their jar's corrected day, even after it has been thrown away" {
     expect redate(school.instructor, jar, "2027-01-30").status() == 200
     expect [pot, small_pot].all(id => shown(id) == "expired, use by 2027-02-28")
     expect balance(small_pot) == "10.00 = 5.00 used + 0.00 wasted + 5.00 left"
-    sizes = school.purchaser.get("/products/{school.cream}/sizes?from=2027-03-01&to=2027-03-01")
+    sizes = school.purchaser.get("/products/{school.product}/sizes?from=2027-03-01&to=2027-03-01")
     expect sizes.json_at("used_g") == "5.00"
 
     expect redate(school.instructor, jar, "2027-03-01").status() == 200
@@ -304,7 +302,7 @@ test "a delivery that's sent twice with one key is made once" {
 test "deliveries that arrive at once are each whole and in order, and a twin is made once" {
   with_server(() => {
     school = set_up()
-    lines = [(center.add_package(school.cream, "30", "90"), 2), (school.package, 1)]
+    lines = [(center.add_package(school.product, "30", "90"), 2), (school.package, 1)]
     replies = tasks.map(["a", "a", "b"], key => {
       school.purchaser.with_header("idempotency-key", key)
         .post("/deliveries", school.delivery_body(lines))

@@ -334,10 +334,9 @@ test "yesterday's use counts once after today's weighing, so no new jar is opene
     expect balance(jar) == "100.00 = 30.00 used + 0.00 wasted + 70.00 left"
 
     _ = school.add_jar()
-    plan = school.trainee.get("/classes/{school.add_class("2027-03-01", "60")}/plan")
-    expect plan.int_at("products.0.use_open.0.container_id") == jar
-    expect plan.json_at("products.0.use_open.0.grams") == "60.00"
-    expect plan.json_at("products.0.open_new") == "[]"
+    today = school.add_class("2027-03-01", "60")
+    expect school.picks(today, "use_open") == [(jar, "60.00")]
+    expect school.picks(today, "open_new").is_empty()
   })
 }
 
@@ -372,7 +371,7 @@ test "if yesterday's use is more than is missing, the scale is believed and the 
     (jar, yesterday) = weighed_today(school, "90")
     expect school.use(jar, yesterday, "40").status() == 201
     expect balance(jar) == "100.00 = 30.00 used + 0.00 wasted + 70.00 left"
-    sizes = school.purchaser.get("/products/{school.cream}/sizes?from=2027-02-28&to=2027-02-28")
+    sizes = school.purchaser.get("/products/{school.product}/sizes?from=2027-02-28&to=2027-02-28")
     expect sizes.json_at("used_g") == "30.00"
     expect school.weigh(jar, "80", tare_g: "20").status() == 201
     expect balance(jar) == "100.00 = 40.00 used + 0.00 wasted + 60.00 left"
@@ -482,10 +481,9 @@ test "yesterday's spill counts once after today's weighing, so no new jar is ope
     expect is_refused(school.spill(jar, "0.01", "2027-02-28"), "not_enough")
 
     _ = school.add_jar()
-    plan = school.trainee.get("/classes/{school.add_class("2027-03-01", "60")}/plan")
-    expect plan.int_at("products.0.use_open.0.container_id") == jar
-    expect plan.json_at("products.0.use_open.0.grams") == "60.00"
-    expect plan.json_at("products.0.open_new") == "[]"
+    today = school.add_class("2027-03-01", "60")
+    expect school.picks(today, "use_open") == [(jar, "60.00")]
+    expect school.picks(today, "open_new").is_empty()
   })
 }
 
@@ -548,8 +546,7 @@ test "yesterday's spill counts once if it's logged while the jar is being weighe
 // Returns a 500 g jar that was opened five days ago, and a 20 g pot with 50 g of it. The pot is at
 // a second station, where the school's classes now meet.
 fn with_working_pot() -> (School, Int, Int) {
-  first = set_up()
-  school = School { ..first, package: center.add_package(first.cream, "500", "600") }
+  school = set_up().with_package("500", "600")
   jar = school.add_jar(printed_expiry: "2028-04-04")
   expect school.trainee.post("/containers/{jar}/open?on=2027-02-24", "").status() == 200
   station = center.add_station("Nails")
@@ -579,13 +576,7 @@ test "a top-up adds to the same pot, and the plan sees the new amounts" {
     expect balance(pot) == "90.00 = 30.00 used + 0.00 wasted + 60.00 left"
     expect balance(jar) == "410.00 = 0.00 used + 0.00 wasted + 410.00 left"
     expect school.trainee.get("/containers").int_at("items.size") == 2
-
-    plan = school.trainee.get("/classes/{class}/plan")
-    expect plan.int_at("products.0.use_open.size") == 2
-    for at, (id, grams) in [(pot, "60.00"), (jar, "30.00")] {
-      expect plan.int_at("products.0.use_open.{at}.container_id") == id
-      expect plan.json_at("products.0.use_open.{at}.grams") == grams
-    }
+    expect school.picks(class, "use_open") == [(pot, "60.00"), (jar, "30.00")]
   })
 }
 
@@ -636,8 +627,8 @@ test "a pot is topped up from any of its jar's pots, even one that was poured fr
 test "a top-up that's refused changes nothing" {
   with_server(() => {
     (school, jar, pot) = with_working_pot()
-    tube = center.add_package(center.add_product("Gel", keeps_days: 30), "100", "90")
-    gel_pot = created(school.decant(School { ..school, package: tube }.add_jar(), "10"))
+    gel_jar = school.with_product("Gel", keeps_days: 30, size_g: "100", price_baht: "90").add_jar()
+    gel_pot = created(school.decant(gel_jar, "10"))
     (path, before) = ("/containers/{jar}/decant", whole_shelf())
     expect is_refused(school.top_up(jar, pot, "450.01"), "not_enough")
     for reply in [
@@ -706,8 +697,7 @@ test "no pot takes another jar's product, whether that's older, fresher or dated
 
 test "a top-up from another jar is refused, even if the two come to more than any jar holds" {
   with_server(() => {
-    first = set_up()
-    school = School { ..first, package: center.add_package(first.cream, "60000", "9000") }
+    school = set_up().with_package("60000", "9000")
     (jar, other_jar) = (school.add_jar(), school.add_jar())
     pot = created(school.decant(jar, "60000"))
     for grams in ["40000", "40000.01", "60000"] {
@@ -822,8 +812,7 @@ test "correcting a top-up leaves a weighed remainder alone, and can't make the r
     expect balance(jar) == "410.00 = 0.00 used + 0.00 wasted + 410.00 left"
     expect balance(pot) == "90.00 = 0.00 used + 0.00 wasted + 90.00 left"
     _ = school.add_jar()
-    plan = school.trainee.get("/classes/{school.add_class("2027-03-01", "200")}/plan")
-    expect plan.json_at("products.0.open_new") == "[]"
+    expect school.picks(school.add_class("2027-03-01", "200"), "open_new").is_empty()
   })
 }
 
@@ -925,8 +914,7 @@ test "a correction and a use that are sent at once can't take the same grams" {
 
 test "a pouring can be corrected to all of the largest jar, and no further" {
   with_server(() => {
-    first = set_up()
-    school = School { ..first, package: center.add_package(first.cream, "100000", "9000") }
+    school = set_up().with_package("100000", "9000")
     jar = school.add_open_jar()
     pot = created(school.decant(jar, "0.01"))
     filling = last_entry(pot)
@@ -944,8 +932,8 @@ test "a pouring can be corrected to all of the largest jar, and no further" {
 
 test "yesterday's use of a jar that expired overnight and was binned isn't waste" {
   with_server(() => {
-    first = set_up()
-    school = School { ..first, package: center.add_package(first.cream, "500", "600") }
+    with_small_jars = set_up()
+    school = with_small_jars.with_package("500", "600")
     jar = school.add_open_jar("2027-01-30")
     (yesterday, today) =
       (school.add_class("2027-02-28", "80"), school.add_class("2027-03-01", "80"))
@@ -955,9 +943,9 @@ test "yesterday's use of a jar that expired overnight and was binned isn't waste
     expect balance(jar) == "500.00 = 80.00 used + 420.00 wasted + 0.00 left"
     expect kinds_of_entries(jar) == "received opened discarded used corrected"
 
-    sizes = school.purchaser.get("/products/{school.cream}/sizes?from=2027-01-30&to=2027-03-01")
+    sizes = school.purchaser.get("/products/{school.product}/sizes?from=2027-01-30&to=2027-03-01")
     expect sizes.json_at("used_g") == "80.00"
-    expect sizes.int_at("cheapest_package_id") == first.package
+    expect sizes.int_at("cheapest_package_id") == with_small_jars.package
     expect is_refused(school.use(jar, yesterday, "420.01"), "not_enough")
     expect is_refused(school.use(jar, today, "1"), "expired")
     expect is_refused(school.spill(jar, "1", "2027-02-28"), "discarded")
@@ -966,8 +954,7 @@ test "yesterday's use of a jar that expired overnight and was binned isn't waste
 
 test "use that's logged after a weighing and a discard counts once" {
   with_server(() => {
-    first = set_up()
-    school = School { ..first, package: center.add_package(first.cream, "500", "600") }
+    school = set_up().with_package("500", "600")
     jar = school.add_open_jar("2027-02-24")
     expect school.weigh(jar, "460", tare_g: "40").status() == 201
     school.throw_away(jar)

@@ -51,8 +51,8 @@ test "a class's plan follows a correction of what it used" {
 test "a plan leaves out other products and discarded jars, and a past class has none" {
   with_server(() => {
     school = set_up()
-    gel = center.add_product("Gel", keeps_days: 30)
-    gel_jar = School { ..school, package: center.add_package(gel, "100", "50") }.add_open_jar()
+    with_gel = school.with_product("Gel", keeps_days: 30, size_g: "100", price_baht: "50")
+    gel_jar = with_gel.add_open_jar()
     school.throw_away(school.add_open_jar())
     class = school.add_class("2027-03-01", "10")
     expect school.use(gel_jar, class, "4").status() == 201
@@ -66,14 +66,14 @@ test "each product is planned from its own jars, starting at the class's station
   with_server(() => {
     facials = set_up()
     nails = School { ..facials, station: center.add_station("Nails") }
-    gel = center.add_product("Gel", keeps_days: 7)
+    with_gel = facials.with_product("Gel", keeps_days: 7, size_g: "20", price_baht: "50")
     (far, at_hand) = (facials.add_open_jar(), nails.add_open_jar())
-    _ = School { ..facials, package: center.add_package(gel, "20", "50") }.add_jar()
+    _ = with_gel.add_jar()
     expect nails.use(at_hand, nails.add_class("2027-03-01", "5"), "5").status() == 201
     expect facials.use(far, facials.add_class("2027-03-01", "10"), "10").status() == 201
 
-    body =
-      nails.class_body("2027-03-01", "100").replace("[", "[\{\"product_id\":{gel},\"grams\":25},")
+    gel_need = "\{\"product_id\":{with_gel.product},\"grams\":25},"
+    body = nails.class_body("2027-03-01", "100").replace("[", "[{gel_need}")
     class = center.created(nails.instructor.post("/classes", body))
     expect nails.trainee.get("/classes/{class}/plan").body
       == `{"class_id":3,"day":"2027-03-01","products":[`
@@ -86,37 +86,32 @@ test "each product is planned from its own jars, starting at the class's station
   })
 }
 
-// The containers in a plan's `use_open` or `open_new`.
-fn picks_in(school: School, class: Int, list: Str) -> List<Int> {
-  (plan, path) = (school.trainee.get("/classes/{class}/plan"), "products.0.{list}")
-  List.filled_by(plan.int_at("{path}.size"), at => plan.int_at("{path}.{at}.container_id"))
-}
-
 test "sealed jars go by printed date, size and number, and only open ones by station" {
   with_server(() => {
     facials = set_up()
     nails = School { ..facials, station: center.add_station("Nails") }
-    large = center.add_package(facials.cream, "500", "600")
+    large = center.add_package(facials.product, "500", "600")
     w = School { ..nails, package: large }.add_jar("2028-04-04")
     x = facials.add_jar("2028-04-04")
     y = nails.add_jar("2028-04-04")
     z = School { ..facials, package: large }.add_jar("2027-03-21")
     class = nails.add_class("2027-03-01", "1200")
-    expect picks_in(nails, class, "open_new") == [z, x, y, w]
+    expect nails.picks(class, "open_new")
+      == [(z, "500.00"), (x, "100.00"), (y, "100.00"), (w, "500.00")]
 
     for jar in [x, y] {
       expect nails.trainee.post("/containers/{jar}/open", "").status() == 200
     }
 
-    expect picks_in(nails, class, "use_open") == [y, x]
-    expect picks_in(nails, class, "open_new") == [z, w]
+    expect nails.picks(class, "use_open") == [(y, "100.00"), (x, "100.00")]
+    expect nails.picks(class, "open_new") == [(z, "500.00"), (w, "500.00")]
   })
 }
 
 test "a plan and a forecast open a single jar first, and then a delivery's in their order" {
   with_server(() => {
     school = set_up()
-    small = center.add_package(school.cream, "30", "90")
+    small = center.add_package(school.product, "30", "90")
     expect school.deliver([(school.package, 1), (small, 1)]).status() == 201
     _ = school.add_jar("2029-01-31")
     expect plan_of(school, school.add_class("2027-03-02", "120")).contains(

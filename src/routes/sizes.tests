@@ -10,7 +10,8 @@ const term: Str = "/products/1/sizes?from=2027-01-01&to=2027-05-16"
 test "the size is chosen by what was used, or on request by what was planned" {
   with_server(() => {
     school = set_up()
-    (tub, tube) = (add_package(school.cream, "500", "600"), add_package(school.cream, "25", "80"))
+    (tub, tube) =
+      (add_package(school.product, "500", "600"), add_package(school.product, "25", "80"))
     for day in ["2027-01-11", "2027-02-22"] {
       _ = school.use(school.add_open_jar(day), school.add_class(day, "450"), "20")
     }
@@ -53,7 +54,7 @@ test "spills, missing product, corrected use and use that the scale disproved ar
 test "use that the scale reduced is replayed exactly, so that no extra jar is bought" {
   with_server(() => {
     school = set_up()
-    small = add_package(school.cream, "50", "110")
+    small = add_package(school.product, "50", "110")
     jar = school.add_open_jar("2027-02-20")
     for day in ["2027-02-20", "2027-02-21", "2027-02-22"] {
       _ = school.use(jar, school.add_class(day, "20"), "20")
