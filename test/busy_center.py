@@ -49,6 +49,15 @@ def timed(path):
     return reply
 
 
+def at_once(title, people, act):
+    """Calls `act` with each person's number, all at the same time, and returns what they got."""
+    started = time.monotonic()
+    with ThreadPoolExecutor(people) as pool:
+        results = list(pool.map(act, range(people)))
+    print(f"{time.monotonic() - started:.2f} s for {title}")
+    return results
+
+
 def wait_until_up(copy):
     for _ in range(300):
         try:
@@ -85,10 +94,7 @@ def rush(trainees):
     def log_use(n):
         return call(f"/containers/{jar}/uses", {"class_id": lesson, "grams": 2.5}, n % 2, tokens[n])
 
-    started = time.monotonic()
-    with ThreadPoolExecutor(trainees) as pool:
-        replies = list(pool.map(log_use, range(trainees)))
-    print(f"{time.monotonic() - started:.2f} s for the rush")
+    replies = at_once("the rush", trainees, log_use)
     outcomes = sorted(reply.get("code", str(status)) for status, reply in replies)
     assert outcomes == ["201"] * 40 + ["not_enough"] * (trainees - 40), outcomes
     shown = ok(f"/containers/{jar}")
@@ -129,10 +135,7 @@ def rush_on_an_opening(trainees):
             for _ in range(10):
                 pots[n] = pour(pots[n], 1, n % 2)
 
-    started = time.monotonic()
-    with ThreadPoolExecutor(trainees + 1) as pool:
-        list(pool.map(act, range(trainees + 1)))
-    print(f"{time.monotonic() - started:.2f} s for the rush on an opening")
+    at_once("the rush on an opening", trainees + 1, act)
     assert opening_days(product) == [day(-5)] * (1 + 11 * trainees)
 
 
@@ -141,65 +144,67 @@ def top_up(source, pot, grams, copy=0):
     assert status == 201 and reply["id"] == pot, (status, reply)
 
 
-def rush_of_top_ups():
-    """Forty pour between two pots and ten log, while an instructor corrects the jar's day."""
-    product, package = add_product("Balm")
-    jar, lesson = add_jar(package), add_class(0, [product])
-    first, second = pour(jar, 50), pour(jar, 50)
-
-    def act(n):
-        if n == 25:
-            status, reply = redate(jar, -5)
-            assert status == 200, (status, reply)
-        if n % 5 == 0:
-            ok(f"/containers/{first}/uses", {"class_id": lesson, "grams": 1})
-        elif n % 5 < 3:
-            top_up(first, second, 1, n % 2)
-        else:
-            top_up(second, first, 1, n % 2)
-
-    started = time.monotonic()
-    with ThreadPoolExecutor(50) as pool:
-        list(pool.map(act, range(50)))
-    print(f"{time.monotonic() - started:.2f} s for the rush of top-ups")
-    shown = [ok(f"/containers/{pot}") for pot in (first, second)]
-    totals = [(pot["contents_g"], pot["used_g"], pot["remaining_g"]) for pot in shown]
-    assert totals == [(50, 10, 40), (50, 0, 50)], totals
-    assert opening_days(product) == [day(-5)] * 3
-
-
 def last_entry(container):
     return ok(f"/containers/{container}/entries")["items"][-1]["id"]
 
 
+class TwoPots:
+    """Two pots that each hold 50 g of one jar of a new product, and today's class."""
+
+    def __init__(self, name):
+        self.product, package = add_product(name)
+        self.jar, self.lesson = add_jar(package), add_class(0, [self.product])
+        self.first, self.second = pour(self.jar, 50), pour(self.jar, 50)
+
+    def use_a_gram(self, pot):
+        ok(f"/containers/{pot}/uses", {"class_id": self.lesson, "grams": 1})
+
+    def totals(self):
+        shown = [ok(f"/containers/{pot}") for pot in (self.first, self.second)]
+        return [(pot["contents_g"], pot["used_g"], pot["remaining_g"]) for pot in shown]
+
+
+def rush_of_top_ups():
+    """Forty pour between two pots and ten log, while an instructor corrects the jar's day."""
+    pots = TwoPots("Balm")
+
+    def act(n):
+        if n == 25:
+            status, reply = redate(pots.jar, -5)
+            assert status == 200, (status, reply)
+        if n % 5 == 0:
+            pots.use_a_gram(pots.first)
+        elif n % 5 < 3:
+            top_up(pots.first, pots.second, 1, n % 2)
+        else:
+            top_up(pots.second, pots.first, 1, n % 2)
+
+    at_once("the rush of top-ups", 50, act)
+    assert pots.totals() == [(50, 10, 40), (50, 0, 50)], pots.totals()
+    assert opening_days(pots.product) == [day(-5)] * 3
+
+
 def rush_of_corrections():
     """Each of fifteen top-ups is corrected by both of its entries, while others pour and log."""
-    product, package = add_product("Scrub")
-    jar, lesson = add_jar(package), add_class(0, [product])
-    first, second = pour(jar, 50), pour(jar, 50)
+    pots = TwoPots("Scrub")
     entries = []
     for _ in range(15):
-        top_up(first, second, 2)
-        entries += [last_entry(first), last_entry(second)]
+        top_up(pots.first, pots.second, 2)
+        entries += [last_entry(pots.first), last_entry(pots.second)]
 
     def act(n):
         if n % 2 == 0:
             status, reply = call(f"/entries/{entries[n // 2]}/corrections", {"grams": 1}, n // 2 % 2)
             assert status == 201, (status, reply)
         elif n % 6 == 1:
-            ok(f"/containers/{second}/uses", {"class_id": lesson, "grams": 1})
+            pots.use_a_gram(pots.second)
         elif n % 6 == 3:
-            top_up(first, second, 1)
+            top_up(pots.first, pots.second, 1)
         else:
-            top_up(second, first, 1, 1)
+            top_up(pots.second, pots.first, 1, 1)
 
-    started = time.monotonic()
-    with ThreadPoolExecutor(60) as pool:
-        list(pool.map(act, range(60)))
-    print(f"{time.monotonic() - started:.2f} s for the rush of corrections")
-    shown = [ok(f"/containers/{pot}") for pot in (first, second)]
-    totals = [(pot["contents_g"], pot["used_g"], pot["remaining_g"]) for pot in shown]
-    assert totals == [(35, 0, 35), (65, 10, 55)], totals
+    at_once("the rush of corrections", 60, act)
+    assert pots.totals() == [(35, 0, 35), (65, 10, 55)], pots.totals()
 
 
 def long_line_of_pots(pots):
@@ -272,7 +277,10 @@ def add_sizes(name, keeps_days, packages):
 
 
 def busy_term():
-    """The ticket's term. Odd sizes at a baht a gram leave the search the most mixes to try."""
+    """Orders for 300 classes over 120 days, each of which needs five of forty products.
+
+    Odd sizes at a baht a gram leave the search the most mixes to try.
+    """
     rng = random.Random(17)
     packages = [(size, size) for size in (7.39, 29.57, 118.29, 473.18)]
     products = [add_sizes(f"Toner {n}", rng.choice([7, 30, 365]), packages) for n in range(40)]
@@ -306,9 +314,8 @@ def rush_of_deliveries():
     """Both copies take the largest delivery at once."""
     packages = [add_product(f"Wax {n}")[1] for n in range(2)]
     lines = [(packages[n % 2], 1) for n in range(1000)]
-    with ThreadPoolExecutor(2) as pool:
-        for jars in pool.map(lambda copy: deliver(lines, copy), range(2)):
-            assert [(jar["package_id"], 1) for jar in sorted(jars, key=lambda jar: jar["id"])] == lines
+    for jars in at_once("the rush of deliveries", 2, lambda copy: deliver(lines, copy)):
+        assert [(jar["package_id"], 1) for jar in sorted(jars, key=lambda jar: jar["id"])] == lines
 
 
 def largest_search():
