@@ -17,7 +17,7 @@ pub fn test_keys() -> FakeKeys {
 
 pub fn with_server(scene: fn()) { test_db.run(main.main, database.Migrations.steps, scene) }
 
-fn with_token(name: Str, token: Str) -> TestClient {
+pub fn with_token(name: Str, token: Str) -> TestClient {
   as_user(name).with_header("authorization", "Bearer {token}")
 }
 
@@ -153,6 +153,11 @@ pub fn balance(container: Int) -> Text {
   (contents, used) = (shown.json_at("contents_g"), shown.json_at("used_g"))
   (wasted, left) = (shown.json_at("wasted_g"), shown.json_at("remaining_g"))
   "{contents} = {used} used + {wasted} wasted + {left} left"
+}
+
+pub fn shelf_life(container: Int) -> Text {
+  reply = admin().get("/containers/{container}")
+  "{reply.text_at("status")}, use by {reply.text_at("use_by")}"
 }
 
 pub fn School.decant(self, container: Int, grams: Str) -> Reply {

@@ -1,6 +1,6 @@
 import keys
 import server/scenarios { anonymous }
-import /src/center { add_person, admin, test_keys, with_server }
+import /src/center { add_person, admin, test_keys, with_server, with_token }
 
 with scenarios
 with keys.Keys, keys.KeyChecks = test_keys()
@@ -22,5 +22,14 @@ test "someone who has left is still listed, but can't sign in" {
     expect admin().delete("/accounts/2/token").status() == 204
     expect mali.get("/stations").status() == 401
     expect admin().get("/accounts").json_at("items.1") == `{"id":2,"name":"Mali","role":"trainee"}`
+  })
+}
+
+test "issuing or revoking the first account's token doesn't end ADMIN_TOKEN" {
+  with_server(() => {
+    issued = with_token("issued", admin().post("/accounts/1/token", "").text_at("token"))
+    expect issued.get("/accounts").status() == 200 and admin().get("/accounts").status() == 200
+    expect admin().delete("/accounts/1/token").status() == 204
+    expect issued.get("/accounts").status() == 401 and admin().get("/accounts").status() == 200
   })
 }

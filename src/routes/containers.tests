@@ -2,7 +2,8 @@ import keys
 import tasks
 import server/scenarios { day, kill, start, wait }
 import /src/center {
-  School, admin, amend, balance, created, is_refused, redate, set_up, test_keys, with_server,
+  School, admin, amend, balance, created, is_refused, redate, set_up, shelf_life, test_keys,
+  with_server,
 }
 
 with scenarios
@@ -98,16 +99,11 @@ test "a pouring can't be backdated, so it doesn't open a jar that was sent anoth
 
 // ## Correcting that day
 
-fn shown(container: Int) -> Text {
-  reply = admin().get("/containers/{container}")
-  "{reply.text_at("status")}, use by {reply.text_at("use_by")}"
-}
-
 test "an instructor brings back a jar that was opened as of last year" {
   with_server(() => {
     school = set_up()
     jar = school.add_open_jar("2026-03-01")
-    expect shown(jar) == "expired, use by 2026-03-30"
+    expect shelf_life(jar) == "expired, use by 2026-03-30"
     for person in [school.trainee, school.purchaser] {
       expect redate(person, jar, "2027-03-01").status() == 403
     }
@@ -117,7 +113,7 @@ test "an instructor brings back a jar that was opened as of last year" {
       expect reply.status() == 200 and reply.body == admin().get("/containers/{jar}").body
     }
 
-    expect shown(jar) == "open, use by 2027-03-30"
+    expect shelf_life(jar) == "open, use by 2027-03-30"
     expect balance(jar) == "100.00 = 0.00 used + 0.00 wasted + 100.00 left"
     expect school.picks(school.add_class("2027-03-01", "60"), "use_open") == [(jar, "60.00")]
 
@@ -138,17 +134,17 @@ test "pots take their jar's corrected day, even after it has been thrown away" {
     expect school.use(small_pot, school.add_class("2027-03-01", "5"), "5").status() == 201
     expect is_refused(redate(school.instructor, pot, "2027-02-09"), "is_a_pot")
     expect redate(school.instructor, jar, "2027-02-09").status() == 200
-    expect [jar, pot, small_pot].all(id => shown(id) == "open, use by 2027-03-10")
+    expect [jar, pot, small_pot].all(id => shelf_life(id) == "open, use by 2027-03-10")
 
     school.throw_away(jar)
     expect redate(school.instructor, jar, "2027-01-30").status() == 200
-    expect [pot, small_pot].all(id => shown(id) == "expired, use by 2027-02-28")
+    expect [pot, small_pot].all(id => shelf_life(id) == "expired, use by 2027-02-28")
     expect balance(small_pot) == "10.00 = 5.00 used + 0.00 wasted + 5.00 left"
     sizes = school.purchaser.get("/products/{school.product}/sizes?from=2027-03-01&to=2027-03-01")
     expect sizes.json_at("used_g") == "5.00"
 
     expect redate(school.instructor, jar, "2027-03-01").status() == 200
-    expect [pot, small_pot].all(id => shown(id) == "open, use by 2027-03-30")
+    expect [pot, small_pot].all(id => shelf_life(id) == "open, use by 2027-03-30")
   })
 }
 
@@ -210,7 +206,7 @@ test "pots that are poured while the day is being corrected get the new day" {
     }
 
     for id in sources + replies.map(reply => reply.int_at("id")) {
-      expect shown(id) == "open, use by 2027-03-10"
+      expect shelf_life(id) == "open, use by 2027-03-10"
     }
   })
 }

@@ -2,9 +2,10 @@ import keys
 import tasks
 import server/scenarios { wait }
 import /src/center {
-  School, amend, balance, created, is_refused, last_entry, redate, set_up, test_keys, whole_shelf,
-  with_server,
+  School, amend, balance, created, is_refused, last_entry, redate, set_up, shelf_life, test_keys,
+  whole_shelf, with_server,
 }
+import /src/days { in_days }
 
 with scenarios
 with keys.Keys, keys.KeyChecks = test_keys()
@@ -925,6 +926,82 @@ test "a pouring can be corrected to all of the largest jar, and no further" {
     expect balance(pot) == "100000.00 = 0.00 used + 0.00 wasted + 100000.00 left"
     expect amend(school.trainee, filling, "0").status() == 201
     expect balance(jar) == "100000.00 = 0.00 used + 0.00 wasted + 100000.00 left"
+  })
+}
+
+test "correcting a pouring between two discarded containers corrects both discards too" {
+  with_server(() => {
+    (school, jar, pot) = with_working_pot()
+    halves = [last_entry(jar), last_entry(pot)]
+    discards = [jar, pot].map(id => school.discard(id).int_at("entry_id"))
+    expect amend(school.trainee, halves[0], "80").status() == 201
+    expect balance(jar) == "420.00 = 0.00 used + 420.00 wasted + 0.00 left"
+    expect balance(pot) == "80.00 = 0.00 used + 80.00 wasted + 0.00 left"
+
+    for at, (id, by) in [(jar, "-30.00"), (pot, "30.00")] {
+      history = school.trainee.get("/containers/{id}/entries")
+      last = history.int_at("items.size") - 1
+      for (entry, corrects, contents, waste) in [
+        ("items.{last - 1}", halves[at], by, "0.00"),
+        ("items.{last}", discards[at], "0.00", by),
+      ] {
+        expect history.text_at("{entry}.kind") == "corrected"
+        expect history.int_at("{entry}.corrects") == corrects
+        expect history.json_at("{entry}.change.contents_g") == contents
+        expect history.json_at("{entry}.change.wasted_g") == waste
+      }
+    }
+  })
+}
+
+test "an expired pouring can be corrected, and a longer limit brings both containers back" {
+  with_server(() => {
+    (school, jar, pot) = with_working_pot()
+    filling = last_entry(pot)
+    expect redate(school.instructor, jar, "{in_days(-40)}").status() == 200
+    expect is_refused(school.top_up(jar, pot, "10"), "expired")
+    expect amend(school.trainee, filling, "60").status() == 201
+    expect [jar, pot].all(id => shelf_life(id) == "expired, use by {in_days(-11)}")
+    expect balance(jar) == "440.00 = 0.00 used + 0.00 wasted + 440.00 left"
+    expect balance(pot) == "60.00 = 0.00 used + 0.00 wasted + 60.00 left"
+
+    latest = [last_entry(jar), last_entry(pot)]
+    longer = `{"name":"Cream","keeps_days":60}`
+    expect school.purchaser.put("/products/{school.product}", longer).status() == 200
+    expect [jar, pot].all(id => shelf_life(id) == "open, use by {in_days(19)}")
+    expect [last_entry(jar), last_entry(pot)] == latest
+  })
+}
+
+test "a top-up that's entered after the weighings moves its grams twice, until they're repeated" {
+  with_server(() => {
+    (school, jar, pot) = with_working_pot()
+    expect school.use(pot, school.add_class("2027-03-01", "50"), "50").status() == 201
+    expect school.weigh(jar, "450", tare_g: "40").status() == 201
+    expect school.instructor.post("/containers/{pot}/weighings", `{"gross_g":60}`).status() == 201
+    expect school.top_up(jar, pot, "40").status() == 201
+    expect balance(jar) == "410.00 = 0.00 used + 40.00 wasted + 370.00 left"
+    expect balance(pot) == "90.00 = 10.00 used + 0.00 wasted + 80.00 left"
+
+    expect school.weigh(jar, "450", tare_g: "40").status() == 201
+    expect school.instructor.post("/containers/{pot}/weighings", `{"gross_g":60}`).status() == 201
+    expect balance(jar) == "410.00 = 0.00 used + 0.00 wasted + 410.00 left"
+    expect balance(pot) == "90.00 = 50.00 used + 0.00 wasted + 40.00 left"
+  })
+}
+
+test "a jar that's weighed before its opening is entered has a wrong tare, until one is given" {
+  with_server(() => {
+    school = set_up().with_package("500", "600")
+    jar = school.add_jar("{in_days(400)}")
+    (path, reading) = ("/containers/{jar}/weighings", `{"gross_g":510}`)
+    expect school.instructor.post(path, reading).json_at("container.tare_g") == "10.00"
+    expect school.trainee.post("/containers/{jar}/open", "").status() == 200
+    expect school.use(jar, school.add_class("2027-03-01", "30"), "30").status() == 201
+    expect school.instructor.post(path, reading).status() == 201
+    expect balance(jar) == "500.00 = 0.00 used + 0.00 wasted + 500.00 left"
+    expect school.weigh(jar, "510", tare_g: "40").status() == 201
+    expect balance(jar) == "500.00 = 30.00 used + 0.00 wasted + 470.00 left"
   })
 }
 

@@ -223,3 +223,58 @@ test "no change to a container passes over a name, in its query or its body" {
     }
   })
 }
+
+// ## Which refusal comes first, and in what words
+
+const a_pouring: Str = `{"grams":1}`
+const a_reading: Str = `{"gross_g":90,"tare_g":30}`
+
+test "a day that may be earlier is checked before the container is found, and any other after" {
+  with_server(() => {
+    school = set_up()
+    for (route, body, status) in [
+      ("open", "", 400),
+      ("spills", `{"grams":1}`, 400),
+      ("decant", a_pouring, 404),
+      ("weighings", a_reading, 404),
+      ("discard", "", 404),
+    ] {
+      path = "/containers/99/{route}"
+      expect school.instructor.post("{path}?on=2027-03-02", body).status() == status
+      expect school.instructor.post("{path}?note=1", body).status() == 400
+    }
+  })
+}
+
+test "a pouring, a weighing and a discard each say that they can only be today" {
+  with_server(() => {
+    school = set_up()
+    jar = school.add_open_jar("2027-02-24")
+    pot = created(school.decant(jar, "10"))
+    for (route, body, words) in [
+      ("decant", a_pouring, "on: can only be today, for a pouring"),
+      ("decant", "\{\"grams\":1,\"into\":{pot}}", "on: can only be today, for a pouring"),
+      ("weighings", a_reading, "on: can only be today"),
+      ("discard", "", "on: can only be today"),
+    ] {
+      reply = school.instructor.post("/containers/{jar}/{route}?on=2027-02-28", body)
+      expect reply.status() == 400 and reply.text_at("field") == "on"
+      expect reply.text_at("error") == words
+    }
+  })
+}
+
+test "an opening's body is read before its query's names, and a discard's once its jar is found" {
+  with_server(() => {
+    school = set_up()
+    (jar, body) = (school.add_jar(), `{"on":1}`)
+    for (path, words) in [
+      ("99/open?note=1", "on: must be a string"),
+      ("99/discard?note=1", "the query may only have `on`"),
+      ("99/discard", "it wasn't found"),
+      ("{jar}/discard", "the body has to be a JSON object, with nothing but a date in `on`"),
+    ] {
+      expect school.instructor.post("/containers/{path}", body).text_at("error") == words
+    }
+  })
+}

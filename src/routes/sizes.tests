@@ -96,6 +96,20 @@ test "a replay goes by the product's limit, and by the last day of its period" {
   })
 }
 
+test "of two sizes that cost the same and spoil nothing, the smaller is named" {
+  with_server(() => {
+    school = set_up()
+    small = add_package(school.product, "50", "100")
+    _ = school.add_class("2027-03-01", "100")
+    advice = school.purchaser.get("/products/1/sizes?from=2027-03-01&to=2027-03-01&basis=planned")
+    expect advice.int_at("sizes.size") == 2 and advice.int_at("cheapest_package_id") == small
+    for at in 0..2 {
+      expect advice.json_at("sizes.{at}.cost_baht") == "200.00"
+      expect advice.json_at("sizes.{at}.spoiled_g") == "0.00"
+    }
+  })
+}
+
 test "no size is named for a product that wasn't used, and a period has to run forward" {
   with_server(() => {
     school = set_up()
