@@ -106,37 +106,26 @@ pub fn Container.redate(edit self, day: Day, first_handled: Day?) {
   @life.opened_on = day
 }
 
-// Whether a container's latest weighing has seen what was used or spilled on `day`. If the two
-// share a day, nobody can tell which came first, and it's taken to have happened when it's logged.
-fn is_already_weighed(day: Day, weighed_on: Day?) -> Bool {
-  weighed_on is some(weighed) and day < weighed
-}
-
-// When a container was thrown away, and what that binned, after any corrections.
-pub data Discard { day: Day, grams: Weight }
-
 // Logs what a trainee used in a class that met on `day`. That comes off the remainder, unless the
-// latest weighing has already taken it off. If the container was thrown away on that day or since,
-// what the discard binned stands in for the remainder.
-pub fn Container.use(
-  edit self,
-  grams: Portion,
-  day: Day,
-  weighed_on: Day?,
-  discard: Discard? = none,
-) {
-  require discard is none or @is_discarded, (discard?.grams else 0) <= @binned_g
+// latest weighing has already taken it off. The container may have been thrown away on that day or
+// since, so this returns how far the discard moves.
+pub fn Container.use(edit self, grams: Portion, day: Day, history: History) -> Grams {
+  require history.discarded_g() <= @binned_g
 
-  spec is_before_weighing = weighed_on is some(weighed) and day < weighed
-  spec left = old @remaining_g + (discard?.grams else 0)
+  spec is_before_weighing = history.latest is some(weighing) and day < weighing.day
+  spec thrown_away = if old @is_discarded { history.discard?.grams else 0 } else { Grams(0) }
+  spec left = old @remaining_g + thrown_away
   claim succeeds
     == (old @life.opened_on is some(opened)
       and opened <= day
       and is_within_limits(old @life, day)
-      and (not old @is_discarded or (discard is some(binned) and day <= binned.day))
+      and (not old @is_discarded or (history.discard is some(binned) and day <= binned.day))
       and grams <= if is_before_weighing { old @contents_g - old @logged_g } else { left })
   claim if fails { self == old self }
-  claim if succeeds { @logged_g == old @logged_g + grams }
+  claim if succeeds {
+    @logged_g == old @logged_g + grams and @binned_g == old @binned_g + result
+  }
+
   claim if succeeds and not is_before_weighing {
     @used_g == old @used_g + grams
       and @remaining_g + @binned_g == old @remaining_g + old @binned_g - grams
@@ -149,21 +138,22 @@ pub fn Container.use(
   claim if is_before_weighing or not @is_discarded { @binned_g == old @binned_g }
   claim @life == old @life and @contents_g == old @contents_g and @is_discarded == old @is_discarded
 
-  was_still_kept = @life.is_open() and discard is some(binned) and day <= binned.day
+  was_still_kept = @life.is_open() and history.discard is some(binned) and day <= binned.day
   if @is_discarded and not was_still_kept { fail Refusal.discarded }
   opened = @life.opened_on else fail Refusal.sealed
   if day < opened { fail Refusal.not_yet_open }
   if not @life.is_good_on(day) { fail Refusal.expired }
-  if is_already_weighed(day, weighed_on) {
+  if is_already_weighed(day, history.latest) {
     if grams > @contents_g - @logged_g { fail Refusal.not_enough }
     self = @rebalanced(@contents_g, @logged_g + grams, @binned_g, @remaining_g)
-    return
+    return 0
   }
 
-  if grams > (discard?.grams else @remaining_g) { fail Refusal.not_enough }
-  if @is_discarded { @binned_g -= grams } else { @remaining_g -= grams }
-  @logged_g = log_plus(@logged_g, grams)
-  @used_g += grams
+  kept = @before_discard(history)
+  if grams > kept.remaining_g { fail Refusal.not_enough }
+  logged = log_plus(@logged_g, grams)
+  changed = kept.rebalanced(@contents_g, logged, kept.binned_g, kept.remaining_g - grams)
+  replay_discard(edit self, changed, history)
 }
 
 // Logs what was spilled on `day`. Like a use, that comes off the remainder unless the latest
@@ -197,7 +187,7 @@ pub fn Container.spill(edit self, grams: Portion, day: Day, history: History) {
   if @is_discarded { fail Refusal.discarded }
   opened = @life.opened_on else fail Refusal.sealed
   if day < opened { fail Refusal.not_yet_open }
-  if is_already_weighed(day, history.latest?.day) {
+  if is_already_weighed(day, history.latest) {
     if grams > @room_in_weighing(history) { fail Refusal.not_enough }
     self = @rebalanced(@contents_g, @logged_g, @binned_g + grams, @remaining_g)
     return
@@ -208,11 +198,6 @@ pub fn Container.spill(edit self, grams: Portion, day: Day, history: History) {
   @binned_g += grams
 }
 
-// What the latest weighing found to be gone, less the spills before it.
-fn Container.room_in_weighing(self, history: History) -> Grams {
-  @used_g + @missing_g - history.unweighed_g
-}
-
 // Whatever is left becomes waste.
 pub fn Container.discard(edit self) {
   claim succeeds == not old @is_discarded
@@ -221,9 +206,11 @@ pub fn Container.discard(edit self) {
   claim @life == old @life and @contents_g == old @contents_g and @used_g == old @used_g
 
   if @is_discarded { fail Refusal.discarded }
-  @binned_g += @remaining_g
-  @remaining_g = 0
-  @is_discarded = true
+  self = @thrown_away()
+}
+
+fn Container.thrown_away(self) -> Container {
+  Container { ..self, binned_g: @binned_g + @remaining_g, remaining_g: 0, is_discarded: true }
 }
 
 // Pours some into a new pot, and returns the pot. What's poured becomes the pot's contents, and is
@@ -345,31 +332,18 @@ pub fn Container.weigh(edit self, gross: Weight, new_tare: Weight?) {
   @tare_g = tare
 }
 
-// Entries are numbered in the order that they're made.
-pub data Weighing { entry_id: Int, day: Day }
-
 // A use or a spill that was logged wrongly. A use is dated by its class.
 pub data Mistake { entry_id: Int, day: Day, is_use: Bool }
 
-// What a spill or a correction needs to know from a container's entries.
-pub data History {
-  latest: Weighing?,
-  unweighed_g: Total = 0,  // logged use that the weighing hasn't seen
-  discarded_g: Weight = 0,
-}
-
 // Raises or lowers what was logged. If the latest weighing came after the entry, or after its day,
-// the remainder is already right, and stays as it is.
-//
-// A discard bins whatever the books have left, so what it binned stands in for the remainder.
-// Returns how much that changes by.
+// the remainder is already right, and stays as it is. Returns how far any discard moves.
 pub fn Container.correct(edit self, mistake: Mistake, by: Adjustment, history: History) -> Grams {
-  require history.discarded_g <= @binned_g
+  require history.discarded_g() <= @binned_g
 
   spec is_settled = history.latest is some(weighing)
     and (mistake.entry_id < weighing.entry_id or mistake.day < weighing.day)
   spec is_use = mistake.is_use
-  spec thrown_away = if old @is_discarded { history.discarded_g } else { Grams(0) }
+  spec thrown_away = if old @is_discarded { history.discard?.grams else 0 } else { Grams(0) }
 
   // No total may fall below zero. Only what has gone can be put back, and only what a weighing
   // found to be gone can turn out to have been spilled before it.
@@ -402,8 +376,8 @@ pub fn Container.correct(edit self, mistake: Mistake, by: Adjustment, history: H
   claim if is_settled or @is_discarded { @remaining_g == old @remaining_g }
   claim @life == old @life and @contents_g == old @contents_g
 
-  discarded: Grams = if @is_discarded { history.discarded_g } else { 0 }
-  var logged: Grams = @logged_g, spilled = @binned_g - discarded, left = @remaining_g + discarded
+  kept = @before_discard(history)
+  var logged: Grams = @logged_g, spilled: Grams = kept.binned_g, left: Grams = kept.remaining_g
   if mistake.is_use { logged = log_plus(logged, by) } else { spilled += by }
   if has_scale_seen(mistake.entry_id, mistake.day, history.latest) {
     room = if mistake.is_use { @contents_g - @logged_g } else { @room_in_weighing(history) }
@@ -416,24 +390,21 @@ pub fn Container.correct(edit self, mistake: Mistake, by: Adjustment, history: H
     fail Refusal.does_not_fit
   }
 
-  still_discarded: Grams = if @is_discarded { left } else { 0 }
-  self = @rebalanced(@contents_g, logged, spilled + still_discarded, left - still_discarded)
-  still_discarded - discarded
+  replay_discard(edit self, kept.rebalanced(@contents_g, logged, spilled, left), history)
 }
 
 // Corrects this container's half of a pouring, whose entry is given. Its contents change `by` that
-// much, and the other container's by the opposite. As in `correct`, what a discard binned stands in
-// for the remainder, and this returns how much that changes by.
+// much, and the other container's by the opposite. Returns how far any discard moves.
 pub fn Container.correct_pouring(
   edit self,
   entry_id: Int,
   by: Adjustment,
   history: History,
 ) -> Grams {
-  require history.discarded_g <= @binned_g
+  require history.discarded_g() <= @binned_g
 
   spec is_weighed_since = history.latest is some(weighing) and entry_id < weighing.entry_id
-  spec thrown_away = if old @is_discarded { history.discarded_g } else { Grams(0) }
+  spec thrown_away = if old @is_discarded { history.discard?.grams else 0 } else { Grams(0) }
 
   // No total may fall below zero, and no weighing may have found more than could have been there.
   claim succeeds
@@ -464,8 +435,8 @@ pub fn Container.correct_pouring(
 
   // No jar holds more than 100 kg, so any more would take the other container below zero.
   contents = Weight.of(@contents_g + by) else fail Refusal.does_not_fit
-  discarded: Grams = if @is_discarded { history.discarded_g } else { 0 }
-  var left = @remaining_g + discarded
+  kept = @before_discard(history)
+  var left: Grams = kept.remaining_g
   if history.latest is some(weighing) and entry_id < weighing.entry_id {
     if by < 0 and -by > @room_in_weighing(history) { fail Refusal.does_not_fit }
   } else {
@@ -473,15 +444,7 @@ pub fn Container.correct_pouring(
   }
 
   if left < 0 { fail Refusal.does_not_fit }
-  still_discarded: Grams = if @is_discarded { left } else { 0 }
-  binned = @binned_g - discarded + still_discarded
-  self = @rebalanced(contents, @logged_g, binned, left - still_discarded)
-  still_discarded - discarded
-}
-
-pub fn has_scale_seen(entry_id: Int, day: Day, latest: Weighing?) -> Bool {
-  weighing = latest else return false
-  entry_id < weighing.entry_id or is_already_weighed(day, weighing.day)
+  replay_discard(edit self, kept.rebalanced(contents, @logged_g, kept.binned_g, left), history)
 }
 
 // What's neither left nor binned is use, as far as the log goes, and the rest is missing.
@@ -505,4 +468,59 @@ fn Container.rebalanced(
     missing_g: gone - used,
     remaining_g: remaining,
   }
+}
+
+// ## A container's past
+
+// What a use, a spill or a correction needs to know from a container's entries.
+pub data History {
+  latest: Weighing? = none,
+  unweighed_g: Total = 0,  // logged use that the weighing hasn't seen, which `use` doesn't read
+  discard: Discard? = none,
+}
+
+// Entries are numbered in the order that they're made.
+pub data Weighing { entry_id: Int, day: Day }
+
+// When a container was thrown away, and what that binned, after any corrections.
+pub data Discard { day: Day, grams: Weight }
+
+fn History.discarded_g(self) -> Weight { @discard?.grams else 0 }
+
+// Whether a container's latest weighing has seen what was used or spilled on `day`. If the two
+// share a day, nobody can tell which came first, and it's taken to have happened when it's logged.
+fn is_already_weighed(day: Day, latest: Weighing?) -> Bool {
+  latest is some(weighing) and day < weighing.day
+}
+
+pub fn has_scale_seen(entry_id: Int, day: Day, latest: Weighing?) -> Bool {
+  weighing = latest else return false
+  entry_id < weighing.entry_id or is_already_weighed(day, weighing)
+}
+
+// What the latest weighing found to be gone, less the spills before it.
+fn Container.room_in_weighing(self, history: History) -> Grams {
+  @used_g + @missing_g - history.unweighed_g
+}
+
+// A discard measures nothing, and bins whatever the books have left. So a late use or a correction
+// is worked out on the container as it was just before any discard, which is then replayed.
+fn Container.before_discard(self, history: History) -> Container {
+  require history.discarded_g() <= @binned_g
+
+  if not @is_discarded { return self }
+  grams = history.discarded_g()
+  Container { ..self, binned_g: @binned_g - grams, remaining_g: grams, is_discarded: false }
+}
+
+// Replaces `container` with `changed`, which is thrown away again if it had been. Returns how far
+// that moves the discard, which is above zero if it now bins more.
+fn replay_discard(edit container: Container, changed: Container, history: History) -> Grams {
+  if not container.is_discarded {
+    container = changed
+    return 0
+  }
+
+  container = changed.thrown_away()
+  changed.remaining_g - history.discarded_g()
 }

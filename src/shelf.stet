@@ -8,11 +8,12 @@ import server/row
 import server/row_ids { Id }
 import ./access { Containers }
 import ./amounts { Grams, Weight }
-import ./container { Container, Refusal }
+import ./container { Container, Discard, History, Refusal }
 import ./days { Day }
 import ./expiry { is_within_limits }
 import ./ledger { Change, Reason }
 import ./plan { Stock }
+import ./usage
 
 // What a container holds, where that came from, and where it is. A pot has its first jar's package.
 pub data Labels is Row {
@@ -56,6 +57,21 @@ pub fn jar_of(edit tx: Tx, id: Int) -> Int {
       join line on container.id = source_id)
     select id from line where source_id is null
     """))
+}
+
+// This adds up all of the container's uses, so a route that needs less of its past reads just that.
+pub fn history_of(edit tx: Tx, shelved: Shelved) -> History {
+  id = shelved.id.value
+  latest = ledger.latest_weighing(edit tx, id)
+  History {
+    latest,
+    unweighed_g: usage.unweighed_g(ledger.uses_of(edit tx, id), latest),
+    discard: discard_of(edit tx, shelved),
+  }
+}
+
+pub fn discard_of(edit tx: Tx, shelved: Shelved) -> Discard? {
+  if shelved.container.is_discarded { ledger.discard_of(edit tx, shelved.id.value) } else { none }
 }
 
 // Every container that has some of the product left, even if it has expired.

@@ -28,14 +28,18 @@ pub fn correction_can_be_undone(
   history: History,
 ) -> Bool {
   // The history has to be this jar's.
-  require history.discarded_g <= jar.binned_g, history.unweighed_g <= jar.used_g
+  require history.discarded_g() <= jar.binned_g, history.unweighed_g <= jar.used_g
 
   claim result
 
   var corrected = copy jar
-  discarded_by = corrected.correct(mistake, by, history) catch _ { return true }
-  discarded_g: Grams = if jar.is_discarded { history.discarded_g + discarded_by } else { 0 }
-  since = History { ..history, discarded_g }
+  discard_moved_g = corrected.correct(mistake, by, history) catch _ { return true }
+  var since = copy history
+  if jar.is_discarded {
+    day = history.discard?.day else mistake.day
+    since.discard = Discard { day, grams: history.discarded_g() + discard_moved_g }
+  }
+
   _ = corrected.correct(mistake, -by, since) catch _ {
     return jar.logged_g > corrected.logged_g and jar.logged_g > jar.contents_g
   }
@@ -53,13 +57,13 @@ pub fn raising_a_use_is_like_logging_more(
   claim result
 
   var logged = copy jar, raised = copy jar
-  logged.use(grams, day, weighed_on) catch refusal {
+  history = History { latest: weighed_on.map(weighed => Weighing { entry_id: 1, day: weighed }) }
+  _ = logged.use(grams, day, history) catch refusal {
     if refusal is not :not_enough { return true }
   }
 
-  latest = weighed_on.map(weighed => Weighing { entry_id: 1, day: weighed })
   mistake = Mistake { entry_id: 2, day, is_use: true }
-  _ = raised.correct(mistake, grams, History { latest }) catch _ {}
+  _ = raised.correct(mistake, grams, history) catch _ {}
   raised == logged
 }
 
@@ -78,10 +82,10 @@ pub fn late_spill_is_like_one_in_time(
   claim result
 
   var in_time = copy jar, late = copy jar
-  in_time.spill(grams, day, History { latest: none }) catch _ { return true }
+  in_time.spill(grams, day, History {}) catch _ { return true }
   late.weigh(gross, none) catch _ { return true }
   if used_since is some(used) {
-    late.use(used, weighing.day, weighing.day) catch _ { return true }
+    _ = late.use(used, weighing.day, History { latest: weighing }) catch _ { return true }
   }
 
   history = History { latest: weighing, unweighed_g: used_since else 0 }
@@ -92,7 +96,7 @@ pub fn late_spill_is_like_one_in_time(
 
   in_time.weigh(gross, none) catch _ { return false }
   if used_since is some(used) {
-    in_time.use(used, weighing.day, weighing.day) catch _ { return false }
+    _ = in_time.use(used, weighing.day, History { latest: weighing }) catch _ { return false }
   }
 
   late == in_time
@@ -104,12 +108,13 @@ pub fn correction_outlasts_discard(
   mistake: Mistake,
   by: Adjustment,
   latest: Weighing?,
+  discarded_on: Day,
 ) -> Bool {
   claim result
 
   var corrected_first = copy jar, discarded_first = copy jar
   discarded_first.discard() catch _ { return true }
-  after_discard = History { latest, discarded_g: jar.remaining_g }
+  after_discard = History { latest, discard: Discard { day: discarded_on, grams: jar.remaining_g } }
   _ = discarded_first.correct(mistake, by, after_discard) catch _ {}
   _ = corrected_first.correct(mistake, by, History { latest }) catch _ {}
   corrected_first.discard() catch _ { return false }
@@ -122,7 +127,7 @@ pub fn use_outlasts_discard(
   jar: Container,
   grams: Portion,
   day: Day,
-  weighed_on: Day?,
+  latest: Weighing?,
   discarded_on: Day,
 ) -> Bool {
   require jar.life.is_open(), day <= discarded_on
@@ -132,9 +137,9 @@ pub fn use_outlasts_discard(
   var used_first = copy jar, discarded_first = copy jar
   var in_time: Refusal? = none, late: Refusal? = none
   discarded_first.discard() catch _ { return true }
-  discard = Discard { day: discarded_on, grams: jar.remaining_g }
-  discarded_first.use(grams, day, weighed_on, discard) catch refusal { late = refusal }
-  used_first.use(grams, day, weighed_on) catch refusal { in_time = refusal }
+  after_discard = History { latest, discard: Discard { day: discarded_on, grams: jar.remaining_g } }
+  _ = discarded_first.use(grams, day, after_discard) catch refusal { late = refusal }
+  _ = used_first.use(grams, day, History { latest }) catch refusal { in_time = refusal }
   used_first.discard() catch _ { return false }
   discarded_first == used_first and late == in_time
 }
@@ -155,7 +160,7 @@ pub fn corrected_top_up_is_like_a_right_one(
   var right_jar = copy jar, right_pot = copy pot, mended_jar = copy jar, mended_pot = copy pot
   right_pot.top_up(edit right_jar, right, day) catch _ { return true }
   mended_pot.top_up(edit mended_jar, wrong, day) catch _ { return true }
-  var history = History { latest: none }, is_reading_possible = true
+  var history = History {}, is_reading_possible = true
   if gross is some(reading) {
     mended_pot.weigh(reading, none) catch _ { return true }
     right_pot.weigh(reading, none) catch _ { is_reading_possible = false }
@@ -163,14 +168,12 @@ pub fn corrected_top_up_is_like_a_right_one(
   }
 
   if is_thrown_away {
-    history.discarded_g = mended_pot.remaining_g
+    history.discard = Discard { day, grams: mended_pot.remaining_g }
     mended_pot.discard() catch _ { return false }
     right_pot.discard() catch _ { return false }
   }
 
-  _ = mended_jar.correct_pouring(1, wrong - right, History { latest: none }) catch _ {
-    return false
-  }
+  _ = mended_jar.correct_pouring(1, wrong - right, History {}) catch _ { return false }
 
   _ = mended_pot.correct_pouring(1, right - wrong, history) catch _ {
     return not is_reading_possible

@@ -8,11 +8,10 @@ import server/row
 import server/verbs { Verbs }
 import /src/access { Instructor }
 import /src/amounts { Grams, Portion, Weight }
-import /src/container { Discard, History, Mistake }
+import /src/container { History, Mistake }
 import /src/days { Day }
 import /src/ledger { Entry, Reason }
 import /src/shelf { ContainerView, Labels, Logged, Shelved }
-import /src/usage
 import ./dating
 import ./stations
 import ./timetable
@@ -59,13 +58,12 @@ fn log_use(
 
   // Most use is for today's class, and no weighing can be from a later day than that.
   latest = if day < today { ledger.latest_weighing(edit tx, before.id.value) } else { none }
-  discarded = discard_of(edit tx, before)
+  history = History { latest, discard: shelf.discard_of(edit tx, before) }
   var container = copy before.container
-  container.use(use.grams, day, latest?.day, discarded) catch refusal {
+  corrects_discard_by = container.use(use.grams, day, history) catch refusal {
     fail shelf.refused(refusal)
   }
 
-  corrects_discard_by = container.binned_g - before.container.binned_g
   reason = Reason { kind: :used, class_id: use.class_id, corrects_discard_by }
   Created(shelf.record(edit tx, caller, before, container, reason))
 }
@@ -94,7 +92,7 @@ fn log_spill(
   before = shelf.lock(edit tx, caller, id)
 
   // No weighing is from a later day than today. Midnight may have passed before the lock was taken.
-  history = if day == days.today() { History { latest: none } } else { history_of(edit tx, before) }
+  history = if day == days.today() { History {} } else { shelf.history_of(edit tx, before) }
   var container = copy before.container
   container.spill(spill.grams, day, history) catch refusal { fail shelf.refused(refusal) }
   reason = Reason { kind: :spilled, spilled_on: day }
@@ -300,7 +298,7 @@ fn correct_use_or_spill(
   }
 
   mistake = Mistake { entry_id: entry.id, day, is_use: entry.class_id is not none }
-  history = history_of(edit tx, before)
+  history = shelf.history_of(edit tx, before)
   by = grams - ledger.amount_of(edit tx, entry)
   var container = copy before.container
   corrects_discard_by = container.correct(mistake, by, history) catch refusal {
@@ -356,7 +354,7 @@ fn correct_half(
   entry_id: Int,
   by: Grams,
 ) -> Logged {
-  history = history_of(edit tx, before)
+  history = shelf.history_of(edit tx, before)
   var container = copy before.container
   corrects_discard_by = container.correct_pouring(entry_id, by, history) catch refusal {
     fail shelf.refused(refusal)
@@ -364,18 +362,4 @@ fn correct_half(
 
   reason = Reason { kind: :corrected, corrects: entry_id, corrects_discard_by }
   shelf.record(edit tx, caller, before, container, reason)
-}
-
-fn history_of(edit tx: Tx, shelved: Shelved) -> History {
-  id = shelved.id.value
-  latest = ledger.latest_weighing(edit tx, id)
-  History {
-    latest,
-    unweighed_g: usage.unweighed_g(ledger.uses_of(edit tx, id), latest),
-    discarded_g: discard_of(edit tx, shelved)?.grams else 0,
-  }
-}
-
-fn discard_of(edit tx: Tx, shelved: Shelved) -> Discard? {
-  if shelved.container.is_discarded { ledger.discard_of(edit tx, shelved.id.value) } else { none }
 }
