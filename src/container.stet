@@ -79,9 +79,10 @@ pub fn Container.open(edit self, day: Day) {
   @life = @life.opened(day)
 }
 
-// Corrects the day on which a jar was opened. `first_handled` is the earliest day on which it or
-// one of its pots was used, spilled, poured from, weighed or thrown away.
-pub fn Container.redate(edit self, day: Day, first_handled: Day?) {
+// Corrects the day on which a jar was opened, and returns the day that it had. `first_handled` is
+// the earliest day on which it or one of its pots was used, spilled, poured from, weighed or thrown
+// away.
+pub fn Container.redate(edit self, day: Day, first_handled: Day?) -> Day {
   claim succeeds
     == (old @life.opened_on is some(opened)
       and (day <= opened or (day <= old @life.printed_expiry and day <= (first_handled else day))))
@@ -104,6 +105,7 @@ pub fn Container.redate(edit self, day: Day, first_handled: Day?) {
   }
 
   @life.opened_on = day
+  opened
 }
 
 // Logs what a trainee used in a class that met on `day`. That comes off the remainder, unless the

@@ -50,16 +50,48 @@ fn Change.plus_binned(self, grams: Grams) -> Change {
   Change { ..self, wasted_g: @wasted_g + grams, binned_g: @binned_g + grams }
 }
 
-// Why a container changed. A change to its logged use names the class, and to a spill, the day.
-pub data Reason {
+// Why a container changed. A use or its correction names the class, and a spill or its correction,
+// the day. `entry_id` is the entry that's corrected.
+pub type Reason =
+  | received
+  | opened
+  | redated(from: Day, to: Day)
+  | used(class_id: Int)
+  | use_corrected(entry_id: Int, class_id: Int)
+  | spilled(on: Day)
+  | spill_corrected(entry_id: Int, on: Day)
+  | poured_out
+  | poured_in(poured_out_id: Int)  // the source's entry for the same pouring
+  | pouring_corrected(entry_id: Int)
+  | weighed
+  | discarded
+
+// A reason as the table has it.
+data Columns {
   kind: Kind,
   class_id: Int? = none,
   spilled_on: Day? = none,
   corrects: Int? = none,
-  corrects_discard_by: Grams = 0,
-  poured_out_id: Int? = none,  // for a `poured_in`, the entry of its source
+  poured_out_id: Int? = none,
   old_opened_on: Day? = none,
   new_opened_on: Day? = none,
+}
+
+fn Reason.columns(self) -> Columns {
+  match self {
+    :received => Columns { kind: :received }
+    :opened => Columns { kind: :opened }
+    :redated(from, to) => Columns { kind: :redated, old_opened_on: from, new_opened_on: to }
+    :used(class_id) => Columns { kind: :used, class_id }
+    :use_corrected(corrects, class_id) => Columns { kind: :corrected, corrects, class_id }
+    :spilled(spilled_on) => Columns { kind: :spilled, spilled_on }
+    :spill_corrected(corrects, spilled_on) => Columns { kind: :corrected, corrects, spilled_on }
+    :poured_out => Columns { kind: :poured_out }
+    :poured_in(poured_out_id) => Columns { kind: :poured_in, poured_out_id }
+    :pouring_corrected(corrects) => Columns { kind: :corrected, corrects }
+    :weighed => Columns { kind: :weighed }
+    :discarded => Columns { kind: :discarded }
+  }
 }
 
 pub data Entry is Row {
@@ -81,20 +113,21 @@ pub Entry is Json
 // A spill that an older build recorded has no day of its own, and goes by when it was logged.
 pub fn Entry.day_of_spill(self) -> Day { @spilled_on else days.day_at(@at) }
 
-// Returns the entry's id. If a use or a correction also changes what was thrown away, that part is
-// a second entry, which corrects the discard.
+// Returns the entry's id. A late use or a correction may also change what the container's discard
+// binned, by `discard_moved_g`. That part of `change` is a second entry, which corrects the
+// discard.
 pub fn add(
   edit tx: Tx,
   caller: SignedIn<Text>,
   container_id: Int,
   reason: Reason,
   change: Change,
+  discard_moved_g: Grams = 0,
 ) -> Int {
-  by = reason.corrects_discard_by
-  id = insert(edit tx, caller, container_id, reason, change.plus_binned(-by))
-  if by != 0 {
-    knock_on = Reason { kind: :corrected, corrects: discard_entry(edit tx, container_id).id }
-    _ = insert(edit tx, caller, container_id, knock_on, Change {}.plus_binned(by))
+  id = insert(edit tx, caller, container_id, reason.columns(), change.plus_binned(-discard_moved_g))
+  if discard_moved_g != 0 {
+    knock_on = Columns { kind: :corrected, corrects: discard_entry(edit tx, container_id).id }
+    _ = insert(edit tx, caller, container_id, knock_on, Change {}.plus_binned(discard_moved_g))
   }
 
   id
@@ -104,7 +137,7 @@ fn insert(
   edit tx: Tx,
   caller: SignedIn<Text>,
   container_id: Int,
-  reason: Reason,
+  reason: Columns,
   change: Change,
 ) -> Int {
   row.required(tx.execute_one<Int>("""

@@ -29,19 +29,20 @@ import ./shelf
 
 // These cover every route that calls shelf.record, including any that's added later. A change
 // to a container starts from what its own transaction read under a lock.
-claim before shelf.record(_, _, was, _, _) inside db.change {
+claim before shelf.record(_, _, was, _, _, _) inside db.change {
   (last shelf.lock returned locked and locked == was)
     or (last shelf.lock_both returned both and (both.0 == was or both.1 == some(was)))
 }
 
 // Nothing goes on the books until the query is known to have no name that would be passed over.
-claim before shelf.record(_, _, _, _, _) inside db.change { dating.check_query_names returned _ }
+claim before shelf.record(_, _, _, _, _, _) inside db.change { dating.check_query_names returned _ }
 
 // Logging or correcting a use from a day before a weighing never changes what's left. So to change
 // that, a route has to have found that the class is today's, or that no weighing is from a later
 // day.
-claim before shelf.record(_, _, was, now, reason) inside db.change {
-  if reason.class_id is some(class_id) and now.remaining_g != was.container.remaining_g {
+claim before shelf.record(_, _, was, now, reason, _) inside db.change {
+  if reason is :used(class_id) | :use_corrected(_, class_id)
+      and now.remaining_g != was.container.remaining_g {
     last timetable.day_of(_, class_id) returned some(day)
       and ((last days.today returned today and day == today)
         or (last ledger.latest_weighing(_, asked) returned latest
@@ -50,34 +51,35 @@ claim before shelf.record(_, _, was, now, reason) inside db.change {
   }
 }
 
-// The same goes for a spill, by its own day. A pouring's correction, which changes the contents
-// too, goes by whether the weighing was entered after it.
-claim before shelf.record(_, _, was, now, reason) inside db.change {
-  if reason.kind is :spilled | :corrected
-      and reason.class_id is none
+// The same goes for a spill, by its own day.
+claim before shelf.record(_, _, was, now, reason, _) inside db.change {
+  if reason is :spilled(day) | :spill_corrected(_, day)
       and now.remaining_g != was.container.remaining_g {
-    if reason.spilled_on is some(day) {
-      (last days.today returned today and day == today)
-        or (last ledger.latest_weighing(_, asked) returned latest
-          and asked == was.id.value
-          and if latest is some(weighing) { weighing.day <= day })
-    } else {
-      now.contents_g != was.container.contents_g
-        and reason.corrects is some(pouring)
-        and last ledger.latest_weighing(_, asked) returned latest
+    (last days.today returned today and day == today)
+      or (last ledger.latest_weighing(_, asked) returned latest
         and asked == was.id.value
-        and if latest is some(weighing) { weighing.entry_id <= pouring }
-    }
+        and if latest is some(weighing) { weighing.day <= day })
+  }
+}
+
+// A pouring's correction only changes what's left along with the contents, and only if no weighing
+// was entered after that pouring.
+claim before shelf.record(_, _, was, now, reason, _) inside db.change {
+  if reason is :pouring_corrected(pouring) and now.remaining_g != was.container.remaining_g {
+    now.contents_g != was.container.contents_g
+      and last ledger.latest_weighing(_, asked) returned latest
+      and asked == was.id.value
+      and if latest is some(weighing) { weighing.entry_id <= pouring }
   }
 }
 
 // Nothing moves an opening's day but a correction of the jar, whose entry says from what to what.
-claim before shelf.record(_, _, was, now, reason) inside db.change {
+claim before shelf.record(_, _, was, now, reason, _) inside db.change {
   if was.container.life.is_open() and now.life.opened_on != was.container.life.opened_on {
-    reason.kind is :redated
+    reason is :redated(from, to)
       and was.labels.poured_from is none
-      and reason.old_opened_on == was.container.life.opened_on
-      and reason.new_opened_on == now.life.opened_on
+      and some(from) == was.container.life.opened_on
+      and some(to) == now.life.opened_on
   }
 }
 

@@ -140,18 +140,20 @@ pub fn add_delivered(
 
 pub data Logged is Json { entry_id: Int, container: ContainerView }
 
-// Saves a container that has changed, with the entry that says why.
+// Saves a container that has changed, with the entry that says why. `discard_moved_g` is what a use
+// or a correction returned, which is 0 unless the container has been thrown away.
 pub fn record(
   edit tx: Tx,
   caller: SignedIn<Text>,
   before: Shelved,
   container: Container,
   reason: Reason,
+  discard_moved_g: Grams = 0,
 ) -> Logged {
   after = Shelved { ..before, container }
   tx.save(access.containers_for(caller), before, after)
   change = ledger.change_between(before.container, container)
-  entry_id = ledger.add(edit tx, caller, before.id.value, reason, change)
+  entry_id = ledger.add(edit tx, caller, before.id.value, reason, change, discard_moved_g)
   Logged { entry_id, container: after.view(days.today()) }
 }
 

@@ -8,7 +8,7 @@ import server/verbs { Verbs }
 import /src/access { Employee, Instructor }
 import /src/container { Container }
 import /src/days { Day }
-import /src/ledger { Reason }
+import /src/ledger
 import /src/shelf { ContainerView, Labels, Shelved }
 import ./catalog { Package, Product }
 import ./dating
@@ -65,7 +65,7 @@ fn NewJar.checked(self, edit tx: Tx) -> (Labels, Container) {
 
 fn receive(employee: Employee, edit tx: Tx, new: NewJar) -> Created<ContainerView> {
   (labels, jar) = new.checked(edit tx)
-  added = shelf.add(edit tx, employee.caller, labels, jar, Reason { kind: :received })
+  added = shelf.add(edit tx, employee.caller, labels, jar, :received)
   Created(added.view(days.today()))
 }
 
@@ -134,7 +134,7 @@ fn open(
   before = shelf.lock(edit tx, caller, id)
   var container = copy before.container
   container.open(day) catch refusal { fail shelf.refused(refusal) }
-  shelf.record(edit tx, caller, before, container, Reason { kind: :opened }).container
+  shelf.record(edit tx, caller, before, container, :opened).container
 }
 
 // The database gives the new day to the jar's pots.
@@ -148,7 +148,7 @@ fn correct_opening(
 ) -> ContainerView {
   // The reply has the day that was sent, and no amount or printed date is saved with it.
   claim if succeeds and opening.on is not none { result.opened_on == opening.on }
-  claim before shelf.record(_, _, was, now, _) {
+  claim before shelf.record(_, _, was, now, _, _) {
     ledger.change_between(was.container, now) == ledger.Change {}
       and now.life.printed_expiry == was.container.life.printed_expiry
   }
@@ -160,11 +160,9 @@ fn correct_opening(
     fail error.conflict("a pot has its jar's day, so correct the jar", code: "is_a_pot")
   }
 
-  old_opened_on = before.container.life.opened_on
-  if old_opened_on == day { return before.view(today) }
+  if before.container.life.opened_on == day { return before.view(today) }
   first_handled = ledger.first_handled(edit tx, id)
   var jar = copy before.container
-  jar.redate(day, first_handled) catch refusal { fail shelf.refused(refusal) }
-  reason = Reason { kind: :redated, old_opened_on, new_opened_on: day }
-  shelf.record(edit tx, instructor.caller, before, jar, reason).container
+  old_day = jar.redate(day, first_handled) catch refusal { fail shelf.refused(refusal) }
+  shelf.record(edit tx, instructor.caller, before, jar, :redated(from: old_day, to: day)).container
 }

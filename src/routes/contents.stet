@@ -44,8 +44,8 @@ fn log_use(
   // What's sent is saved once, for its class.
   claim shelf.record.calls.size <= 1
   claim if succeeds { shelf.record returned _ }
-  claim before shelf.record(_, _, was, now, why) {
-    now.logged_g == was.container.logged_g + use.grams and why.class_id == some(use.class_id)
+  claim before shelf.record(_, _, was, now, why, _) {
+    now.logged_g == was.container.logged_g + use.grams and why == :used(use.class_id)
   }
 
   dating.check_query_names(request)
@@ -60,12 +60,11 @@ fn log_use(
   latest = if day < today { ledger.latest_weighing(edit tx, before.id.value) } else { none }
   history = History { latest, discard: shelf.discard_of(edit tx, before) }
   var container = copy before.container
-  corrects_discard_by = container.use(use.grams, day, history) catch refusal {
+  discard_moved_g = container.use(use.grams, day, history) catch refusal {
     fail shelf.refused(refusal)
   }
 
-  reason = Reason { kind: :used, class_id: use.class_id, corrects_discard_by }
-  Created(shelf.record(edit tx, caller, before, container, reason))
+  Created(shelf.record(edit tx, caller, before, container, :used(use.class_id), discard_moved_g))
 }
 
 data Spill is Json { grams: Portion, on: Day? }
@@ -81,10 +80,11 @@ fn log_spill(
   // What's sent is saved once, for its day.
   claim shelf.record.calls.size <= 1
   claim if succeeds { shelf.record returned _ }
-  claim before shelf.record(_, _, was, now, why) {
+  claim before shelf.record(_, _, was, now, why, _) {
     now.binned_g == was.container.binned_g + spill.grams
-      and (query.on is none or why.spilled_on == query.on)
-      and (spill.on is none or why.spilled_on == spill.on)
+      and why is :spilled(day)
+      and (query.on is none or query.on == some(day))
+      and (spill.on is none or spill.on == some(day))
   }
 
   today = days.today()
@@ -95,8 +95,7 @@ fn log_spill(
   history = if day == days.today() { History {} } else { shelf.history_of(edit tx, before) }
   var container = copy before.container
   container.spill(spill.grams, day, history) catch refusal { fail shelf.refused(refusal) }
-  reason = Reason { kind: :spilled, spilled_on: day }
-  Created(shelf.record(edit tx, caller, before, container, reason))
+  Created(shelf.record(edit tx, caller, before, container, :spilled(on: day)))
 }
 
 fn discard(
@@ -112,7 +111,7 @@ fn discard(
   dating.check_is_today(query, dating.day_in(body), days.today())
   var container = copy before.container
   container.discard() catch refusal { fail shelf.refused(refusal) }
-  Created(shelf.record(edit tx, instructor.caller, before, container, Reason { kind: :discarded }))
+  Created(shelf.record(edit tx, instructor.caller, before, container, :discarded))
 }
 
 // `into` is a pot to top up. Otherwise a new one is filled, which stays at its source's station
@@ -146,10 +145,9 @@ fn decant(
     fail shelf.refused(refusal)
   }
 
-  poured_out = shelf.record(edit tx, caller, before, source, Reason { kind: :poured_out })
+  poured_out = shelf.record(edit tx, caller, before, source, :poured_out)
   labels = Labels { ..before.labels, poured_from: id, station_id, is_delivered: false }
-  reason = Reason { kind: :poured_in, poured_out_id: poured_out.entry_id }
-  Created(shelf.add(edit tx, caller, labels, pot, reason).view(today))
+  Created(shelf.add(edit tx, caller, labels, pot, :poured_in(poured_out.entry_id)).view(today))
 }
 
 // Pouring opens a sealed jar, which would expire late if an earlier day were ignored.
@@ -174,21 +172,21 @@ fn top_up(
   // total changes.
   claim shelf.record.calls.size <= 2
   claim if succeeds {
-    (any shelf.record(_, _, was, _, why) returned _ {
-      was.id.value == source_id and why.kind is :poured_out
+    (any shelf.record(_, _, was, _, why, _) returned _ {
+      was.id.value == source_id and why is :poured_out
     })
-      and any shelf.record(_, _, was, _, why) returned _ {
-        was.id.value == pot_id and why.kind is :poured_in
+      and any shelf.record(_, _, was, _, why, _) returned _ {
+        was.id.value == pot_id and why is :poured_in(_)
       }
   }
 
-  claim before shelf.record(_, _, was, now, why) {
-    by = if why.kind is :poured_in { Grams(grams) } else { -Grams(grams) }
+  claim before shelf.record(_, _, was, now, why, _) {
+    by = if why is :poured_in(_) { Grams(grams) } else { -Grams(grams) }
     ledger.change_between(was.container, now) == ledger.Change { contents_g: by }
   }
 
   // Product only moves between containers that were found to come from one jar.
-  claim before shelf.record(_, _, _, _, _) {
+  claim before shelf.record(_, _, _, _, _, _) {
     any shelf.jar_of(_, asked) returned jar {
       asked == source_id and shelf.jar_of(_, pot_id) returned jar
     }
@@ -217,9 +215,8 @@ fn top_up(
     fail shelf.refused(:other_jar)
   }
 
-  poured_out = shelf.record(edit tx, caller, from, source, Reason { kind: :poured_out })
-  reason = Reason { kind: :poured_in, poured_out_id: poured_out.entry_id }
-  shelf.record(edit tx, caller, into, pot, reason).container
+  poured_out = shelf.record(edit tx, caller, from, source, :poured_out)
+  shelf.record(edit tx, caller, into, pot, :poured_in(poured_out.entry_id)).container
 }
 
 data Reading is Json { gross_g: Weight, tare_g: Weight?, on: Day? }
@@ -237,7 +234,7 @@ fn weigh(
   dating.check_is_today(query, reading.on, days.today())
   var container = copy before.container
   container.weigh(reading.gross_g, reading.tare_g) catch refusal { fail shelf.refused(refusal) }
-  Created(shelf.record(edit tx, instructor.caller, before, container, Reason { kind: :weighed }))
+  Created(shelf.record(edit tx, instructor.caller, before, container, :weighed))
 }
 
 // What a use, a spill or a pouring should have been, which is 0 if it never happened.
@@ -283,12 +280,12 @@ fn correct_use_or_spill(
   // The log moves once, by just the difference from what the entry came to.
   claim shelf.record.calls.size <= 1
   claim if succeeds { shelf.record returned _ }
-  claim before shelf.record(_, _, was, now, why) {
-    why.corrects == some(entry.id)
-      and (was.container.is_discarded or why.corrects_discard_by == 0)
+  claim before shelf.record(_, _, was, now, why, discard_moved_g) {
+    (why is :use_corrected(corrected, _) | :spill_corrected(corrected, _) and corrected == entry.id)
+      and (was.container.is_discarded or discard_moved_g == 0)
       and last ledger.amount_of returned wrong
       and now.logged_g + now.binned_g + wrong
-        == was.container.logged_g + was.container.binned_g + grams + why.corrects_discard_by
+        == was.container.logged_g + was.container.binned_g + grams + discard_moved_g
   }
 
   before = shelf.lock(edit tx, caller, entry.container_id)
@@ -301,19 +298,16 @@ fn correct_use_or_spill(
   history = shelf.history_of(edit tx, before)
   by = grams - ledger.amount_of(edit tx, entry)
   var container = copy before.container
-  corrects_discard_by = container.correct(mistake, by, history) catch refusal {
+  discard_moved_g = container.correct(mistake, by, history) catch refusal {
     fail shelf.refused(refusal)
   }
 
-  reason = Reason {
-    kind: :corrected,
-    class_id: entry.class_id,
-    spilled_on: if mistake.is_use { none } else { day },
-    corrects: entry.id,
-    corrects_discard_by,
+  reason: Reason = match entry.class_id {
+    some(class_id) => :use_corrected(entry.id, class_id)
+    none => :spill_corrected(entry.id, on: day)
   }
 
-  shelf.record(edit tx, caller, before, container, reason)
+  shelf.record(edit tx, caller, before, container, reason, discard_moved_g)
 }
 
 // Returns the named entry's container. If either half is refused, the transaction undoes the other.
@@ -323,15 +317,17 @@ fn correct_pouring(caller: SignedIn<Text>, edit tx: Tx, named: Entry, grams: Wei
   claim shelf.record.calls.size <= 2
   claim if succeeds {
     last ledger.other_half returned some(other)
-      and any shelf.record(_, _, was, now, why) returned _ {
+      and any shelf.record(_, _, was, now, why, _) returned _ {
         by = now.contents_g - was.container.contents_g
-        (was.id.value, why.corrects) == (named.container_id, some(named.id))
+        was.id.value == named.container_id
+          and why == :pouring_corrected(named.id)
           and (any ledger.amount_of(_, entry) returned wrong {
             entry == named
               and wrong + by == if named.kind is :poured_in { Grams(grams) } else { -Grams(grams) }
           })
-          and any shelf.record(_, _, other_was, other_now, other_why) returned _ {
-            (other_was.id.value, other_why.corrects) == (other.container_id, some(other.id))
+          and any shelf.record(_, _, other_was, other_now, other_why, _) returned _ {
+            other_was.id.value == other.container_id
+              and other_why == :pouring_corrected(other.id)
               and other_now.contents_g == other_was.container.contents_g - by
           }
       }
@@ -356,10 +352,9 @@ fn correct_half(
 ) -> Logged {
   history = shelf.history_of(edit tx, before)
   var container = copy before.container
-  corrects_discard_by = container.correct_pouring(entry_id, by, history) catch refusal {
+  discard_moved_g = container.correct_pouring(entry_id, by, history) catch refusal {
     fail shelf.refused(refusal)
   }
 
-  reason = Reason { kind: :corrected, corrects: entry_id, corrects_discard_by }
-  shelf.record(edit tx, caller, before, container, reason)
+  shelf.record(edit tx, caller, before, container, :pouring_corrected(entry_id), discard_moved_g)
 }
