@@ -1,6 +1,6 @@
 // Each container's history. The database holds a container's totals to the sums of its entries.
 import json { Json }
-import sql { Row, Rows }
+import sql { Row, Rows, Statement }
 import server/db { Tx }
 import server/http { SignedIn }
 import server/row
@@ -124,45 +124,48 @@ pub fn add(
   change: Change,
   discard_moved_g: Grams = 0,
 ) -> Int {
-  id = insert(edit tx, caller, container_id, reason.columns(), change.plus_binned(-discard_moved_g))
+  own = (container_id, change.plus_binned(-discard_moved_g))
+  id = row.required(tx.execute_one<Int>(insertion(caller, reason.columns(), [own])))
   if discard_moved_g != 0 {
     knock_on = Columns { kind: :corrected, corrects: discard_entry(edit tx, container_id).id }
-    _ = insert(edit tx, caller, container_id, knock_on, Change {}.plus_binned(discard_moved_g))
+    tx.execute(insertion(caller, knock_on, [
+      (container_id, Change {}.plus_binned(discard_moved_g)),
+    ]))
   }
 
   id
 }
 
-fn insert(
-  edit tx: Tx,
-  caller: SignedIn<Text>,
-  container_id: Int,
-  reason: Columns,
-  change: Change,
-) -> Int {
-  row.required(tx.execute_one<Int>("""
-    insert into {access.entries_for(caller)}
-      (container_id, kind, account_id, class_id, spilled_on, corrects, old_opened_on, new_opened_on,
-      poured_out_id, contents_g, used_g, wasted_g, logged_g, binned_g)
-    values (
-      {container_id}, {reason.kind}, {access.account_id(caller)}, {reason.class_id},
-      {reason.spilled_on}, {reason.corrects}, {reason.old_opened_on}, {reason.new_opened_on},
-      {reason.poured_out_id},
-      {change.contents_g}, {change.used_g}, {change.wasted_g}, {change.logged_g}, {change.binned_g})
-    returning id
-    """))
+// Starts the history of new containers, given as their ids and contents.
+pub fn add_first(edit tx: Tx, caller: SignedIn<Text>, reason: Reason, new: [(Int, Weight)]) {
+  changes = new.map(((container_id, contents_g)) => (container_id, Change { contents_g }))
+  tx.execute(insertion(caller, reason.columns(), changes))
 }
 
-data Receipt is Row { container_id: Int, kind: Kind, account_id: Int, change: Change }
-
-// Starts the history of new jars, given as their ids and contents.
-pub fn add_received(edit tx: Tx, caller: SignedIn<Text>, jars: [(Int, Weight)]) {
-  account_id = access.account_id(caller)
-  receipts = jars.map(((container_id, contents_g)) => {
-    Receipt { container_id, kind: :received, account_id, change: Change { contents_g } }
-  })
-
-  _ = tx.insert_all(access.entries_for(caller), receipts)
+// Adds an entry for each container and its change, and returns their ids. Each array is in a
+// subquery, or else Postgres would plan the statement afresh for every single entry.
+fn insertion<R: Row>(
+  caller: SignedIn<Text>,
+  reason: Columns,
+  changes: [(Int, Change)],
+) -> Statement<R> {
+  """
+    insert into {access.entries_for(caller)} (
+      account_id, kind, class_id, spilled_on, corrects, poured_out_id, old_opened_on, new_opened_on,
+      container_id, contents_g, used_g, wasted_g, logged_g, binned_g)
+    select
+      {access.account_id(caller)}, {reason.kind}, {reason.class_id}, {reason.spilled_on}::date,
+      {reason.corrects}, {reason.poured_out_id}, {reason.old_opened_on}::date,
+      {reason.new_opened_on}::date, *
+    from unnest(
+      (select {changes.map(each => each.0)}::bigint[]),
+      (select {changes.map(each => each.1.contents_g)}::numeric[]),
+      (select {changes.map(each => each.1.used_g)}::numeric[]),
+      (select {changes.map(each => each.1.wasted_g)}::numeric[]),
+      (select {changes.map(each => each.1.logged_g)}::numeric[]),
+      (select {changes.map(each => each.1.binned_g)}::numeric[]))
+    returning id
+    """
 }
 
 pub fn find(edit tx: Tx, id: Int) -> Entry? { tx.find<Entry>(access.entries(), id) }

@@ -11,7 +11,7 @@ import ./amounts { Grams, Weight }
 import ./container { Container, Discard, History, Refusal }
 import ./days { Day }
 import ./expiry { is_within_limits }
-import ./ledger { Change, Reason }
+import ./ledger { Reason }
 import ./plan { Stock }
 import ./usage
 
@@ -82,7 +82,54 @@ pub fn stock_of(edit tx: Tx, product_id: Int) -> List<Stock> {
     """)
 }
 
-// Adds a sealed jar, or a pot that was just filled, with the entry that starts its history.
+// Names for the arrays below, in the order of the columns that they fill.
+const names: Sql = """
+  product, package, source, station, delivered, printed, keeps, opened, contents, logged, used,
+  binned, missing, remaining, tare, discarded
+  """
+
+// Adds sealed jars, or a pot that was just filled, each with the entry that starts its history.
+// They're numbered in this order, which is the one that plans open a delivery in. They're saved
+// together, since a transaction that adds them one by one keeps conflicting with a class's logging.
+// Each array is in a subquery, or else Postgres would plan the statement afresh for every single
+// jar.
+pub fn add_all(
+  edit tx: Tx,
+  caller: SignedIn<Text>,
+  new: [(Labels, Container)],
+  reason: Reason,
+) -> List<Shelved> {
+  (labels, containers) = (new.map(each => each.0), new.map(each => each.1))
+  added = tx.execute_all<Shelved>("""
+    insert into {access.containers_for(caller)} (
+      product_id, package_id, poured_from, station_id, is_delivered, printed_expiry, keeps_days,
+      opened_on, contents_g, logged_g, used_g, binned_g, missing_g, remaining_g, tare_g, is_discarded)
+    select {names} from unnest(
+      (select {labels.map(each => each.product_id)}::bigint[]),
+      (select {labels.map(each => each.package_id)}::bigint[]),
+      (select {labels.map(each => each.poured_from)}::bigint[]),
+      (select {labels.map(each => each.station_id)}::bigint[]),
+      (select {labels.map(each => each.is_delivered)}::boolean[]),
+      (select {containers.map(each => each.life.printed_expiry)}::date[]),
+      (select {containers.map(each => each.life.keeps_days)}::bigint[]),
+      (select {containers.map(each => each.life.opened_on)}::date[]),
+      (select {containers.map(each => each.contents_g)}::numeric[]),
+      (select {containers.map(each => each.logged_g)}::numeric[]),
+      (select {containers.map(each => each.used_g)}::numeric[]),
+      (select {containers.map(each => each.binned_g)}::numeric[]),
+      (select {containers.map(each => each.missing_g)}::numeric[]),
+      (select {containers.map(each => each.remaining_g)}::numeric[]),
+      (select {containers.map(each => each.tare_g)}::numeric[]),
+      (select {containers.map(each => each.is_discarded)}::boolean[]))
+      with ordinality as new ({names}, position)
+    order by position
+    returning *
+    """)
+  contents = added.map(each => (each.id.value, each.container.contents_g))
+  ledger.add_first(edit tx, caller, reason, contents)
+  added.sorted_by(each => each.id.value)
+}
+
 pub fn add(
   edit tx: Tx,
   caller: SignedIn<Text>,
@@ -90,52 +137,7 @@ pub fn add(
   container: Container,
   reason: Reason,
 ) -> Shelved {
-  life = container.life
-  added = row.required(tx.execute_one<Shelved>("""
-    insert into {access.containers_for(caller)} (
-      product_id, package_id, poured_from, station_id, printed_expiry, keeps_days, opened_on,
-      contents_g, logged_g, used_g, binned_g, missing_g, remaining_g, tare_g, is_discarded,
-      is_delivered)
-    values (
-      {labels.product_id}, {labels.package_id}, {labels.poured_from}, {labels.station_id},
-      {life.printed_expiry}, {life.keeps_days}, {life.opened_on}, {container.contents_g},
-      {container.logged_g}, {container.used_g}, {container.binned_g}, {container.missing_g},
-      {container.remaining_g}, {container.tare_g}, {container.is_discarded}, {labels.is_delivered})
-    returning *
-    """))
-  change = Change { contents_g: container.contents_g }
-  _ = ledger.add(edit tx, caller, added.id.value, reason, change)
-  added
-}
-
-// Adds sealed jars, numbered in this order, which is the one that plans open them in. They're saved
-// together, since a transaction that adds them one by one keeps conflicting with a class's logging.
-pub fn add_delivered(
-  edit tx: Tx,
-  caller: SignedIn<Text>,
-  jars: [(Labels, Container)],
-) -> List<Shelved> {
-  (labels, lives) = (jars.map(jar => jar.0), jars.map(jar => jar.1.life))
-  added = tx.execute_all<Shelved>("""
-    insert into {access.containers_for(caller)} (
-      product_id, package_id, station_id, printed_expiry, keeps_days, contents_g, remaining_g,
-      logged_g, used_g, binned_g, missing_g, is_discarded, is_delivered)
-    select product_id, package_id, station_id, printed_expiry, keeps_days, size_g, size_g,
-      0, 0, 0, 0, false, true
-    from unnest(
-      {labels.map(each => each.product_id)}::bigint[],
-      {labels.map(each => each.package_id)}::bigint[],
-      {labels.map(each => each.station_id)}::bigint[],
-      {lives.map(life => life.printed_expiry)}::date[],
-      {lives.map(life => life.keeps_days)}::bigint[],
-      {jars.map(jar => jar.1.contents_g)}::numeric[])
-      with ordinality as jar (
-        product_id, package_id, station_id, printed_expiry, keeps_days, size_g, position)
-    order by position
-    returning *
-    """)
-  ledger.add_received(edit tx, caller, added.map(jar => (jar.id.value, jar.container.contents_g)))
-  added.sorted_by(jar => jar.id.value)
+  add_all(edit tx, caller, [(labels, container)], reason)[0]
 }
 
 pub data Logged is Json { entry_id: Int, container: ContainerView }

@@ -52,19 +52,23 @@ fn show_container(_: SignedIn<Text>, id: Int) -> ContainerView {
 data NewJar is Json { package_id: Int, station_id: Int, printed_expiry: Day }
 
 // Checks a jar that has arrived, singly or in a delivery.
-fn NewJar.checked(self, edit tx: Tx) -> (Labels, Container) {
+fn NewJar.checked(self, edit tx: Tx, is_delivered: Bool) -> (Labels, Container) {
   stations.check_exists(edit tx, @station_id)
   found = tx.find<Package>(access.packages(), @package_id)
   package = error.check_field("package_id", found, "isn't a package")
   product = error.found(tx.find<Product>(access.products(), package.product_id))
-  (
-    Labels { product_id: package.product_id, package_id: package.id, station_id: @station_id },
-    Container.sealed(package.size_g, @printed_expiry, product.keeps_days),
-  )
+  labels = Labels {
+    product_id: package.product_id,
+    package_id: package.id,
+    station_id: @station_id,
+    is_delivered,
+  }
+
+  (labels, Container.sealed(package.size_g, @printed_expiry, product.keeps_days))
 }
 
 fn receive(employee: Employee, edit tx: Tx, new: NewJar) -> Created<ContainerView> {
-  (labels, jar) = new.checked(edit tx)
+  (labels, jar) = new.checked(edit tx, is_delivered: false)
   added = shelf.add(edit tx, employee.caller, labels, jar, :received)
   Created(added.view(days.today()))
 }
@@ -89,10 +93,10 @@ fn take_delivery(employee: Employee, edit tx: Tx, delivery: Delivery) -> Created
       printed_expiry: line.printed_expiry,
     }
 
-    List.filled(line.jars, new.checked(edit tx))
+    List.filled(line.jars, new.checked(edit tx, is_delivered: true))
   })
 
-  added = shelf.add_delivered(edit tx, employee.caller, jars)
+  added = shelf.add_all(edit tx, employee.caller, jars, :received)
   today = days.today()
   Created(Delivered { containers: added.map(jar => jar.view(today)) })
 }
