@@ -19,9 +19,9 @@ import ./routes/breaks
 import ./routes/catalog
 import ./routes/containers
 import ./routes/contents
-import ./routes/dating
 import ./routes/orders
 import ./routes/plans
+import ./routes/query_names
 import ./routes/sizes
 import ./routes/stations
 import ./routes/timetable
@@ -35,7 +35,7 @@ claim before shelf.record(_, _, was, _, _, _) inside db.change {
 }
 
 // Nothing goes on the books until the query is known to have no name that would be passed over.
-claim before shelf.record(_, _, _, _, _, _) inside db.change { dating.check_query_names returned _ }
+claim before shelf.record(_, _, _, _, _, _) inside db.change { query_names.check_known returned _ }
 
 // Logging or correcting a use from a day before a weighing never changes what's left. So to change
 // that, a route has to have found that the class is today's, or that no weighing is from a later

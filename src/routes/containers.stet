@@ -12,6 +12,7 @@ import /src/ledger
 import /src/shelf { ContainerView, Labels, Shelved }
 import ./catalog { Package, Product }
 import ./dating
+import ./query_names
 import ./stations
 
 pub fn add_routes(edit router: http.Router<Text>) {
@@ -121,8 +122,6 @@ fn move(caller: SignedIn<Text>, edit tx: Tx, id: Int, to: Move) -> ContainerView
 }
 
 // `on` is for a jar that was opened on an earlier day.
-data Opening is Json { on: Day? }
-
 fn open(
   caller: SignedIn<Text>,
   edit tx: Tx,
@@ -130,11 +129,12 @@ fn open(
   id: Int,
   query: dating.Query,
   body: http.Body,
-  opening: http.Later<Opening>,
+  dated: http.Later<dating.Dated>,
 ) -> ContainerView {
   today = days.today()
-  in_body = if body.bytes.is_empty() { none } else { opening.read().on }
-  day = dating.day_sent(request, query, in_body, today) else today
+  in_body = dating.day_in(body, dated)
+  query_names.check_known(request)
+  day = dating.day_sent(query, in_body, today) else today
   before = shelf.lock(edit tx, caller, id)
   var container = copy before.container
   container.open(day) catch refusal { fail shelf.refused(refusal) }
@@ -148,7 +148,7 @@ fn correct_opening(
   request: http.Request,
   id: Int,
   query: dating.Query,
-  opening: Opening,
+  opening: dating.Dated,
 ) -> ContainerView {
   // The reply has the day that was sent, and no amount or printed date is saved with it.
   claim if succeeds and opening.on is not none { result.opened_on == opening.on }
@@ -157,8 +157,9 @@ fn correct_opening(
       and now.life.printed_expiry == was.container.life.printed_expiry
   }
 
+  query_names.check_known(request)
   today = days.today()
-  day = error.check_field("on", dating.day_sent(request, query, opening.on, today), "is needed")
+  day = error.check_field("on", dating.day_sent(query, opening.on, today), "is needed")
   before = shelf.lock(edit tx, instructor.caller, id)
   if before.labels.poured_from is not none {
     fail error.conflict("a pot has its jar's day, so correct the jar", code: "is_a_pot")

@@ -13,6 +13,7 @@ import /src/days { Day }
 import /src/ledger { Entry, Reason }
 import /src/shelf { ContainerView, Labels, Logged, Shelved }
 import ./dating
+import ./query_names
 import ./stations
 import ./timetable
 
@@ -48,7 +49,7 @@ fn log_use(
     now.logged_g == was.container.logged_g + use.grams and why == :used(use.class_id)
   }
 
-  dating.check_query_names(request)
+  query_names.check_known(request)
   before = shelf.lock(edit tx, caller, id)
   day = error.check_field("class_id", timetable.day_of(edit tx, use.class_id), "isn't a class")
   today = days.today()
@@ -87,8 +88,9 @@ fn log_spill(
       and (spill.on is none or spill.on == some(day))
   }
 
+  query_names.check_known(request)
   today = days.today()
-  day = dating.day_sent(request, query, spill.on, today) else today
+  day = dating.day_sent(query, spill.on, today) else today
   before = shelf.lock(edit tx, caller, id)
 
   // No weighing is from a later day than today. Midnight may have passed before the lock was taken.
@@ -105,10 +107,17 @@ fn discard(
   id: Int,
   query: dating.Query,
   body: http.Body,
+  dated: http.Later<dating.Dated>,
 ) -> Created<Logged> {
-  dating.check_query_names(request)
+  query_names.check_known(request)
   before = shelf.lock(edit tx, instructor.caller, id)
-  dating.check_is_today(query, dating.day_in(body), days.today())
+
+  // An opening says what's wrong with its body, but a discard has one sentence for every fault.
+  in_body = dating.day_in(body, dated) catch _ {
+    fail error.bad_request("the body has to be a JSON object, with nothing but a date in `on`")
+  }
+
+  dating.check_is_today(query, in_body, days.today())
   var container = copy before.container
   container.discard() catch refusal { fail shelf.refused(refusal) }
   Created(shelf.record(edit tx, instructor.caller, before, container, :discarded))
@@ -127,7 +136,7 @@ fn decant(
   query: dating.Query,
   pouring: Pouring,
 ) -> Created<ContainerView> {
-  dating.check_query_names(request)
+  query_names.check_known(request)
   if pouring.into is some(pot_id) {
     if pouring.station_id is not none or pouring.tare_g is not none {
       fail error.with_field(error.bad_request("can't go with `station_id` or `tare_g`"), "into")
@@ -153,10 +162,7 @@ fn decant(
 // Pouring opens a sealed jar, which would expire late if an earlier day were ignored.
 fn day_of_pouring(query: dating.Query) -> Day {
   today = days.today()
-  if query.on is some(day) and day != today {
-    fail error.with_field(error.bad_request("can only be today, for a pouring"), "on")
-  }
-
+  dating.check_is_today(query, in_body: none, today, words: "can only be today, for a pouring")
   today
 }
 
@@ -229,7 +235,7 @@ fn weigh(
   query: dating.Query,
   reading: Reading,
 ) -> Created<Logged> {
-  dating.check_query_names(request)
+  query_names.check_known(request)
   before = shelf.lock(edit tx, instructor.caller, id)
   dating.check_is_today(query, reading.on, days.today())
   var container = copy before.container
@@ -255,7 +261,7 @@ fn correct(
         or correct_pouring(_, _, entry, right.grams) returned _)
   }
 
-  dating.check_query_names(request)
+  query_names.check_known(request)
   entry = error.found(ledger.find(edit tx, id))
   if not access.may_correct(caller, entry.account_id) {
     fail error.forbidden("only an instructor may correct someone else's entry")
