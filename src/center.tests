@@ -190,6 +190,11 @@ pub fn redate(person: TestClient, container: Int, on: Str) -> Reply {
   person.put("/containers/{container}/opening", "\{\"on\":\"{on}\"}")
 }
 
+pub fn kinds_of_entries(container: Int) -> Text {
+  history = admin().get("/containers/{container}/entries")
+  List.filled_by(history.int_at("items.size"), i => history.text_at("items.{i}.kind")).join(" ")
+}
+
 pub fn last_entry(container: Int) -> Int {
   history = admin().get("/containers/{container}/entries")
   history.int_at("items.{history.int_at("items.size") - 1}.id")

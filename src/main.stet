@@ -21,6 +21,7 @@ import ./routes/containers
 import ./routes/contents
 import ./routes/orders
 import ./routes/plans
+import ./routes/pourings
 import ./routes/query_names
 import ./routes/sizes
 import ./routes/stations
@@ -90,6 +91,7 @@ fn add_routes(edit router: http.Router<Text>) {
   containers.add_routes(edit router)
   timetable.add_routes(edit router)
   contents.add_routes(edit router)
+  pourings.add_routes(edit router)
   plans.add_routes(edit router)
   breaks.add_routes(edit router)
   sizes.add_routes(edit router)

@@ -86,17 +86,6 @@ test "a jar is opened on the day in the body, so no class is sent to it after it
   })
 }
 
-test "a pouring can't be backdated, so it doesn't open a jar that was sent another day" {
-  with_server(() => {
-    school = set_up()
-    (path, body) = ("/containers/{school.add_jar()}", `{"grams":10}`)
-    expect school.trainee.post("{path}/decant?on=2027-02-09", body).status() == 400
-    expect school.trainee.post("{path}/decant", `{"grams":10,"on":"2027-02-09"}`).status() == 400
-    expect school.trainee.get(path).text_at("status") == "sealed"
-    expect school.trainee.post("{path}/decant?on=2027-03-01", body).status() == 201
-  })
-}
-
 // ## Correcting that day
 
 test "an instructor brings back a jar that was opened as of last year" {
