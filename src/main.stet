@@ -19,6 +19,7 @@ import ./routes/breaks
 import ./routes/catalog
 import ./routes/containers
 import ./routes/contents
+import ./routes/discards
 import ./routes/orders
 import ./routes/plans
 import ./routes/pourings
@@ -26,6 +27,7 @@ import ./routes/query_names
 import ./routes/sizes
 import ./routes/stations
 import ./routes/timetable
+import ./routes/weighings
 import ./shelf
 
 // These cover every route that calls shelf.record, including any that's added later. A change
@@ -92,6 +94,8 @@ fn add_routes(edit router: http.Router<Text>) {
   timetable.add_routes(edit router)
   contents.add_routes(edit router)
   pourings.add_routes(edit router)
+  weighings.add_routes(edit router)
+  discards.add_routes(edit router)
   plans.add_routes(edit router)
   breaks.add_routes(edit router)
   sizes.add_routes(edit router)

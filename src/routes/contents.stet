@@ -6,7 +6,7 @@ import server/http { Created, SignedIn }
 import server/owned
 import server/row
 import server/verbs { Verbs }
-import /src/access { Instructor }
+import /src/access
 import /src/amounts { Portion, Weight }
 import /src/container { History, Mistake }
 import /src/days { Day }
@@ -21,8 +21,6 @@ pub fn add_routes(edit router: http.Router<Text>) {
   router.query("GET /containers/:id/entries", list_entries)
   router.change("POST /containers/:id/uses", log_use)
   router.change("POST /containers/:id/spills", log_spill)
-  router.change("POST /containers/:id/discard", discard)
-  router.change("POST /containers/:id/weighings", weigh)
   router.change("POST /entries/:id/corrections", correct)
 }
 
@@ -97,47 +95,6 @@ fn log_spill(
   var container = copy before.container
   container.spill(spill.grams, day, history) catch refusal { fail shelf.refused(refusal) }
   Created(shelf.record(edit tx, caller, before, container, :spilled(on: day)))
-}
-
-fn discard(
-  instructor: Instructor,
-  edit tx: Tx,
-  request: http.Request,
-  id: Int,
-  query: dating.Query,
-  body: http.Body,
-  dated: http.Later<dating.Dated>,
-) -> Created<Logged> {
-  query_names.check_known(request)
-  before = shelf.lock(edit tx, instructor.caller, id)
-
-  // An opening says what's wrong with its body, but a discard has one sentence for every fault.
-  in_body = dating.day_in(body, dated) catch _ {
-    fail error.bad_request("the body has to be a JSON object, with nothing but a date in `on`")
-  }
-
-  dating.check_is_today(query, in_body, days.today())
-  var container = copy before.container
-  container.discard() catch refusal { fail shelf.refused(refusal) }
-  Created(shelf.record(edit tx, instructor.caller, before, container, :discarded))
-}
-
-data Reading is Json { gross_g: Weight, tare_g: Weight?, on: Day? }
-
-fn weigh(
-  instructor: Instructor,
-  edit tx: Tx,
-  request: http.Request,
-  id: Int,
-  query: dating.Query,
-  reading: Reading,
-) -> Created<Logged> {
-  query_names.check_known(request)
-  before = shelf.lock(edit tx, instructor.caller, id)
-  dating.check_is_today(query, reading.on, days.today())
-  var container = copy before.container
-  container.weigh(reading.gross_g, reading.tare_g) catch refusal { fail shelf.refused(refusal) }
-  Created(shelf.record(edit tx, instructor.caller, before, container, :weighed))
 }
 
 // What a use, a spill or a pouring should have been, which is 0 if it never happened.
