@@ -18,8 +18,8 @@ import ./routes/accounts
 import ./routes/breaks
 import ./routes/catalog
 import ./routes/containers
-import ./routes/contents
 import ./routes/discards
+import ./routes/entries
 import ./routes/orders
 import ./routes/plans
 import ./routes/pourings
@@ -27,6 +27,7 @@ import ./routes/query_names
 import ./routes/sizes
 import ./routes/stations
 import ./routes/timetable
+import ./routes/uses
 import ./routes/weighings
 import ./shelf
 
@@ -92,10 +93,11 @@ fn add_routes(edit router: http.Router<Text>) {
   catalog.add_routes(edit router)
   containers.add_routes(edit router)
   timetable.add_routes(edit router)
-  contents.add_routes(edit router)
+  uses.add_routes(edit router)
   pourings.add_routes(edit router)
   weighings.add_routes(edit router)
   discards.add_routes(edit router)
+  entries.add_routes(edit router)
   plans.add_routes(edit router)
   breaks.add_routes(edit router)
   sizes.add_routes(edit router)

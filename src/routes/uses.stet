@@ -1,32 +1,22 @@
-// Logging what happens to a container's contents.
+// Logging what was used or spilled, and correcting either.
 import error
 import json { Json }
-import server/db { Page, Tx }
+import server/db { Tx }
 import server/http { Created, SignedIn }
-import server/owned
 import server/row
 import server/verbs { Verbs }
-import /src/access
 import /src/amounts { Portion, Weight }
 import /src/container { History, Mistake }
 import /src/days { Day }
 import /src/ledger { Entry, Reason }
-import /src/shelf { Logged, Shelved }
+import /src/shelf { Logged }
 import ./dating
-import ./pourings
 import ./query_names
 import ./timetable
 
 pub fn add_routes(edit router: http.Router<Text>) {
-  router.query("GET /containers/:id/entries", list_entries)
   router.change("POST /containers/:id/uses", log_use)
   router.change("POST /containers/:id/spills", log_spill)
-  router.change("POST /entries/:id/corrections", correct)
-}
-
-fn list_entries(_: SignedIn<Text>, edit tx: Tx, id: Int, paging: owned.Wanted<200>) -> Page<Entry> {
-  _ = error.found(tx.find<Shelved>(access.containers(), id))
-  tx.page<Entry>(access.entries().where("container_id = {id}"), "id", paging.page())
 }
 
 data Use is Json { class_id: Int, grams: Portion }
@@ -54,7 +44,8 @@ fn log_use(
     fail error.conflict("that class hasn't met yet", code: "class_not_held")
   }
 
-  // Most use is for today's class, and no weighing can be from a later day than that.
+  // Most use is for today's class, and no weighing can be from a later day than that. Nor does a
+  // use need the container's other uses, so this reads less than `shelf.history_of` would.
   latest = if day < today { ledger.latest_weighing(edit tx, before.id.value) } else { none }
   history = History { latest, discard: shelf.discard_of(edit tx, before) }
   var container = copy before.container
@@ -97,42 +88,7 @@ fn log_spill(
   Created(shelf.record(edit tx, caller, before, container, :spilled(on: day)))
 }
 
-// What a use, a spill or a pouring should have been, which is 0 if it never happened.
-data Correction is Json { grams: Weight }
-
-fn correct(
-  caller: SignedIn<Text>,
-  edit tx: Tx,
-  request: http.Request,
-  id: Int,
-  right: Correction,
-) -> Created<Logged> {
-  // What was sent is handed on once, with the entry that was read for the path's number.
-  claim correct_use_or_spill.calls.size + pourings.correct_pouring.calls.size <= 1
-  claim if succeeds {
-    last ledger.find(_, id) returned some(entry)
-      and (correct_use_or_spill(_, _, entry, right.grams) returned _
-        or pourings.correct_pouring(_, _, entry, right.grams) returned _)
-  }
-
-  query_names.check_known(request)
-  entry = error.found(ledger.find(edit tx, id))
-  if not access.may_correct(caller, entry.account_id) {
-    fail error.forbidden("only an instructor may correct someone else's entry")
-  }
-
-  match entry.kind {
-    :used | :spilled => Created(correct_use_or_spill(caller, edit tx, entry, right.grams))
-    :poured_out | :poured_in =>
-      Created(pourings.correct_pouring(caller, edit tx, entry, right.grams))
-    else => fail error.conflict(
-      "only a use, a spill or a pouring can be corrected",
-      code: "not_correctable",
-    )
-  }
-}
-
-fn correct_use_or_spill(
+pub fn correct_use_or_spill(
   caller: SignedIn<Text>,
   edit tx: Tx,
   entry: Entry,
