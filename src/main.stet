@@ -20,6 +20,7 @@ import ./routes/catalog
 import ./routes/containers
 import ./routes/discards
 import ./routes/entries
+import ./routes/openings
 import ./routes/orders
 import ./routes/plans
 import ./routes/pourings
@@ -92,6 +93,7 @@ fn add_routes(edit router: http.Router<Text>) {
   stations.add_routes(edit router)
   catalog.add_routes(edit router)
   containers.add_routes(edit router)
+  openings.add_routes(edit router)
   timetable.add_routes(edit router)
   uses.add_routes(edit router)
   pourings.add_routes(edit router)
