@@ -34,7 +34,7 @@ pub fn correction_can_be_undone(
 
   var corrected = copy jar
   discard_moved_g = corrected.correct(mistake, by, history) catch _ { return true }
-  var since = copy history
+  var since = History { ..history, discard: none }
   if jar.is_discarded {
     day = history.discard?.day else mistake.day
     since.discard = Discard { day, grams: history.discarded_g() + discard_moved_g }

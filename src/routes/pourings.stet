@@ -139,15 +139,15 @@ pub fn correct_pouring(caller: SignedIn<Text>, edit tx: Tx, named: Entry, grams:
     last ledger.other_half returned some(other)
       and any shelf.record(_, _, was, now, why, _) returned _ {
         by = now.contents_g - was.container.contents_g
-        was.id.value == named.container_id
-          and why == :pouring_corrected(named.id)
+        why is :pouring_corrected(corrected)
+          and (was.id.value, corrected) == (named.container_id, named.id)
           and (any ledger.amount_of(_, entry) returned wrong {
             entry == named
               and wrong + by == if named.kind is :poured_in { Grams(grams) } else { -Grams(grams) }
           })
           and any shelf.record(_, _, other_was, other_now, other_why, _) returned _ {
-            other_was.id.value == other.container_id
-              and other_why == :pouring_corrected(other.id)
+            other_why is :pouring_corrected(other_corrected)
+              and (other_was.id.value, other_corrected) == (other.container_id, other.id)
               and other_now.contents_g == other_was.container.contents_g - by
           }
       }
@@ -170,6 +170,15 @@ fn correct_half(
   entry_id: Int,
   by: Grams,
 ) -> Logged {
+  claim shelf.record.calls.size <= 1
+  claim if succeeds {
+    any shelf.record(_, _, was, now, why, _) returned _ {
+      was == before
+        and why == :pouring_corrected(entry_id)
+        and now.contents_g == before.container.contents_g + by
+    }
+  }
+
   history = shelf.history_of(edit tx, before)
   var container = copy before.container
   discard_moved_g = container.correct_pouring(entry_id, by, history) catch refusal {
