@@ -15,9 +15,20 @@ pub data Query is http.Query { on: Day? }
 // For a route that takes nothing else in its body.
 pub data Dated is Json { on: Day? }
 
-// For a route whose body may be left out, which the library would refuse.
-pub fn day_in(body: http.Body, dated: http.Later<Dated>) -> Day? {
+// An opening and a discard may each leave out the body, but they judge one differently. An
+// opening's is read as any other route's is, so a refusal says what's wrong with it.
+pub fn day_in_opening(body: http.Body, dated: http.Later<Dated>) -> Day? {
   if body.bytes.is_empty() { none } else { dated.read().on }
+}
+
+// A discard has one sentence for every fault, and unlike the library, allows a byte order mark.
+pub fn day_in_discard(body: http.Body) -> Day? {
+  if body.bytes.is_empty() { return none }
+  dated = json.decode_strict<Dated>(body.bytes) catch _ {
+    fail error.bad_request("the body has to be a JSON object, with nothing but a date in `on`")
+  }
+
+  dated.on
 }
 
 // It's none if no day was sent.

@@ -209,3 +209,12 @@ test "an opening's body is read before its query's names, and a discard's once i
     }
   })
 }
+
+test "a discard's body may start with a byte order mark, and an opening's may not" {
+  with_server(() => {
+    school = set_up()
+    (path, body) = ("/containers/{school.add_jar()}", "\u{FEFF}\{}")
+    expect school.instructor.post("{path}/open", body).status() == 400
+    expect school.instructor.post("{path}/discard", body).status() == 201
+  })
+}

@@ -26,7 +26,7 @@ fn open(
   dated: http.Later<dating.Dated>,
 ) -> ContainerView {
   today = days.today()
-  in_body = dating.day_in(body, dated)
+  in_body = dating.day_in_opening(body, dated)
   query_names.check_known(request)
   day = dating.day_sent(query, in_body, today) else today
   before = shelf.lock(edit tx, caller, id)
