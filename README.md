@@ -1,20 +1,32 @@
 # Before the Jar Goes Off
 
-An HTTP service for a vocational center's beauty courses. It tracks opened creams, tints and gels
-across training stations, sends each class to jars that are already open, predicts what will spoil
-over a term break, and tells the purchaser which size or mix of packages costs least once spoilage
-is counted.
+This is an HTTP service for the beauty courses at a Thai vocational center, where creams, tints and
+gels keep for only a limited time once they're opened. Trainees log what they use, and instructors
+weigh containers and enter the timetable. The service sends each class to jars that are already
+open, predicts what will spoil over a term break, and tells the purchaser which packages cost least
+once spoilage is counted.
+
+A *container* is a jar that was bought, or a pot that was poured from one. It expires at the earlier
+of its printed date and its limit after opening, and pouring resets neither. Its contents always
+equal its use, waste and remainder, and each change to them is an *entry* in its history.
 
 ## Running it
-It needs Postgres 14 or later, and makes its own tables. Build it with `stet build`, and then:
+You need Stet and Postgres 14 or later, and the example also uses bash, OpenSSL, GNU date and curl
+7.82 or later. This builds the service, starts it on a new, empty database, and waits until it's up:
 
+    stet build
     export ADMIN_TOKEN=$(openssl rand -hex 16)
-    kit/bin/with-database tmp/main &
+    DATA=$(mktemp -d) kit/bin/with-database tmp/main 2> server.log &
+    curl -s --retry 60 --retry-delay 1 --retry-connrefused 127.0.0.1:8080/healthz; echo
 
-That starts a development database. For a real one, set `DATABASE_URL` and run the program itself.
-It listens on `HOST` and `PORT`, which are 127.0.0.1 and 8080 unless you set them.
+Leave out `DATA` for a development database that lasts from run to run. For a real one, set
+`DATABASE_URL` and run the program itself, which makes its own tables. It listens on `HOST` and
+`PORT`, which are 127.0.0.1 and 8080 unless you set them.
 
-    api() { path=$1; shift; curl -s "127.0.0.1:8080$path" -H "Authorization: Bearer $ADMIN_TOKEN" "$@"; echo; }
+The example counts on that empty database, where ids start from 1. It enters a cream, a jar and a
+class, follows the class's plan, and asks what will spoil and what to buy.
+
+    api() { curl -s -H "Authorization: Bearer $ADMIN_TOKEN" "127.0.0.1:8080$1" "${@:2}"; echo; }
     day() { TZ=Asia/Bangkok date -d "$1 days" +%F; }
 
     api /stations --json '{"name": "Facials"}'
@@ -24,20 +36,106 @@ It listens on `HOST` and `PORT`, which are 127.0.0.1 and 8080 unless you set the
     api /containers --json '{"package_id": 1, "station_id": 1, "printed_expiry": "'$(day 400)'"}'
     api /classes --json '{"title": "Massage", "station_id": 1, "day": "'$(day 0)'",
       "starts_at": "09:00", "needs": [{"product_id": 1, "grams": 60}]}'
-    api /classes/1/plan                     # open jar 1, since no jar is open
+    api /classes/1/plan                                  # Open jar 1, and take 60 g.
     api /containers/1/open -X POST
     api /containers/1/uses --json '{"class_id": 1, "grams": 60}'
-    api /containers/1/weighings --json '{"gross_g": 475, "tare_g": 40}'  # 5 g are missing
+    api /containers/1/weighings --json '{"gross_g": 475, "tare_g": 40}'  # 5 g are missing.
     api /breaks --json '{"first_day": "'$(day 7)'", "last_day": "'$(day 60)'"}'
-    api /breaks/1/forecast                  # 435 g will spoil, worth 522 baht
-    api "/products/1/sizes?from=$(day 0)&to=$(day 60)"                   # buy the 100 g jar
-    api "/order?to=$(day 60)"               # nothing, since jar 1 covers the class
-    api /containers/1/decant --json '{"grams": 50, "tare_g": 20}'        # fills pot 2
-    api /containers/1/decant --json '{"grams": 40, "into": 2}'           # tops it up to 90 g
+    api /breaks/1/forecast                               # 435 g will spoil, worth 522 baht.
+    api "/products/1/sizes?from=$(day 0)&to=$(day 60)"   # Package 2, of 100 g, is the cheapest.
+    api "/order?to=$(day 60)"                            # No class is short, so buy nothing.
+    kill $!                                              # This stops the service.
+
+`ADMIN_TOKEN` signs you in as the first account, which adds everyone else and issues their tokens.
+**Revoking or replacing the first account's token doesn't end `ADMIN_TOKEN`.** To end it, change
+that setting and restart the service.
+
+## Reading the answers
+Amounts are grams and baht, to two places. Days are written YYYY-MM-DD, and go by Thai time.
+
+### A class's plan
+For each product, `needed_g` is what the class needs and hasn't logged yet. Take the `grams` that
+are listed from each container in `use_open`, and then open the jars in `open_new`. Each is shown
+with its station, and with `use_by`, its last good day once it's open. `short_g` is what the whole
+shelf can't cover. A plan sets nothing aside, so two classes can be sent to the same jar, and each
+should ask again as it starts.
+
+### A break's forecast
+A forecast has every class follow its plan, from today to the end of the break, and buys nothing. It
+then lists each container that has something left and won't be good on the first day back, under
+`spoils_before_break` or `spoils_over_break`. Each has the `grams` that will be lost, and their
+`value_baht` at the price of their package. `shortages` has the grams that the classes will lack of
+each product.
+
+### A comparison of sizes
+A comparison replays one product's use between `from` and `to`, once for each package on sale. It
+starts with an empty shelf, and buys a jar of that size whenever the last is empty or has expired.
+It replays what was really used, or with `basis=planned`, what the timetable says is needed.
+
+`cheapest_package_id` is the size to buy, and `sizes` lists them all, cheapest first. Each has the
+`jars` that were bought, their `cost_baht` and `baht_per_gram_used`, the `spoiled_g` that went off,
+and the `left_g` that's still good at the end. What's left earns no credit, so a short period can
+favor a small jar. In the example, 60 g cost 200 baht in the small size and 600 in the large.
+
+### An order, and its delivery
+An order says what to buy for the classes from today through `to`. Stock in hand goes first, and the
+rest is covered by the cheapest mix of packages on sale. **An order has no margin, and overlooks a
+past class that hasn't logged its use yet.** The reply has the total `cost_baht`, and these for each
+of the `products` that run short:
+
+| Field | What it is |
+|-|-|
+| `product_id`, `cost_baht` | The product, and what its jars cost |
+| `short_g` | What the stock in hand can't cover |
+| `lines` | `package_id`, `jars` and `open_on`, in the order of opening |
+| `buy` | For the supplier: `package_id`, `size_g`, `jars` and `cost_baht`, by package |
+| `spoiled_g`, `left_g` | What the new jars will hold on the day after `to` that's no good, or still good |
+| `problem` | Null, or why none is ordered: `none_on_sale`, or `too_large` if it's over 100 kg short |
+
+**Enter the delivery from `lines`, in their order, and not from `buy`.** Plans open delivered jars
+in the order that they were entered, after all other sealed jars. A delivery has 1 to 1,000 jars, so
+enter a larger order in parts. **Enter a short-dated jar singly,** by `POST /containers`, since in a
+delivery it may expire before its turn comes.
+
+A term's order takes a fraction of a second. But a product that's 100 kg short, and has tiny sizes
+or odd ones at the same price per gram, takes 400 MB, and about a second for four sizes or 15 s for
+200. A request gets 504 after 30 s, so ask for such products singly, by `product_id`.
+
+## Keeping the books right
+**A weighing is believed over the log.** It sets the container's remainder, and what has gone
+without being logged is *missing*, which counts as waste. Weighing a sealed jar only finds its tare.
+
+**A pot can only be topped up from its own jar,** or from another pot of that jar, since it has that
+jar's dates. When you start another jar, fill a new pot.
+
+### Late entries
+A use is dated by its class, and an opening or a spill by `on`, so those can be entered late. If a
+weighing from a later day has already seen a use or a spill, logging it accounts for missing product
+and leaves the remainder alone. A use can even be logged after a discard, if its class was no later
+than that. But the order of some entries matters:
+
+- **Enter a jar's opening before weighing it,** if any has been taken, or its tare is wrong.
+- **Enter a pouring before weighing either container,** or its grams move twice until both are
+  weighed again.
+- **On the day of a class or a spill, log first and then weigh.** Otherwise its grams count twice
+  until the next weighing, as logged and as missing, or get `not_enough` if less than that is left.
+- **Log use on the container that it really came from.** If it's logged on a pot but came from the
+  source, which has been weighed since, it counts as both the pot's use and the source's waste.
+
+### Mistyped entries
+To correct a use, a spill or a pouring, send the `grams` that it should have been, even 0, to
+`POST /entries/:id/corrections`. `GET /containers/:id/entries` lists the entries, and either of a
+pouring's two will do. **A pouring that an older build recorded gets `not_correctable`,** since its
+entries aren't linked. To correct a reading, weigh again, and give the tare if that was wrong.
+
+An instructor can correct the day of a jar's opening, and its pots follow. The day may always move
+earlier, but can't move past the printed date, or any use, spill, pouring, weighing or discard of
+the jar or its pots. **An opening and a discard can't be undone, and an open jar's printed date
+can't be changed.** A sealed jar that was entered wrongly can be deleted, and entered again.
 
 ## Routes
 Everyone sends a bearer token. The admin may do all that the other roles may, and "staff" is anyone
-but a trainee. Amounts are grams and baht, to two places. Days are YYYY-MM-DD, in Thai time.
+but a trainee.
 
 | Route | Who | Input (`?` is optional) |
 |-|-|-|
@@ -71,238 +169,84 @@ but a trainee. Amounts are grams and baht, to two places. Days are YYYY-MM-DD, i
 
 A list has up to 200 `items`, or `limit`. If it has a `next`, pass that as `after`. A write that's
 sent again with the same `Idempotency-Key` header is done once. A refusal has an `error`, and often
-a `code` such as `expired`, or the `field` at fault. `/healthz` needs no token.
+a `code` such as `expired`, or the `field` at fault. `/healthz` needs no token. NOTES.md has the
+rules that must always hold, and the finer ones, such as when a change is refused.
 
-An opening, a use, a spill, a pouring, a weighing, a discard and a correction get 400, and change
-nothing, for a name that they don't take in the body, or for any name but `on` in the query.
+## What's proved, and what's only tested
+`stet prove` proves the following for every input that gets an answer. No proof sees the SQL or the
+JSON, so each takes it that the rows that were read are the right ones, with no container twice.
+"Recorded" means that a change is handed over to be saved. A panic gets 500, and is only ruled out
+where this says so.
 
-An opening and a spill take `on` in the JSON body or the query, and are today's if there's none. A
-future day, two different days, or a body that's neither empty nor a JSON object gets 400. A spill
-from before the opening gets `not_yet_open`. A spill's entry shows its day as `spilled_on`. One
-without that is older, and goes by the day that it was logged.
-A weighing and a discard are always today's, and any other `on` gets 400.
+**A container**
+- Its last day is the earlier of its two limits. After that it's never shown as open or sealed, and
+  takes no new use for a later day.
+- Its contents equal its use, waste and remainder after every kind of change. It accepts a change
+  exactly when its dates, amounts and history allow.
+- Its arithmetic never panics, unless its log comes to billions of tonnes or its discard is misread.
+- A pouring makes and loses nothing, and moves no date later. A new pot has its source's dates, and
+  a top-up is only accepted between good containers that have the same dates and were found to come
+  from one jar.
+- Of the changes that are recorded, only a jar's correction moves the day of its opening. That
+  changes no amount or printed date, and is recorded with the old day and the new.
+- Every recorded change starts from the container as its transaction read it under a lock, and
+  follows a check of the query's names. A use, a spill, a top-up or a correction of an amount that
+  succeeds is recorded once for each container, for the amount that was sent. A spill is recorded
+  for any day that was read from its request.
 
-## Topping up a pot
-Pour with `into`, the pot's number, as in the last line of the example above. The grams leave the
-source's contents and join the pot's contents and remainder, and the reply is 201 with the pot. The
-source gets a `poured_out` entry, and the pot a `poured_in`. The pot may be empty. It keeps its
-number, station, tare, dates, use and waste, and its latest weighing still counts.
+**Late and mistyped entries**
+- Logging or correcting a use or a spill from a day before the latest weighing never changes what's
+  left. Logging such a use turns missing product into use, as far as any is missing. If such a spill
+  could have been logged just before the weighing, logging it late gives the same totals, and is
+  refused just when that reading would then have been.
+- A use of an open container comes to the same just before a discard or just after, if its class is
+  no later than the discard. So does a correction of a use or a spill.
+- If nothing has happened in between, a right weighing that gives its tare undoes a wrong one. A
+  correction of a use or a spill can then be taken back too, unless that would raise the logged use
+  past the contents, or a spill past what the scale found to be gone.
+- Raising a use is like logging the extra grams, if the container hasn't been weighed since and
+  would still take use for that day. Correcting a spill never takes away use since the latest
+  weighing.
+- When a pouring is corrected, what one container's contents gain, the other's lose. No date or
+  logged use changes, and nor does a remainder that has been weighed since. Correcting a top-up to
+  an amount that could have been poured is like having typed that, if all that happened in between
+  is that the pot was weighed or thrown away. It's refused just when that reading would have been.
 
-**The source has to be the pot's own jar, or another pot from that jar,** however many pourings
-away. A pot has its jar's dates and follows their corrections, and it can't do that for two jars.
-So when you start another jar, fill a new pot.
+**A plan and a forecast**
+- A plan has no new jar when the usable open ones hold enough, and is short only by what the shelf
+  can't cover. It picks no container that has expired, or twice, or for more than it holds.
+- The planner empties containers in the order that NOTES.md gives, and which jars it opens doesn't
+  depend on the class's station.
+- In a forecast, each class follows its plan from what the one before it left, and no date is reset.
+  It lists exactly the containers that are then left and expire by the end of the break, each valued
+  at its share of its package's price, and exactly the products that run short.
 
-| If `into` is | The reply is |
-|-|-|
-| No container, the source itself, or sent with `station_id` or `tare_g` | 400 |
-| A jar | 409 `not_a_pot` |
-| A pot of another product | 409 `other_product` |
-| A pot that has been thrown away | 409 `discarded` |
-| A pot from another jar, even if it's empty or has the same dates | 409 `other_jar` |
+**A comparison and an order**
+- A replay spoils each jar when its limit ends, and its jars add up to what was used, spoiled and
+  left. They cover every class, and no fewer jars of that size would. Each size is shown with its
+  own replay's figures, and the one that's named costs no more than any other that was replayed.
+- If a weighing reduced a container's use, its entries' shares add up to that use exactly.
+- Given what each class is short of, an order's mix covers every class, and its jars hold exactly
+  what's short, spoiled and left. No other run of packages on sale, opened one at a time, covers the
+  classes for less, or for the same with fewer grams, or with the same grams in fewer jars.
 
-The source is refused as in any pouring, and a top-up can't be backdated.
+**These are checked as it runs.** At each commit, Postgres checks that contents add up, that a
+container's totals match its entries, and that a pot has its source's dates and isn't marked as
+delivered. It lets no printed date change, and a jar's day of opening only as its latest correction
+says. The server checks that a replay's or an order's days are in order, and that none is past its
+end.
 
-## Correcting a pouring
-Send the `grams` that it should have been, even 0, to `POST /entries/:id/corrections`. Name either
-the source's `poured_out` entry or the pot's `poured_in`, which `GET /containers/:id/entries` lists.
-It may have filled a new pot or topped one up. The difference moves between the two containers'
-contents, each gets a `corrected` entry, and the reply has the named entry's container.
-
-- Each one's remainder moves too, unless it has been weighed since the pouring. Then the remainder
-  stays, and missing product and use are worked out again, as in a weighing.
-- Where a container has been thrown away, what the discard binned stands in for its remainder.
-- It gets `does_not_fit`, and changes neither, if a total would fall below zero, or a latest
-  weighing would then have been `too_heavy`.
-- No date changes. A pot stays on the books, and the pouring still holds back an opening.
-
-**A pouring that was entered before this was possible gets `not_correctable`,** since older builds
-didn't record which two entries belong together.
-
-## Ordering, and taking in a delivery
-An order says what to buy for the classes from today through `to`. Stock in hand goes first, as in a
-forecast, and the rest is covered by the cheapest mix of packages on sale. New jars are opened one at
-a time, and their printed dates are taken to be far off. A tie in cost goes to fewer grams, and then
-to fewer jars. The reply has the total `cost_baht`, and the `products` that run short, by id:
-
-| Field | What it is |
-|-|-|
-| `product_id`, `cost_baht` | The product, and what its jars cost |
-| `short_g` | What the stock in hand can't cover |
-| `lines` | `package_id`, `jars` and `open_on`, in the order of opening |
-| `buy` | For the supplier: `package_id`, `size_g`, `jars` and `cost_baht`, by package |
-| `spoiled_g`, `left_g` | What the new jars will hold on the day after `to`, that's no good or still good |
-| `problem` | Null, or why none is ordered: `none_on_sale`, or `too_large` if it's over 100 kg short |
-
-**Enter the delivery from `lines`, in their order, and not from `buy`.** Its jars are numbered in
-that order, and show `is_delivered`. Plans and forecasts open them after all other usable sealed
-jars, lowest number first, whatever their size, station or printed date. Once it's open, such a jar
-is like any other, and anyone may open one out of turn. A delivery has 1 to 1,000 jars, so enter a
-larger order in parts. If any jar is refused, none is made.
-
-**Enter a short-dated jar singly,** by `POST /containers`, so that it goes first. In a delivery it
-waits its turn, and may expire before that comes.
-
-A term's order takes a fraction of a second. The hardest product is 100 kg short, and has tiny
-sizes, or odd ones at the same price per gram. That takes 400 MB, and about a second for four sizes
-or 15 s for 200. A request gets 504 after 30 s, so ask for such products singly, by `product_id`.
-
-## Correcting the day of an opening
-The jar and every pot that came from it take the new day together, even those that are empty or
-thrown away. Amounts and printed dates stay. The jar gets a `redated` entry, with the instructor's
-`account_id`, `old_opened_on` and `new_opened_on`. Sending the day that it has changes nothing.
-
-A pot gets `is_a_pot`, and a jar that was never opened gets `sealed`. A future day gets 400, and one
-after the printed date gets `expired`. The day may always move earlier, and use that then falls
-after the last good day stays on the books. Moving it later gets `not_yet_open` if it would fall
-after any use, spill, pouring, weighing or discard of the jar or its pots. A use goes by its class's
-day and a spill by its own. What's corrected to 0 still counts, but a sealed jar's weighing doesn't.
-
-## Use and spills that are logged after a weighing
-A use is *already weighed* if its class's day is earlier than the day of the container's latest
-weighing. A sealed jar's weighing only finds its tare, and doesn't count. Logging or correcting such
-a use leaves the remainder alone. It turns missing product into use, as far as any is missing, and
-beyond that the scale is believed and the log is kept. Logging it gets `not_enough` only if the
-container's logged use would then exceed its contents. Raising any use that a weighing has seen has
-the same limit, and gets `does_not_fit`.
-
-A spill is already weighed if its own day is earlier than that weighing's. It leaves the remainder
-alone, and counts, and is corrected, as if it had been logged just before the weighing. It gets
-`not_enough` only if the spills before that weighing would then come to more than it found to be
-gone.
-
-**When a class or a spill shares its day with the latest weighing,** nobody can tell which came
-first. A use or a spill that's logged after that weighing comes off the remainder. If it really came
-first, its grams count twice until the next weighing, once as logged and once as missing, or get
-`not_enough` if less than that is left. So on the day of a class or a spill, log first and then
-weigh.
-
-**Log use on the container that it really came from.** A pot takes use from before its pouring was
-entered, since that may have been entered late. If the class really used the source, and that has
-been weighed since, the grams count as both the pot's use and the source's waste.
-
-## Use that's logged after a discard
-If the class's day is no later than the discard's, a use comes to the same, or gets the same
-refusal, as if it had been logged just before the discard. The container stays `discarded`, with
-nothing left. A later day's class, a jar that was thrown away sealed, and any spill get `discarded`.
-
-## What's proved
-These hold for every input that gets an answer. A panic gets 500, and is only ruled out in a
-container's own arithmetic, as below.
-
-No proof sees the SQL or the JSON. Each starts from the rows that were read, and takes it that
-they're the right ones, with no container twice. "Recorded" means that a change is handed over to
-be saved. Reading the right rows, locking them and saving the change are only tested.
-
-**Containers**
-- A container's last day is the earlier of its printed date and its limit after opening. After
-  that it's never shown as open or sealed. No new use is accepted for a later day, though one that's
-  already logged can still be corrected.
-- A new pot has its source's dates. Decanting moves neither date later, and makes and loses nothing.
-- A top-up moves just its grams from the source's contents and remainder to the pot's, and both
-  halves are recorded once. It's only accepted if the two have the same dates, are still good, and
-  were found to come from one jar. Finding that jar is only tested.
-- A pouring's correction that succeeds is recorded once for each container. The named entry comes to
-  what was sent, and what one container's contents gain, the other's lose. No date or logged use
-  changes, and nor does a remainder that has been weighed since. Finding the other entry, and that a
-  refusal changes neither container, are only tested.
-- Correcting a top-up to an amount that could have been poured comes to the same as having typed
-  that, if all that happened in between is that the pot was weighed or thrown away. It's refused
-  just when that weighing would have been.
-- Contents equal use, waste and remainder exactly, after every kind of change.
-- No amount makes a container's own arithmetic panic, unless its log comes to billions of tonnes, or
-  what its discard binned is read wrongly.
-- A container accepts a change exactly when its dates, amounts and history allow. A route's other
-  refusals, such as for a role or a class that hasn't met, are only tested.
-- A right weighing that gives its tare undoes a wrong one, if nothing has happened in between.
-- Raising a use is the same as logging the extra grams, if the container hasn't been weighed since
-  the use was logged, and would still take use for that day.
-- A correction of a use or a spill can be taken back if nothing has happened since, unless that
-  would raise the logged use past the contents, or a spill past what the scale found to be gone.
-- Such a correction comes to the same whether it's made before or after a discard, and correcting
-  a spill never takes away what was used since the latest weighing.
-- A use of an open container comes to the same, or gets the same refusal, just before a discard or
-  just after, if its class is no later than the discard.
-- On every route, logging or correcting a use or a spill from a day before the latest weighing never
-  changes what's left.
-- Logging such a use turns missing product into use, as far as any is missing.
-- If such a spill could have been logged just before the weighing, logging it late gives the same
-  totals, even with a use in between. It's refused just when that weighing would then have been.
-- A use, a spill or a correction of either that succeeds is recorded once, for the amount that was
-  sent. If a day was read from a spill's request, it's recorded for that day.
-- Every recorded change starts from the container as the same transaction read it under a lock, and
-  follows a check of the query's names. What that check refuses is only tested.
-
-**The day of an opening**
-- Of the changes that routes record, only a jar's correction moves that day, and it's recorded with
-  the old day and the new. It changes no amount or printed date.
-- The day may always move earlier. It moves later exactly when it passes neither the printed date
-  nor the first day on which the jar or its pots were handled. Finding that day is only tested.
-
-**The plan that's sent**
-- It has no new jar when the usable open ones hold enough, and is short only by what the shelf can't
-  cover.
-- No container is picked when it has expired, or twice, or for more than it holds.
-
-The planner behind it only picks an open or a sealed container once those of its kind that go before
-it are emptied. NOTES.md gives that order. Which sealed jars it picks, and how much from each, is
-the same whatever the class's station.
-
-**The forecast**
-- Each class follows its plan, from what the one before it left of that product. What goes from the
-  shelf is just what the classes need, less the shortage, and no date is reset.
-- It lists exactly the containers that are then left and expire by the end of the break, once each,
-  as spoiling before or over it. Each is valued at its share of its package's price, and the totals
-  add up.
-- It lists each product that runs short, and none does unless a class took all that was good.
-
-**Package sizes**
-- If a weighing reduced a container's use, its entries' shares add up to that use exactly. Which
-  entry gets how much is only tested.
-- A replay spoils each jar when its limit after opening ends, and its jars add up to what was used,
-  spoiled and left.
-- For every run of classes, the jars that are open and good during it hold what it needs. No way of
-  opening fewer jars of that size does that.
-- Each size is shown with its own replay's jars, cost, spoilage and remainder, and the one that's
-  named costs no more than any other that was replayed.
-
-**The mix in an order,** given what each class is short of
-- Opened one at a time, and each used until it's empty or past its limit, its jars cover every class.
-- No other run of packages on sale does that for less, or for the same with fewer grams, or with the
-  same grams in fewer jars.
-- Its jars hold exactly what's short, spoiled and left. How the last two divide is only tested.
-
-Each class's shortage is worked out as in a forecast. The rest of an order is only tested: that the
-mix is given those shortages, the reply's days and costs, and that plans open delivered jars as the
-mix assumes.
-
-## What's checked as it runs
-Postgres checks at each commit that contents add up, that a container's totals match its history,
-and that a pot has its source's printed date and day of opening. It lets no printed date change, and
-a jar's day of opening only as its latest `redated` entry says. It lets no pot be `is_delivered`.
-The server checks that a replay's or an order's days are in order, and that none is past its end.
-
-## What's only tested
-- The SQL: loading the right containers, classes and packages, putting classes in order of time,
-  adding up what was used, what's still needed and what an entry comes to, and saving a change.
-- Finding a container's latest weighing and a class's or a spill's day, against drawn weeks of late
-  logs and corrections. The server's clock and the database's have to agree on the day.
-- Finding the first day on which a jar or its pots were handled, against drawn histories.
-- Reading `on` from a request, by trying each kind of query with each kind of body, and refusing
-  other names, by sending each route the others' names in both places.
-- Finding a discard's day and what it binned, and what was used since a weighing. A model draws
-  wrong logs, readings and pourings.
-- That an opening, its correction, a weighing, a discard and both halves of a pouring into a new pot
-  are saved.
-- That a top-up is refused for a jar or another product's pot, and for an `into` that gets 400.
-- That the routes hand the proved functions the rest of what they need, such as a forecast's and a
-  replay's rows, a reading, or which entry is being corrected, and that they let a valid request in.
-- That a delivered order leaves no class short, that no other delivery does so for less, and that
-  its jars open and spoil as it says. Drawn shelves and classes are run through the real plans, with
-  a day's classes asking in every order.
-- Turning a mix into the reply's lines, totals and `problem`, and that a delivery is saved whole and
-  in order.
-- Roles, retries, and many people logging, correcting, pouring, topping up, weighing, discarding or
-  delivering at once.
-- The order in which a reply lists containers, and how sizes that cost the same are ranked.
-
-NOTES.md has the open questions, and the smaller rules.
+**The rest is only tested,** by `stet test --scripts`. That includes:
+- All of the SQL, which reads, locks, adds up and saves rows. It finds a container's latest
+  weighing, its discard, its jar and the first day that it was handled, and a pouring's other entry.
+  The server's clock and the database's have to agree on the day.
+- Reading `on`, refusing unknown names, a route's own refusals, such as for a role or a class that
+  hasn't met, and that it lets a valid request in and hands the proved functions the right values.
+- That an opening, its correction, a weighing, a discard, a new pot and a delivery are saved, and
+  that a refused correction of a pouring changes neither container.
+- That a delivered order leaves no class short, in whatever order a day's classes ask, and that no
+  other delivery does so for less.
+- An order's days and costs, how much of it spoils, and that its mix is given the right shortages.
+- Which entry gets what share of a reduced use, how sizes that cost the same are ranked, and the
+  order in which a reply lists containers.
+- Retries, and many people logging, correcting, pouring, weighing, discarding or delivering at once.
